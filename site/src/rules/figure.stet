@@ -1,0 +1,91 @@
+// A number together with the way that it was written. 76.3 and 76.30 have the same value, but the
+// second promises ten times the precision, so a figure is only ever shown and saved as its text.
+import big { Integer }
+import ./exact { Exact, Notation, Span, tick_places }
+
+const max_length = 50
+const max_exponent = 99
+
+pub type Figure {
+  pub readonly written: Text,
+  pub readonly ticks: Integer,
+  pub readonly notation: Notation,
+}
+
+pub Figure is Shown, FromText {
+  fn text(self) -> Text { @written }
+
+  // Reads numbers as papers print them: 76.30, 76.30%, −0.5, .93, 12,400, 3.2e-4 or 3.2×10^-4.
+  fn read(text: Str) -> Figure? {
+    claim if result is some(figure) { figure.text() == text }
+
+    (ticks, notation) = try read_value(text)
+    Figure { written: text, ticks, notation }
+  }
+}
+
+pub fn Figure.value(self) -> Exact { Exact { ticks: @ticks } }
+
+// Everything that could have been rounded to this figure. Both ends count, since a paper doesn't
+// say which way it rounds a tie.
+pub fn Figure.rounding_range(self) -> Span {
+  Span.around(@value(), Exact { ticks: @notation.last_digit(), parts: 2 })
+}
+
+// The notation for numbers that are set beside this one, such as the ends of its rounding range.
+pub fn Figure.finer_notation(self) -> Notation {
+  @notation.finer() else panic("a figure is read with a place to spare")
+}
+
+fn read_value(text: Str) -> (Integer, Notation)? {
+  if text.size > max_length { return none }
+  plain = (text.strip_suffix("%") else text).lower_ascii().replace("−", "-").replace("×10^", "e")
+  (mantissa, power) = plain.cut('e')
+  exponent = try (power else "0").to_int()
+  (digits, places) = try read_decimal(mantissa)
+  if not (-max_exponent <= exponent <= max_exponent) { return none }
+  if places - exponent >= tick_places { return none }
+
+  notation = Notation { places, exponent }
+  (digits.mul(notation.last_digit()), notation)
+}
+
+// Reads "-1,234.50" as the digits -123450, of which 2 are after the point.
+fn read_decimal(text: Str) -> (Integer, Size)? {
+  unsigned = text.strip_prefix("-") else text.strip_prefix("+") else text
+  (whole, after_point) = unsigned.cut('.')
+  fraction = after_point else ""
+  if whole.has(',') and not is_in_thousands(whole) { return none }
+
+  magnitude = try big.Nat.parse_decimal(whole.replace(",", "") + fraction)
+  (Integer.from_sign_and_magnitude(text.starts_with("-"), magnitude), fraction.size)
+}
+
+// A decimal comma, as in 76,3 or 0,763, mustn't be taken for a thousands separator.
+fn is_in_thousands(whole: Str) -> Bool {
+  groups = whole.split(',').list()
+  first = groups.first() else return false
+  1 <= first.size <= 3 and not first.starts_with("0") and groups[1..].all(group => group.size == 3)
+}
+
+// What a paper prints for one result, such as "76.30" or "76.30 ± 0.21".
+pub data Printed { figure: Figure, plus_minus: Figure? = none }
+
+pub Printed is Shown, FromText {
+  fn text(self) -> Text {
+    if @plus_minus is some(reach) { "{@figure} ± {reach}" } else { "{@figure}" }
+  }
+
+  fn read(text: Str) -> Printed? {
+    plain = text.replace("+/-", "±").replace("+-", "±")
+    (middle, after_sign) = plain.cut_text("±")
+    figure = try Figure.read(middle.trim())
+    reach_text = after_sign else return Printed { figure }
+    reach = try Figure.read(reach_text.trim())
+    if reach.ticks.negative { return none }
+    Printed { figure, plus_minus: reach }
+  }
+}
+
+// The stretch that the paper's own ± covers.
+pub fn Printed.error_bar(self) -> Span? { Span.around(@figure.value(), (try @plus_minus).value()) }

@@ -1,0 +1,3 @@
+import ./figure { Figure }
+
+pub fn number(text: Str) -> Figure { Figure.read(text) else panic("that isn't a figure") }
