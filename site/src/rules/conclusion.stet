@@ -1,0 +1,91 @@
+// What the paper concludes, as comparisons between its results. The page calls this a claim, which
+// is one of Stet's own words.
+import ./experiment { Experiment }
+import ./figure { Figure }
+import ./relation { Relation, is_true_of_means }
+
+// Each experiment, by its id.
+pub type Experiments = Map<Int, Experiment>
+
+pub type Side = experiment(Int) | number(Figure)
+pub data Comparison { left: Int, relation: Relation, right: Side }
+
+// With no comparisons, a conclusion would be supported by nothing at all.
+pub data Conclusion { statement: Text, comparisons: List<Comparison> } where comparisons.size >= 1
+
+pub table Status | title: Str {
+  supported      | "Supported"
+  not_supported  | "Not supported"
+  open           | "Open"
+}
+
+// A fixed number counts as a single run that gave that number.
+pub fn Side.runs(self, experiments: Experiments) -> List<Figure> {
+  claim if self is :number(figure) { result == [figure] }
+  claim if self is :experiment(id) and experiments.get(id) is some(found) {
+    result == found.evidence.runs
+  }
+
+  match self {
+    :experiment(id) => (experiments.get(id) else return []).evidence.runs
+    :number(figure) => [figure]
+  }
+}
+
+pub fn Side.printed(self, experiments: Experiments) -> Figure? {
+  match self {
+    :experiment(id) => (try experiments.get(id)).evidence.printed.figure
+    :number(figure) => figure
+  }
+}
+
+fn is_settled(id: Int, experiments: Experiments) -> Bool {
+  experiments.get(id) is some(experiment) and experiment.is_settled()
+}
+
+pub fn Comparison.rests_on(self, id: Int) -> Bool { @left == id or @right == :experiment(id) }
+
+pub fn Comparison.is_settled(self, experiments: Experiments) -> Bool {
+  if @right is :experiment(id) and not is_settled(id, experiments) { return false }
+  is_settled(@left, experiments)
+}
+
+pub fn Comparison.holds(self, experiments: Experiments) -> Bool {
+  @relation.holds(Side.experiment(@left).runs(experiments), @right.runs(experiments))
+}
+
+// If this is false, the comparison was probably entered the wrong way round.
+pub fn Comparison.holds_as_printed(self, experiments: Experiments) -> Bool {
+  left = Side.experiment(@left).printed(experiments) else return false
+  right = @right.printed(experiments) else return false
+  @relation.holds([left], [right])
+}
+
+pub fn Conclusion.rests_on(self, id: Int) -> Bool { @comparisons.any(it => it.rests_on(id)) }
+
+spec fn is_judged(id: Int, experiments: Experiments) -> Bool {
+  experiments.get(id) is some(found) and found.verdict is some(:matches | :differs)
+}
+
+// The status is never stored, so it can't be out of date. A comparison that fails doesn't close a
+// conclusion early, since new runs on any of its experiments have to reopen it.
+pub fn Conclusion.status(self, experiments: Experiments) -> Status {
+  spec are_all_judged = every each in @comparisons {
+    is_judged(each.left, experiments)
+      and if each.right is :experiment(id) { is_judged(id, experiments) }
+  }
+
+  spec do_all_hold = every each in @comparisons {
+    is_true_of_means(
+      each.relation,
+      Side.experiment(each.left).runs(experiments),
+      each.right.runs(experiments),
+    )
+  }
+
+  claim (result == :supported) == (are_all_judged and do_all_hold)
+  claim (result == :open) == not are_all_judged
+
+  if not @comparisons.all(it => it.is_settled(experiments)) { return :open }
+  if @comparisons.all(it => it.holds(experiments)) { :supported } else { :not_supported }
+}

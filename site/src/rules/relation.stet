@@ -1,0 +1,124 @@
+// How one set of runs may stand to another. The means decide.
+import big { Integer }
+import ./exact { Exact }
+import ./figure { Figure }
+
+pub type Relation =
+  | higher
+  | lower
+  | at_least
+  | at_most
+  | higher_by(Figure)
+  | lower_by(Figure)
+  | within(Figure)
+
+pub spec fn total(runs: [Figure]) -> Int { runs.sum(run => run.ticks.value()) }
+
+// What each relation means. Both means are multiplied by both counts, so nothing is divided.
+pub spec fn is_true_of_means(relation: Relation, left: [Figure], right: [Figure]) -> Bool {
+  counts = left.size * right.size
+  lead = total(left) * right.size - total(right) * left.size
+  left.size > 0 and right.size > 0 and match relation {
+    :higher => lead > 0
+    :lower => lead < 0
+    :at_least => lead >= 0
+    :at_most => lead <= 0
+    :higher_by(margin) => lead >= margin.ticks.value() * counts
+    :lower_by(margin) => -lead >= margin.ticks.value() * counts
+    :within(margin) => -margin.ticks.value() * counts <= lead <= margin.ticks.value() * counts
+  }
+}
+
+pub fn mean(runs: [Figure]) -> Exact? {
+  claim (result is none) == runs.is_empty()
+  claim if result is some(exact) {
+    exact.ticks.value() == total(runs) and exact.parts == runs.size
+  }
+
+  if runs.is_empty() { return none }
+  var ticks = Integer.from_int(0)
+  for run in runs { ticks = ticks.add(run.ticks) }
+
+  Exact { ticks, parts: runs.size }
+}
+
+// How far the left mean is above the right.
+pub fn lead_between(left: [Figure], right: [Figure]) -> Exact? {
+  (try mean(left)).minus(try mean(right))
+}
+
+pub fn Relation.holds(self, left: [Figure], right: [Figure]) -> Bool {
+  claim result == is_true_of_means(self, left, right)
+
+  lead = lead_between(left, right) else return false
+  match self {
+    :higher => lead.compare(Exact.zero()) > 0
+    :lower => lead.compare(Exact.zero()) < 0
+    :at_least => lead.compare(Exact.zero()) >= 0
+    :at_most => lead.compare(Exact.zero()) <= 0
+    :higher_by(margin) => lead.compare(margin.value()) >= 0
+    :lower_by(margin) => lead.negated().compare(margin.value()) >= 0
+    :within(margin) =>
+      lead.compare(margin.value()) <= 0 and lead.negated().compare(margin.value()) <= 0
+  }
+}
+
+pub fn Relation.margin(self) -> Figure? {
+  match self {
+    :higher_by(margin) | :lower_by(margin) | :within(margin) => margin
+    else => none
+  }
+}
+
+// The lowest run and the highest.
+pub fn extremes(runs: [Figure]) -> (Figure, Figure)? {
+  var low = try runs.first(), high = try runs.first()
+  for run in runs {
+    if run.ticks.compare(low.ticks) < 0 { low = run }
+    if run.ticks.compare(high.ticks) > 0 { high = run }
+  }
+
+  (low, high)
+}
+
+// Whether the answer changes somewhere between the left side's worst showing and its best.
+pub fn Relation.is_close_call(self, left: [Figure], right: [Figure]) -> Bool {
+  (left_low, left_high) = extremes(left) else return false
+  (right_low, right_high) = extremes(right) else return false
+  at_worst = @holds([left_low], [right_high])
+  at_best = @holds([left_high], [right_low])
+
+  // "Within" can fail at both ends and hold between them.
+  if self is :within(_) and not at_worst and not at_best {
+    return Relation.higher.is_close_call(left, right)
+  }
+
+  at_worst != at_best
+}
+
+// Nothing beats itself, and two methods can't each beat the other.
+pub proof fn only_one_side_wins(a: [Figure], b: [Figure]) {
+  claim not Relation.higher.holds(a, a) and not Relation.lower.holds(a, a)
+  claim not (Relation.higher.holds(a, b) and Relation.higher.holds(b, a))
+  claim Relation.higher.holds(a, b) == Relation.lower.holds(b, a)
+}
+
+// A method that never once got above some level can't beat one that never fell below it.
+pub proof fn no_win_without_a_better_run(a: [Figure], b: [Figure], level: Figure) {
+  require every run in a { run.ticks.value() <= level.ticks.value() }
+  require every run in b { run.ticks.value() >= level.ticks.value() }
+  claim not Relation.higher.holds(a, b)
+
+  total_is_bounded(a, level)
+  total_is_bounded(b, level)
+  prove total(a) * b.size <= level.ticks.value() * a.size * b.size
+  prove total(b) * a.size >= level.ticks.value() * b.size * a.size
+}
+
+proof fn total_is_bounded(runs: [Figure], level: Figure) {
+  spec bound = level.ticks.value()
+  claim if runs.all(run => run.ticks.value() <= bound) { total(runs) <= bound * runs.size }
+  claim if runs.all(run => run.ticks.value() >= bound) { total(runs) >= bound * runs.size }
+
+  if runs.size > 0 { total_is_bounded(runs[..runs.size - 1], level) }
+}
