@@ -1,0 +1,76 @@
+import ./conclusion { Status }
+import ./helpers { evidence_of, numbers }
+
+fn beats(left: Int, right: Int) -> Conclusion {
+  comparison = Comparison { left, relation: :higher, right: :experiment(right) }
+  Conclusion { statement: "{left} beats {right}", comparisons: [comparison] }
+}
+
+// Experiments 1 to 3 each have one run of 5, and the conclusions are 1 > 2 and 2 > 3.
+fn ladder() -> Study {
+  var study = Study()
+  for method in ["A", "B", "C"] {
+    study.add_experiment(Label { method }, evidence_of("5.0", "5"))
+  }
+
+  study.save_conclusion(none, beats(1, 2))
+  study.save_conclusion(none, beats(2, 3))
+  study
+}
+
+type Rung = Int where 1 <= it <= 3
+type Digit = Int where 0 <= it <= 9
+type Step = run(Rung, Digit) | judge(Rung, Verdict) | reload
+
+test "any session gives the statuses of a plain model" (steps: List<Step>) {
+  var study = ladder()
+  var totals = [5; 4], counts = [1; 4], settled = [false; 4]
+  for step in steps {
+    match step {
+      :run(id, digit) => {
+        study.add_runs(id, numbers("{digit}"))
+        totals[id] += digit
+        counts[id] += 1
+        settled[id] = false
+      }
+      :judge(id, verdict) => {
+        seen = copy (study.experiments.get(id) else panic("it's in the ladder")).evidence
+        study.judge(id, verdict, seen)
+        settled[id] = verdict is not :needs_runs(_)
+      }
+      :reload => study = json.decode<Study>(json.encode(study))
+    }
+
+    for i, conclusion in study.conclusions.values() {
+      (a, b) = (i + 1, i + 2)
+      wins = totals[a] * counts[b] > totals[b] * counts[a]
+      closed: Status = if wins { :supported } else { :not_supported }
+      expected: Status = if settled[a] and settled[b] { closed } else { :open }
+      expect conclusion.status(study.experiments) == expected
+    }
+  }
+}
+
+test "an experiment can only be removed once no conclusion rests on it" {
+  var study = ladder()
+  expect study.remove_experiment(3) fails Refusal.in_use
+  study.remove_conclusion(5)
+  study.remove_experiment(3)
+  expect study.experiments.keys() == [1, 2]
+  expect study.save_conclusion(none, beats(2, 3)) fails Refusal.gone
+  expect study.save_conclusion(5, beats(2, 1)) fails Refusal.gone
+}
+
+test "a correction doesn't overwrite runs that it hadn't seen" {
+  var study = ladder()
+  study.add_runs(1, numbers("6"))
+  (seen, corrected) = (evidence_of("5.0", "5"), evidence_of("5.00", "5"))
+  expect study.correct_experiment(1, Label { method: "A" }, corrected, seen) fails Refusal.changed
+}
+
+test "a file that isn't a whole study is refused" {
+  saved = json.encode(ladder())
+  expect json.try_decode<Study>(saved) == ladder()
+  expect json.try_decode<Study>(saved.replace(`"left":2`, `"left":9`)) is none
+  expect json.try_decode<Study>(`{}`) is none
+}
