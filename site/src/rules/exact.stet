@@ -46,11 +46,17 @@ pub fn Exact.to_float(self) -> F64 {
   @ticks.divide_to_float(one.mul_int(@parts)) else panic("no figure is too large for a float")
 }
 
-// Rounds to a whole number of the notation's last digit.
-fn Exact.digits(self, notation: Notation) -> Integer {
-  @ticks.div_rounded(notation.last_digit().mul_int(@parts), :half_up)
-    else panic("a power of ten isn't zero")
+pub fn Exact.from_float(number: F64) -> Exact? {
+  one = try Notation { places: 0 }.last_digit().to_float()
+  Exact { ticks: try Integer.from_float((number * one).round()) }
 }
+
+// Rounds to a whole number of units, each of which is `unit` ticks.
+pub fn Exact.in_units(self, unit: Integer, rounding: Round) -> Integer {
+  @ticks.div_rounded(unit.mul_int(@parts), rounding) else panic("a unit isn't zero")
+}
+
+fn Exact.digits(self, notation: Notation) -> Integer { @in_units(notation.last_digit(), :half_up) }
 
 pub fn Exact.written(self, notation: Notation) -> Text {
   rounded = @digits(notation)
@@ -75,6 +81,12 @@ pub fn Exact.written_apart_from(self, landmarks: [Exact], coarsest: Notation) ->
   @written(notation)
 }
 
+// Writes a difference, which is never rounded to zero.
+pub fn Exact.written_with_sign(self, landmarks: [Exact], coarsest: Notation) -> Text {
+  text = @written_apart_from(landmarks + [Exact.zero()], coarsest)
+  if @ticks.sign() > 0 { "+{text}" } else { text }
+}
+
 // A stretch of the number line, with both of its ends.
 pub data Span { low: Exact, high: Exact }
 
@@ -84,4 +96,9 @@ pub fn Span.around(middle: Exact, reach: Exact) -> Span {
 
 pub fn Span.has(self, number: Exact) -> Bool {
   @low.compare(number) <= 0 and number.compare(@high) <= 0
+}
+
+pub fn Span.stretch_to(edit self, number: Exact) {
+  if number.compare(@low) < 0 { @low = number }
+  if number.compare(@high) > 0 { @high = number }
 }
