@@ -1,0 +1,24 @@
+// The study, which is saved in the browser. Every change to it goes through `change`.
+import storage
+import widgets/toasts
+import ./rules/agenda
+import ./rules/example { example_study }
+import ./rules/study { Refusal, Study }
+
+// Weeks of runs are at stake, and `:unsent` is the area that outlasts a browser's crash.
+live saved = storage.slot("study", example_study(), area: :unsent)
+
+pub live current = @saved.value
+pub live entries = agenda.entries(@current)
+pub live queue = agenda.queue(@current)
+pub live standings = agenda.standings(@current)
+
+// If the rules refuse the change, this tells her why and returns false.
+pub fn change(make_change: pure fn(edit Study) fails Refusal) -> ignorable Bool {
+  @saved.change(make_change) catch refusal {
+    toasts.show(refusal.message, kind: :warning)
+    return false
+  }
+
+  true
+}

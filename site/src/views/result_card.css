@@ -1,0 +1,18 @@
+.result { display: grid; grid-template-columns: minmax(0, 1fr); gap: 1rem; padding: clamp(1rem, 2.2vw, 1.6rem) }
+header { display: flex; align-items: start; justify-content: space-between; gap: 1rem }
+
+.versus { display: grid; grid-template-columns: 1fr 1fr; gap: 1rem; margin: 0 }
+.versus > div { display: block; min-width: 0 }
+dd { margin: 0; font-size: 0.87rem; color: var(--muted-foreground); overflow-wrap: anywhere }
+.big { font: 600 clamp(1.45rem, 3.2vw, 2.5rem)/1.35 var(--font-heading); font-variant-numeric: lining-nums }
+.big small { font: 400 0.95rem var(--font-sans); color: var(--muted-foreground) }
+.hers .big { color: var(--run-ink) }
+
+mark {
+  padding: 0 0.1em;
+  border-radius: 0;
+  color: var(--foreground);
+  background: linear-gradient(transparent 50%, var(--paper-wash) 50% 92%, transparent 92%);
+}
+
+.reading { text-align: center; font: italic 1.15rem/1.35 var(--font-heading) }

@@ -1,0 +1,64 @@
+// One result, with all that she needs to judge it.
+import ./badges { StageBadge }
+import ./number_line { NumberLine }
+import ./verdict_buttons { VerdictButtons }
+import ../rules/agenda { Entry }
+import ../rules/experiment { Evidence }
+import ../rules/figure { Printed }
+import ../rules/spread { reading_of, spread_of }
+import ../rules/wording { dotted, title_of }
+
+pub view ResultCard(entry: Entry) {
+  live label = entry.experiment.label
+  live evidence = entry.experiment.evidence
+
+  <article class="card result">
+    <header>
+      <hgroup aria-live="polite">
+        <h1>{title_of(@label)}</h1>
+        <p class="muted">{dotted([@label.metric, @label.source])}</p>
+      </hgroup>
+      <StageBadge stage={entry.experiment.stage()}/>
+    </header>
+    <dl class="versus">
+      <PrintedSide printed={@evidence.printed}/>
+      <RunsSide evidence={@evidence}/>
+    </dl>
+    <NumberLine key={entry.id} evidence={@evidence}/>
+    <p class="reading">{reading_of(@evidence).sentence}</p>
+    <VerdictButtons entry={entry}/>
+  </article>
+}
+
+view PrintedSide(printed: Printed) {
+  live range = printed.figure.rounding_range()
+  live notation = printed.figure.finer_notation()
+
+  <div class="theirs">
+    <dt class="eyebrow">"The paper prints"</dt>
+    <dd class="big"><mark>"{printed}"</mark></dd>
+    <dd>"Rounded from {@range.low.written(@notation)} to {@range.high.written(@notation)}"</dd>
+  </div>
+}
+
+view RunsSide(evidence: Evidence) {
+  live printed = evidence.printed.figure
+
+  <div class="hers">
+    if spread_of(evidence.runs) is some(found) {
+      if found.deviation_text(@printed) is some(deviation) {
+        <dt class="eyebrow">"Your mean of {evidence.runs.size} runs"</dt>
+        <dd class="big">
+          "{found.mean_text(@printed)} " <small>"({found.offset_text(@printed)})"</small>
+        </dd>
+        <dd>"Runs from {found.lowest} to {found.highest}, SD {deviation}"</dd>
+      } else {
+        <dt class="eyebrow">"Your only run"</dt>
+        <dd class="big">"{found.lowest} " <small>"({found.offset_text(@printed)})"</small></dd>
+      }
+    } else {
+      <dt class="eyebrow">"Your runs"</dt>
+      <dd class="big">"None yet"</dd>
+    }
+  </div>
+}
