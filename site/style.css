@@ -36,3 +36,8 @@ h2 { font-size: 1.3rem }
 [data-state=differs], [data-state=not_supported] {
   --tone: var(--destructive); --mark: var(--destructive); --wash: var(--destructive-soft);
 }
+
+/* On the right, toasts would cover the claims that they're about. */
+@media (min-width: 54rem) {
+  .toasts { --toasts-inset: auto auto 1rem 1rem; width: 16.5rem }
+}

@@ -1,6 +1,7 @@
 // Did It Reproduce sets a paper's numbers beside a student's runs, and says which claims survived.
 import site
 import widgets/toasts
+import widgets/tooltips
 import ./views/queue_screen { QueueScreen }
 
 const config = site.Config { base: "./" }
@@ -15,5 +16,6 @@ view Page() {
     </header>
     <QueueScreen/>
     <toasts.ToastList/>
+    <tooltips.Tooltips/>
   </div>
 }

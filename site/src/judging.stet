@@ -3,6 +3,7 @@ import ./navigation
 import ./notebook
 import ./rules/agenda { next_after }
 import ./rules/experiment { RunCount, Verdict }
+import ./rules/wording { title_of, verdict_text }
 
 pub live shown =
   notebook.entries.first_where(it => it.id == navigation.chosen_id) else notebook.queue.first()
@@ -16,7 +17,8 @@ pub fn want_runs(typed: Str) { @runs_wanted = typed }
 pub fn judge(verdict: Verdict) {
   entry = copy (@shown else return)
   next = next_after(notebook.queue, entry.id)
-  if notebook.change(it => it.judge(entry.id, verdict, entry.experiment.evidence)) {
+  done = "{title_of(entry.experiment.label)} {verdict_text(verdict)}."
+  if notebook.change(done, it => it.judge(entry.id, verdict, entry.experiment.evidence)) {
     navigation.turn_to(next)
   }
 }

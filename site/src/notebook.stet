@@ -3,6 +3,7 @@ import storage
 import widgets/toasts
 import ./rules/agenda
 import ./rules/example { example_study }
+import ./rules/reasons { news }
 import ./rules/study { Refusal, Study }
 
 // Weeks of runs are at stake, and `:unsent` is the area that outlasts a browser's crash.
@@ -13,12 +14,15 @@ pub live entries = agenda.entries(@current)
 pub live queue = agenda.queue(@current)
 pub live standings = agenda.standings(@current)
 
-// If the rules refuse the change, this tells her why and returns false.
-pub fn change(make_change: pure fn(edit Study) fails Refusal) -> ignorable Bool {
+// Makes a change, and announces it with `done` and whatever it did to the claims. If the rules
+// refuse it, this tells her why and returns false.
+pub fn change(done: Str, make_change: pure fn(edit Study) fails Refusal) -> ignorable Bool {
+  before = copy @standings
   @saved.change(make_change) catch refusal {
     toasts.show(refusal.message, kind: :warning)
     return false
   }
 
+  toasts.show(([Text(done)] + news(before, @standings)).join(" "))
   true
 }

@@ -54,6 +54,10 @@ pub fn Comparison.holds(self, experiments: Experiments) -> Bool {
   @relation.holds(Side.experiment(@left).runs(experiments), @right.runs(experiments))
 }
 
+pub fn Comparison.is_close_call(self, experiments: Experiments) -> Bool {
+  @relation.is_close_call(Side.experiment(@left).runs(experiments), @right.runs(experiments))
+}
+
 // If this is false, the comparison was probably entered the wrong way round.
 pub fn Comparison.holds_as_printed(self, experiments: Experiments) -> Bool {
   left = Side.experiment(@left).printed(experiments) else return false
@@ -62,6 +66,17 @@ pub fn Comparison.holds_as_printed(self, experiments: Experiments) -> Bool {
 }
 
 pub fn Conclusion.rests_on(self, id: Int) -> Bool { @comparisons.any(it => it.rests_on(id)) }
+
+// The experiments that it rests on, each once, in the order that it mentions them.
+pub fn Conclusion.experiment_ids(self) -> List<Int> {
+  var ids = List<Int>()
+  for comparison in @comparisons {
+    if not ids.has(comparison.left) { ids.push(comparison.left) }
+    if comparison.right is :experiment(id) and not ids.has(id) { ids.push(id) }
+  }
+
+  ids
+}
 
 spec fn is_judged(id: Int, experiments: Experiments) -> Bool {
   experiments.get(id) is some(found) and found.verdict is some(:matches | :differs)

@@ -11,3 +11,11 @@
   color: var(--tone);
   background: var(--wash);
 }
+
+.stamp:not([data-state=open]) { color: var(--card); background: var(--tone); print-color-adjust: exact }
+
+@media screen and (prefers-reduced-motion: no-preference) {
+  .stamp:not([data-state=open]) { animation: stamp 0.35s ease-out }
+}
+
+@keyframes stamp { from { opacity: 0; scale: 1.4; rotate: -6deg } }

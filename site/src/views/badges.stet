@@ -1,5 +1,6 @@
 // Stages and statuses each have a shape as well as a color.
 import icons { Icon }
+import ../rules/conclusion { Status }
 import ../rules/experiment { Stage }
 
 pub view StageIcon(stage: Stage) {
@@ -17,4 +18,15 @@ pub view StageIcon(stage: Stage) {
 
 pub view StageBadge(stage: Stage) {
   <span class="pill" data-state={stage}><StageIcon stage={stage}/>{stage.title}</span>
+}
+
+pub view StatusBadge(status: Status) {
+  <span class="pill stamp" data-state={status}>
+    match status {
+      :supported => <Icon name={icons.check}/>
+      :not_supported => <Icon name={icons.x}/>
+      :open => <Icon name={icons.hourglass}/>
+    }
+    {status.title}
+  </span>
 }

@@ -10,6 +10,7 @@
 }
 
 .middle { grid-area: middle }
+.claims { grid-area: claims }
 .rail { grid-area: rail; max-height: 54rem; overflow-y: auto }
 .rail h2 { margin: 0.9rem 0.6rem 0.2rem }
 .rail h2:first-child { margin-top: 0 }

@@ -1,4 +1,5 @@
 import ./badges { StageIcon }
+import ./claims_panel { ClaimsPanel }
 import ./result_card { ResultCard }
 import ../judging
 import ../notebook
@@ -11,6 +12,7 @@ pub view QueueScreen() {
     <div class="middle">
       if judging.shown is some(entry) { <ResultCard entry={entry}/> } else { <QueueDone/> }
     </div>
+    <aside class="claims" aria-label="All claims"><ClaimsPanel/></aside>
     <aside class="rail" aria-label="All results">
       for stage in Stage.all { <RailGroup stage={stage}/> }
     </aside>

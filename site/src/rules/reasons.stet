@@ -1,0 +1,62 @@
+// Why a conclusion has its status, in words.
+import ./agenda { Standing }
+import ./conclusion { Conclusion, Experiments }
+import ./experiment { Stage }
+
+pub fn reason_for(standing: Standing, experiments: Experiments) -> Text {
+  comparisons = standing.conclusion.comparisons
+  stages = stages_under(standing.conclusion, experiments)
+  if standing.status == :open { return "Waiting for {what_is_missing(stages)}." }
+
+  var reason = outcome_text(comparisons.count(it => not it.holds(experiments)), comparisons.size)
+  close_calls = comparisons.count(it => it.is_close_call(experiments))
+  if close_calls > 0 and comparisons.size == 1 {
+    reason += " It's a close call."
+  } else if close_calls > 0 {
+    reason += " {close_calls.with_noun("is a close call", "are close calls")}."
+  }
+
+  differing = stages.count(it => it == :differs)
+  if differing > 0 {
+    reason += " {differing.with_noun("result differs", "results differ")} from the paper."
+  }
+
+  reason
+}
+
+fn stages_under(conclusion: Conclusion, experiments: Experiments) -> List<Stage> {
+  conclusion.experiment_ids().filter_map(id => experiments.get(id)?.stage())
+}
+
+fn what_is_missing(stages: [Stage]) -> Text {
+  verdicts = stages.count(it => it is :to_judge | :reopened)
+  reruns = stages.count(it => it is :not_run | :needs_runs)
+  var missing = List<Text>()
+  if verdicts > 0 { missing.push(verdicts.with_noun("verdict", "verdicts")) }
+  if reruns > 0 {
+    missing.push("runs of {reruns.with_noun("result", "results")}")
+  }
+
+  missing.join(" and ")
+}
+
+fn outcome_text(failing: Int, all: Int) -> Text {
+  match (failing, all) {
+    (0, 1) => "Its comparison holds in the runs."
+    (0, 2) => "Both comparisons hold in the runs."
+    (0, _) => "All {all} comparisons hold in the runs."
+    (_, 1) => "Its comparison fails in the runs."
+    (1, _) => "1 of {all} comparisons fails in the runs."
+    else => "{failing} of {all} comparisons fail in the runs."
+  }
+}
+
+// A sentence for each conclusion whose status has changed.
+pub fn news(before: [Standing], after: [Standing]) -> List<Text> {
+  changed = after.filter(now => before.any(was => was.id == now.id and was.status != now.status))
+  changed.map(it => match it.status {
+    :supported => "Claim {it.number} is supported."
+    :not_supported => "Claim {it.number} is not supported."
+    :open => "Claim {it.number} is open again."
+  })
+}
