@@ -3,6 +3,7 @@ import ./navigation
 import ./notebook
 import ./rules/agenda { next_after }
 import ./rules/experiment { RunCount, Verdict }
+import ./rules/typed_runs { read_runs }
 import ./rules/wording { title_of, verdict_text }
 
 pub live shown =
@@ -12,7 +13,18 @@ pub live shown =
 pub var runs_wanted = "3"
 pub live request = RunCount.of(@runs_wanted.to_int() else 0).map(count => Verdict.needs_runs(count))
 
+// Runs that she has typed but not added, by their experiment's id.
+var unadded = Map<Int, Text>()
+
+pub live new_runs: Text = if @shown is some(entry) { @unadded.get(entry.id) else "" } else { "" }
+pub live is_adding_runs = not @new_runs.is_blank()
+
 pub fn want_runs(typed: Str) { @runs_wanted = typed }
+
+pub fn allows(verdict: Verdict) -> Bool {
+  entry = @shown else return false
+  not @is_adding_runs and entry.experiment.can_be_given(verdict)
+}
 
 pub fn judge(verdict: Verdict) {
   entry = copy (@shown else return)
@@ -26,4 +38,25 @@ pub fn judge(verdict: Verdict) {
 pub fn skip() {
   entry = @shown else return
   navigation.turn_to(next_after(notebook.queue, entry.id))
+}
+
+pub fn type_runs(text: Str) {
+  id = (@shown else return).id
+  @unadded[id] = text
+
+  // The front of the queue can change, and she has to stay with the result that she's typing for.
+  navigation.turn_to(id)
+}
+
+pub fn add_typed_runs() {
+  id = (@shown else return).id
+  runs = read_runs(@new_runs)
+  done = "Added {runs.size.with_noun("run", "runs")}."
+  if notebook.change(done, it => it.add_runs(id, runs)) { @unadded[id] = "" }
+}
+
+pub fn write_note(note: Str) {
+  id = (@shown else return).id
+  notebook.set_note(id, note)
+  navigation.turn_to(id)
 }

@@ -5,6 +5,7 @@ pub live chosen_id = (router.query("result") else "").to_int()
 
 // Puts this result in front of her, or with none, whichever is first in the queue.
 pub fn turn_to(id: Int?) {
+  if id == @chosen_id { return }
   if id is some(chosen) {
     router.replace("?result={chosen}")
   } else {

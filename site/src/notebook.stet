@@ -1,4 +1,4 @@
-// The study, which is saved in the browser. Every change to it goes through `change`.
+// The study, which is saved in the browser. Other files can only change it by the functions here.
 import storage
 import widgets/toasts
 import ./rules/agenda
@@ -18,11 +18,18 @@ pub live standings = agenda.standings(@current)
 // refuse it, this tells her why and returns false.
 pub fn change(done: Str, make_change: pure fn(edit Study) fails Refusal) -> ignorable Bool {
   before = copy @standings
+  if not save(make_change) { return false }
+  toasts.show(([Text(done)] + news(before, @standings)).join(" "))
+  true
+}
+
+pub fn set_note(id: Int, note: Str) { _ = save(it => it.set_note(id, note)) }
+
+fn save(make_change: pure fn(edit Study) fails Refusal) -> Bool {
   @saved.change(make_change) catch refusal {
     toasts.show(refusal.message, kind: :warning)
     return false
   }
 
-  toasts.show(([Text(done)] + news(before, @standings)).join(" "))
   true
 }

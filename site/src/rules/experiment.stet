@@ -40,6 +40,10 @@ pub fn Experiment.new(take label: Label, take evidence: Evidence) -> Experiment 
 // "Needs more runs" puts off the judgement, so it doesn't settle anything.
 pub fn Experiment.is_settled(self) -> Bool { @verdict is some(:matches | :differs) }
 
+pub fn Experiment.can_be_given(self, verdict: Verdict) -> Bool {
+  verdict is :needs_runs(_) or not @evidence.runs.is_empty()
+}
+
 // `seen` is what was on the screen. Returns false if another tab has changed the evidence since,
 // or if there are no runs for the printed number to match or differ from.
 pub fn Experiment.judge(edit self, verdict: Verdict, seen: Evidence) -> Bool {
@@ -47,8 +51,7 @@ pub fn Experiment.judge(edit self, verdict: Verdict, seen: Evidence) -> Bool {
   claim if result { @verdict == verdict } else { self == old self }
   claim @evidence == old @evidence
 
-  if seen != @evidence { return false }
-  if @evidence.runs.is_empty() and verdict is not :needs_runs(_) { return false }
+  if seen != @evidence or not @can_be_given(verdict) { return false }
   @verdict = verdict
   @withdrawn = none
   true

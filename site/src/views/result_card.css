@@ -1,5 +1,6 @@
-.result { display: grid; grid-template-columns: minmax(0, 1fr); gap: 1rem; padding: clamp(1rem, 2.2vw, 1.6rem) }
+.result { display: grid; grid-template-columns: minmax(0, 1fr); gap: 0.85rem; padding: clamp(1rem, 2.2vw, 1.6rem) }
 header { display: flex; align-items: start; justify-content: space-between; gap: 1rem }
+hgroup { display: flex; flex-flow: row wrap; align-items: baseline; gap: 0 0.8rem }
 
 .versus { display: grid; grid-template-columns: 1fr 1fr; gap: 1rem; margin: 0 }
 .versus > div { display: block; min-width: 0 }
@@ -16,3 +17,5 @@ mark {
 }
 
 .reading { text-align: center; font: italic 1.15rem/1.35 var(--font-heading) }
+.withdrawn { padding: 0.4rem 0.8rem; border-radius: var(--radius); font-size: 0.92rem; background: var(--selected) }
+textarea { min-height: 2.4rem; font-size: 0.92rem }

@@ -1,12 +1,14 @@
 // One result, with all that she needs to judge it.
 import ./badges { StageBadge }
 import ./number_line { NumberLine }
+import ./runs_form { RunsForm }
 import ./verdict_buttons { VerdictButtons }
+import ../judging
 import ../rules/agenda { Entry }
 import ../rules/experiment { Evidence }
 import ../rules/figure { Printed }
 import ../rules/spread { reading_of, spread_of }
-import ../rules/wording { dotted, title_of }
+import ../rules/wording { dotted, title_of, verdict_text }
 
 pub view ResultCard(entry: Entry) {
   live label = entry.experiment.label
@@ -20,13 +22,28 @@ pub view ResultCard(entry: Entry) {
       </hgroup>
       <StageBadge stage={entry.experiment.stage()}/>
     </header>
+    if entry.experiment.withdrawn is some(earlier) {
+      <p class="withdrawn">
+        "You said “{verdict_text(earlier.verdict)}” on {earlier.run_count.with_noun("run", "runs")}. "
+        "The numbers have changed since, so judge it again."
+      </p>
+    }
     <dl class="versus">
       <PrintedSide printed={@evidence.printed}/>
       <RunsSide evidence={@evidence}/>
     </dl>
     <NumberLine key={entry.id} evidence={@evidence}/>
     <p class="reading">{reading_of(@evidence).sentence}</p>
+    <RunsForm key={entry.id} entry={entry}/>
     <VerdictButtons entry={entry}/>
+    <textarea
+      key={entry.id}
+      rows="1"
+      aria-label="Note for the report"
+      placeholder="A note for the report: seeds, hardware, what the paper left out…"
+      value={entry.experiment.note}
+      on.input={judging.write_note(value)}
+    ></textarea>
   </article>
 }
 

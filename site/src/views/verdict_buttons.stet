@@ -5,11 +5,9 @@ import ../rules/agenda { Entry, next_after }
 import ../rules/experiment { Stage, Verdict }
 
 pub view VerdictButtons(entry: Entry) {
-  live has_runs = not entry.experiment.evidence.runs.is_empty()
-
   <div class="verdicts" role="group" aria-label="Your verdict">
-    <Choice entry={entry} stage={:matches} verdict={if @has_runs { :matches } else { none }}/>
-    <Choice entry={entry} stage={:differs} verdict={if @has_runs { :differs } else { none }}/>
+    <Choice entry={entry} stage={:matches} verdict={:matches}/>
+    <Choice entry={entry} stage={:differs} verdict={:differs}/>
     <Choice entry={entry} stage={:needs_runs} verdict={judging.request}/>
     if next_after(notebook.queue, entry.id) is not none {
       <button class="link skip" on.click={judging.skip()}>
@@ -29,13 +27,12 @@ pub view VerdictButtons(entry: Entry) {
   </div>
 }
 
-// The button is disabled while its `verdict` is none.
 view Choice(entry: Entry, stage: Stage, verdict: Verdict?) {
   <button
     class="choice"
     data-state={stage}
     aria-pressed={entry.experiment.stage() == stage}
-    disabled={verdict is none}
+    disabled={not (verdict is some(given) and judging.allows(given))}
     on.click={
       // The second half of a double click would land on the next result, which she hasn't seen.
       if event.click_count <= 1 { judging.judge(verdict else return) }

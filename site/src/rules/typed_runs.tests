@@ -1,0 +1,12 @@
+test "runs are read from a list in any usual form, with their digits" {
+  text =
+    each("1.50 2.0 -3.0e2", "[1.50, 2.0, -3.0e2]", "1.50,2.0,-3.0e2", "1.50\r\n2.0;\t-3.0e2 ,\n")
+  expect write_runs(read_runs(text)) == "1.50, 2.0, -3.0e2"
+}
+
+test "a comma that could be part of a number is refused" {
+  expect read_runs(each("76,3", "100,200", "1,234.5", "76,3 76,4")) fails Mistake { .. }
+}
+
+expect read_runs(" ").is_empty()
+expect read_runs("1 nan 2") fails Mistake { message: "“nan” isn't a number." }

@@ -1,0 +1,34 @@
+// A result's runs, and the field that adds more.
+import ../judging
+import ../rules/agenda { Entry }
+
+pub view RunsForm(entry: Entry) {
+  var problem: Text? = none
+
+  <form on.submit={judging.add_typed_runs() catch mistake { @problem = mistake.message }}>
+    <ul class="runs" aria-label="Your runs">
+      for i, run in entry.experiment.evidence.runs key i { <li>"{run}"</li> }
+    </ul>
+    <div class="adding">
+      <input
+        id="new-runs"
+        aria-label="New runs"
+        placeholder="Type or paste runs"
+        autocomplete="off"
+        value={judging.new_runs}
+        on.input={
+          @problem = none
+          judging.type_runs(value)
+        }
+      />
+      <button class.primary={judging.is_adding_runs} disabled={not judging.is_adding_runs}>
+        "Add runs"
+      </button>
+    </div>
+    if @problem is some(message) {
+      <small class="danger" role="alert">{message}</small>
+    } else if judging.is_adding_runs {
+      <small class="muted">"Add these runs, or clear them, before you give a verdict."</small>
+    }
+  </form>
+}

@@ -1,0 +1,59 @@
+import test_tabs { css, open_tab, role, wait }
+import ../page_helpers { add_runs, heading, statuses }
+
+with test_tabs
+
+test "adding runs reopens the verdict and every claim that rests on it, and no other" {
+  tab = open_tab("/")
+  tab.click("Matches")
+  tab.click("Differs")
+  tab.click("Tern on Reviews (accuracy)")
+  add_runs(tab, "89.0 88.90")
+  expect statuses(tab)[..3] == ["Open", "Open", "Not supported"]
+  expect tab.has_text(css(".toasts"), "Claim 1 is open again. Claim 2 is open again.")
+  expect tab.has_text(css(".withdrawn"), "You said “matches” on 5 runs.")
+  expect tab.texts(css(".runs li"))[4..] == ["91.46", "89.0", "88.90"]
+  expect tab.texts(css(".hers .big")) == ["90.700 (-0.700)"]
+
+  // 90.7 still beats full tuning's 90.12, but no longer passes 91.
+  tab.click("Matches")
+  expect statuses(tab)[..2] == ["Supported", "Not supported"]
+  expect tab.texts(css(".tile .reason"))[0].contains("1 is a close call.")
+}
+
+test "a list with a mistake adds nothing, and stays to be mended" {
+  tab = open_tab("/")
+  add_runs(tab, "84.5 8a.6")
+  expect tab.has_text(role(:alert), "“8a.6” isn't a number.")
+  expect tab.count(css(".runs li")) == 5 and tab.value("New runs") == "84.5 8a.6"
+}
+
+test "runs that are typed but not added hold up the verdict, and stay with their result" {
+  tab = open_tab("/")
+  tab.type("New runs", "84.5")
+  expect tab.is_disabled("Matches") and tab.is_disabled("Needs more runs")
+  tab.click("Skip for now")
+  expect tab.value("New runs") == "" and not tab.is_disabled("Matches")
+  tab.click("Tern on Tickets (accuracy)")
+  expect tab.value("New runs") == "84.5"
+}
+
+test "runs added in one tab reopen the claim in another, and both tabs' work is kept" {
+  (first, second) = (open_tab("/"), open_tab("/?result=1"))
+  first.click("Matches")
+  add_runs(second, "91.4")
+  first.click("Differs")
+  wait(1s)
+  expect statuses(first)[..3] == ["Open", "Open", "Not supported"]
+  expect statuses(second) == statuses(first)
+}
+
+test "a note is saved with its result, and leaves the verdict alone" {
+  tab = open_tab("/?result=1")
+  tab.type("Note for the report", "Seeds 1 to 5")
+  tab.reload()
+  expect heading(tab) == "Tern on Reviews" and statuses(tab)[1] == "Supported"
+  expect tab.value("Note for the report") == "Seeds 1 to 5"
+  tab.click("Back to the queue")
+  expect tab.value("Note for the report") == ""
+}
