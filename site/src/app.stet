@@ -2,18 +2,15 @@
 import site
 import widgets/toasts
 import widgets/tooltips
+import ./commands
 import ./views/queue_screen { QueueScreen }
+import ./views/top_bar { TopBar }
 
 const config = site.Config { base: "./" }
 
 view Page() {
-  <div class="shell">
-    <header>
-      <a class="brand" href="?screen=queue">
-        <img src="icon.svg" alt="" width="26" height="26"/>
-        "Did It Reproduce"
-      </a>
-    </header>
+  <div class="shell" on.keydown={commands.press(event)}>
+    <TopBar/>
     <QueueScreen/>
     <toasts.ToastList/>
     <tooltips.Tooltips/>

@@ -27,6 +27,7 @@ pub fn allows(verdict: Verdict) -> Bool {
 }
 
 pub fn judge(verdict: Verdict) {
+  if not allows(verdict) { return }
   entry = copy (@shown else return)
   next = next_after(notebook.queue, entry.id)
   done = "{title_of(entry.experiment.label)} {verdict_text(verdict)}."

@@ -1,35 +1,84 @@
 // The study, which is saved in the browser. Other files can only change it by the functions here.
 import storage
+import extra/undo
 import widgets/toasts
+import ./navigation
 import ./rules/agenda
 import ./rules/example { example_study }
 import ./rules/reasons { news }
 import ./rules/study { Refusal, Study }
 
-// Weeks of runs are at stake, and `:unsent` is the area that outlasts a browser's crash.
-live saved = storage.slot("study", example_study(), area: :unsent)
+var history = undo.History<Study>.new(max_steps: 100)
+
+// The experiment whose note was the last thing to change. Typing a note is one step to undo.
+var noted_id: Int? = none
+
+// Weeks of runs are at stake, and `:unsent` is the area that outlasts a browser's crash. Undo would
+// erase another tab's work, so that ends the history.
+live saved =
+  storage.slot("study", example_study(), area: :unsent, on.outside_change: forget_history())
 
 pub live current = @saved.value
 pub live entries = agenda.entries(@current)
 pub live queue = agenda.queue(@current)
 pub live standings = agenda.standings(@current)
+pub live can_undo = @history.can_undo()
+pub live can_redo = @history.can_redo()
 
 // Makes a change, and announces it with `done` and whatever it did to the claims. If the rules
 // refuse it, this tells her why and returns false.
 pub fn change(done: Str, make_change: pure fn(edit Study) fails Refusal) -> ignorable Bool {
-  before = copy @standings
-  if not save(make_change) { return false }
-  toasts.show(([Text(done)] + news(before, @standings)).join(" "))
+  before = save(make_change) else return false
+  announce(done, before)
+  if before != @current { @history.record(before) }
+  @noted_id = none
   true
 }
 
-pub fn set_note(id: Int, note: Str) { _ = save(it => it.set_note(id, note)) }
+pub fn set_note(id: Int, note: Str) {
+  before = save(it => it.set_note(id, note)) else return
+  if @noted_id != id { @history.record(before) }
+  @noted_id = id
+}
 
-fn save(make_change: pure fn(edit Study) fails Refusal) -> Bool {
-  @saved.change(make_change) catch refusal {
-    toasts.show(refusal.message, kind: :warning)
-    return false
+pub fn step_back() {
+  var restored = copy @current
+  if @history.undo(edit restored) { restore(restored, "Undone.") }
+}
+
+pub fn step_forward() {
+  var restored = copy @current
+  if @history.redo(edit restored) { restore(restored, "Redone.") }
+}
+
+// This also turns to the result that changed, so that she sees what happened.
+fn restore(restored: Study, done: Str) {
+  before = copy @current
+  @saved.set(restored)
+  @noted_id = none
+  announce(done, before)
+  if @entries.first_where(it => before.experiments.get(it.id) != it.experiment) is some(changed) {
+    navigation.turn_to(changed.id)
   }
+}
 
-  true
+// Returns the study as it was, or none if the change was refused.
+fn save(make_change: pure fn(edit Study) fails Refusal) -> Study? {
+  @saved.change(newest => {
+    before = copy newest
+    make_change(edit newest)
+    before
+  }) catch refusal {
+    toasts.show(refusal.message, kind: :warning)
+    return none
+  }
+}
+
+fn announce(done: Str, before: Study) {
+  toasts.show(([Text(done)] + news(agenda.standings(before), @standings)).join(" "))
+}
+
+fn forget_history() {
+  @history.clear()
+  @noted_id = none
 }

@@ -6,9 +6,9 @@ import ../rules/experiment { Stage, Verdict }
 
 pub view VerdictButtons(entry: Entry) {
   <div class="verdicts" role="group" aria-label="Your verdict">
-    <Choice entry={entry} stage={:matches} verdict={:matches}/>
-    <Choice entry={entry} stage={:differs} verdict={:differs}/>
-    <Choice entry={entry} stage={:needs_runs} verdict={judging.request}/>
+    <Choice entry={entry} stage={:matches} letter="M" verdict={:matches}/>
+    <Choice entry={entry} stage={:differs} letter="D" verdict={:differs}/>
+    <Choice entry={entry} stage={:needs_runs} letter="N" verdict={judging.request}/>
     if next_after(notebook.queue, entry.id) is not none {
       <button class="link skip" on.click={judging.skip()}>
         if entry.experiment.verdict is none { "Skip for now" } else { "Back to the queue" }
@@ -27,10 +27,11 @@ pub view VerdictButtons(entry: Entry) {
   </div>
 }
 
-view Choice(entry: Entry, stage: Stage, verdict: Verdict?) {
+view Choice(entry: Entry, stage: Stage, letter: Literal, verdict: Verdict?) {
   <button
     class="choice"
     data-state={stage}
+    aria-keyshortcuts={letter}
     aria-pressed={entry.experiment.stage() == stage}
     disabled={not (verdict is some(given) and judging.allows(given))}
     on.click={
@@ -40,5 +41,6 @@ view Choice(entry: Entry, stage: Stage, verdict: Verdict?) {
   >
     <StageIcon stage={stage}/>
     {stage.title}
+    <kbd class="wide-only" aria-hidden="true">{letter}</kbd>
   </button>
 }

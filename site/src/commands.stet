@@ -1,0 +1,33 @@
+// The keyboard shortcuts.
+import widgets/shortcuts { Command }
+import ./judging
+import ./notebook
+
+pub type Action = matches | differs | needs_runs | skip | add_runs | undo | redo
+
+pub const all: List<Command<Action>> = [
+  Command { id: :matches, label: "Matches", keys: "m" },
+  Command { id: :differs, label: "Differs", keys: "d" },
+  Command { id: :needs_runs, label: "Needs more runs", keys: "n" },
+  Command { id: :skip, label: "Skip for now", keys: "s" },
+  Command { id: :add_runs, label: "Add runs", keys: "a" },
+  Command { id: :undo, label: "Undo", keys: "mod+z" },
+  Command { id: :redo, label: "Redo", keys: "mod+shift+z" },
+]
+
+var listener = shortcuts.Listener()
+
+pub fn press(key: KeyEvent) {
+  // A key that's held down would judge the whole queue unseen.
+  if key.repeat { return }
+  chosen = @listener.press(key, all) else return
+  match chosen {
+    :matches => judging.judge(:matches)
+    :differs => judging.judge(:differs)
+    :needs_runs => judging.judge(judging.request else return)
+    :skip => judging.skip()
+    :add_runs => Window.focus("new-runs")
+    :undo => notebook.step_back()
+    :redo => notebook.step_forward()
+  }
+}

@@ -1,0 +1,26 @@
+import test_tabs { css, open_tab }
+import ./page_helpers { heading }
+
+with test_tabs
+
+test "the queue can be worked from the keyboard" {
+  tab = open_tab("/")
+  for key in ["m", "s", "n", "s", "d"] { tab.press(key) }
+  expect tab.is_visible("Tern on Tickets (accuracy): Matches")
+  expect tab.is_visible("Full tuning on one CPU (latency in ms): Needs more runs")
+  expect tab.is_visible("Ungated Tern on Patents (accuracy): Differs")
+
+  // The one that's left has no runs to match.
+  tab.press("m")
+  expect heading(tab) == "Tern on 10% of Reviews"
+  tab.press("a")
+  expect tab.is_focused("New runs") and tab.value("New runs") == ""
+}
+
+test "a key gives no verdict from a note, or while runs are waiting to be added" {
+  tab = open_tab("/")
+  tab.press_in("Note for the report", "m")
+  tab.type("New runs", "84")
+  tab.press_in("Skip for now", "m")
+  expect heading(tab) == "Tern on Tickets" and tab.texts(css(".result .pill")) == ["To judge"]
+}

@@ -1,0 +1,31 @@
+import icons { Icon }
+import ../notebook
+
+pub view TopBar() {
+  <header>
+    <a class="brand" href="?screen=queue">
+      <img src="icon.svg" alt="" width="26" height="26"/>
+      "Did It Reproduce"
+    </a>
+    <div class="row tools">
+      <button
+        class="ghost icon"
+        aria-label="Undo"
+        data-tip="Undo"
+        disabled={not notebook.can_undo}
+        on.click={notebook.step_back()}
+      >
+        <Icon name={icons.undo_2}/>
+      </button>
+      <button
+        class="ghost icon"
+        aria-label="Redo"
+        data-tip="Redo"
+        disabled={not notebook.can_redo}
+        on.click={notebook.step_forward()}
+      >
+        <Icon name={icons.redo_2}/>
+      </button>
+    </div>
+  </header>
+}
