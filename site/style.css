@@ -24,6 +24,16 @@ h2 { font-size: 1.3rem }
   color: var(--muted-foreground);
 }
 
+mark {
+  padding: 0 0.1em;
+  border-radius: 0;
+  color: var(--foreground);
+  background: linear-gradient(transparent 50%, var(--paper-wash) 50% 92%, transparent 92%);
+}
+
+.measured { color: var(--run-ink); font-weight: 600 }
+.fields { display: grid; grid-template-columns: repeat(auto-fit, minmax(10rem, 1fr)); align-items: start; gap: 0.8rem }
+
 /* A result's stage or a claim's status sets the colors of whatever shows it. */
 [data-state] { --tone: var(--muted-foreground); --mark: var(--input); --wash: var(--secondary) }
 [data-state=reopened] { --tone: var(--primary-text); --mark: var(--run-ink); --wash: var(--selected) }

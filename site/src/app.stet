@@ -3,15 +3,23 @@ import site
 import widgets/toasts
 import widgets/tooltips
 import ./commands
+import ./navigation
 import ./views/queue_screen { QueueScreen }
+import ./views/result_dialog { ResultDialog }
+import ./views/results_screen { ResultsScreen }
 import ./views/top_bar { TopBar }
 
 const config = site.Config { base: "./" }
 
 view Page() {
   <div class="shell" on.keydown={commands.press(event)}>
+    <title>"{navigation.screen.title} · Did It Reproduce"</title>
     <TopBar/>
-    <QueueScreen/>
+    match navigation.screen {
+      :queue => <QueueScreen/>
+      :results => <ResultsScreen/>
+    }
+    <ResultDialog/>
     <toasts.ToastList/>
     <tooltips.Tooltips/>
   </div>

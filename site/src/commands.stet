@@ -1,16 +1,20 @@
 // The keyboard shortcuts.
 import widgets/shortcuts { Command }
 import ./judging
+import ./navigation
 import ./notebook
 
-pub type Action = matches | differs | needs_runs | skip | add_runs | undo | redo
+type Action = matches | differs | needs_runs | skip | add_runs | undo | redo
 
-pub const all: List<Command<Action>> = [
+const at_the_queue: List<Command<Action>> = [
   Command { id: :matches, label: "Matches", keys: "m" },
   Command { id: :differs, label: "Differs", keys: "d" },
   Command { id: :needs_runs, label: "Needs more runs", keys: "n" },
   Command { id: :skip, label: "Skip for now", keys: "s" },
   Command { id: :add_runs, label: "Add runs", keys: "a" },
+]
+
+const anywhere: List<Command<Action>> = [
   Command { id: :undo, label: "Undo", keys: "mod+z" },
   Command { id: :redo, label: "Redo", keys: "mod+shift+z" },
 ]
@@ -20,7 +24,8 @@ var listener = shortcuts.Listener()
 pub fn press(key: KeyEvent) {
   // A key that's held down would judge the whole queue unseen.
   if key.repeat { return }
-  chosen = @listener.press(key, all) else return
+  available = if navigation.screen == :queue { at_the_queue + anywhere } else { anywhere }
+  chosen = @listener.press(key, available) else return
   match chosen {
     :matches => judging.judge(:matches)
     :differs => judging.judge(:differs)

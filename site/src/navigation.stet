@@ -1,14 +1,19 @@
 // Where she is on the page. That's kept in the address, so that Back and a reload both work.
 import router
 
+pub table Screen | title: Str {
+  queue          | "Queue"
+  results        | "Results"
+}
+
+pub live screen = Screen.from_name(router.query("screen") else "") else :queue
 pub live chosen_id = (router.query("result") else "").to_int()
 
-// Puts this result in front of her, or with none, whichever is first in the queue.
+// If she's at the queue, this puts a result in front of her. With none, that's whichever is first.
 pub fn turn_to(id: Int?) {
-  if id == @chosen_id { return }
-  if id is some(chosen) {
-    router.replace("?result={chosen}")
-  } else {
-    router.replace("?screen=queue")
+  if @screen != :queue or id == @chosen_id { return }
+  match id {
+    some(chosen) => router.replace("?result={chosen}")
+    none => router.replace("?screen=queue")
   }
 }

@@ -9,3 +9,9 @@ pub fn add_runs(tab: BrowserTab, runs: Str) {
   tab.type("New runs", runs)
   tab.click("Add runs")
 }
+
+// The cells of a row in the table of results, counting from 1, without those that are blank.
+pub fn result_row(tab: BrowserTab, number: Int) -> Text {
+  cells = tab.texts(css("tbody tr:nth-child({number}) > *"))
+  cells.filter(cell => not cell.is_blank()).join(" | ")
+}

@@ -9,6 +9,12 @@ pub type Verdict = matches | differs | needs_runs(RunCount)
 // What was measured. `source` is where the paper prints it, such as "Table 2".
 pub data Label { method: Text, dataset: Text = "", metric: Text = "", source: Text = "" }
 
+pub fn Label.is_same_as(self, other: Label) -> Bool {
+  @method.equals_no_case_ascii(other.method)
+    and @dataset.equals_no_case_ascii(other.dataset)
+    and @metric.equals_no_case_ascii(other.metric)
+}
+
 // All that a verdict is about.
 pub data Evidence { printed: Printed, runs: List<Figure> = [] }
 

@@ -9,6 +9,7 @@ pub data Paper { title: Text = "", citation: Text = "", rerun_by: Text = "" }
 pub table Refusal | message: Str {
   gone            | "That has been deleted in another tab."
   changed         | "That result has been changed in another tab. Look at it again."
+  duplicate       | "There's already a result with that method, dataset and metric."
   in_use          | "A claim rests on this result. Take it out of that claim first."
 }
 
@@ -40,9 +41,20 @@ fn has_both_sides(comparison: Comparison, experiments: Experiments) -> Bool {
 
 pub fn Study.new() -> Study { Study { next_id: 1 } }
 
-pub fn Study.add_experiment(edit self, label: Label, evidence: Evidence) -> ignorable Int {
-  claim @experiments.get(result) is some(added) and added.evidence == evidence
+pub fn Study.id_of(self, label: Label) -> Int? {
+  for id, experiment in @experiments {
+    if experiment.label.is_same_as(label) { return id }
+  }
 
+  none
+}
+
+pub fn Study.add_experiment(edit self, label: Label, evidence: Evidence) -> ignorable Int {
+  claim if succeeds {
+    @experiments.get(result) is some(added) and added.evidence == evidence
+  }
+
+  if @id_of(label) is not none { fail Refusal.duplicate }
   id = @next_id
   @next_id += 1
   @experiments[id] = Experiment(label, evidence)
@@ -93,6 +105,7 @@ pub fn Study.correct_experiment(
   evidence: Evidence,
   seen: Evidence,
 ) {
+  if @id_of(label) is some(other) and other != id { fail Refusal.duplicate }
   edit experiment = @experiments.get(id) else fail Refusal.gone
   if experiment.evidence != seen { fail Refusal.changed }
   experiment.label = label

@@ -1,6 +1,6 @@
 .result { display: grid; grid-template-columns: minmax(0, 1fr); gap: 0.85rem; padding: clamp(1rem, 2.2vw, 1.6rem) }
-header { display: flex; align-items: start; justify-content: space-between; gap: 1rem }
-hgroup { display: flex; flex-flow: row wrap; align-items: baseline; gap: 0 0.8rem }
+header { display: flex; align-items: center; gap: 0.4rem }
+hgroup { display: flex; flex: 1; flex-flow: row wrap; align-items: baseline; gap: 0 0.8rem }
 
 .versus { display: grid; grid-template-columns: 1fr 1fr; gap: 1rem; margin: 0 }
 .versus > div { display: block; min-width: 0 }
@@ -8,13 +8,6 @@ dd { margin: 0; font-size: 0.87rem; color: var(--muted-foreground); overflow-wra
 .big { font: 600 clamp(1.45rem, 3.2vw, 2.5rem)/1.35 var(--font-heading); font-variant-numeric: lining-nums }
 .big small { font: 400 0.95rem var(--font-sans); color: var(--muted-foreground) }
 .hers .big { color: var(--run-ink) }
-
-mark {
-  padding: 0 0.1em;
-  border-radius: 0;
-  color: var(--foreground);
-  background: linear-gradient(transparent 50%, var(--paper-wash) 50% 92%, transparent 92%);
-}
 
 .reading { text-align: center; font: italic 1.15rem/1.35 var(--font-heading) }
 .withdrawn { padding: 0.4rem 0.8rem; border-radius: var(--radius); font-size: 0.92rem; background: var(--selected) }

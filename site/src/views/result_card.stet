@@ -1,6 +1,8 @@
 // One result, with all that she needs to judge it.
+import icons { Icon }
 import ./badges { StageBadge }
 import ./number_line { NumberLine }
+import ./result_dialog
 import ./runs_form { RunsForm }
 import ./verdict_buttons { VerdictButtons }
 import ../judging
@@ -21,6 +23,14 @@ pub view ResultCard(entry: Entry) {
         <p class="muted">{dotted([@label.metric, @label.source])}</p>
       </hgroup>
       <StageBadge stage={entry.experiment.stage()}/>
+      <button
+        class="ghost icon small"
+        aria-label="Edit this result"
+        data-tip="Edit this result"
+        on.click={result_dialog.open(entry.id)}
+      >
+        <Icon name={icons.pencil}/>
+      </button>
     </header>
     if entry.experiment.withdrawn is some(earlier) {
       <p class="withdrawn">

@@ -1,4 +1,5 @@
 import icons { Icon }
+import ../navigation { Screen }
 import ../notebook
 
 pub view TopBar() {
@@ -7,6 +8,9 @@ pub view TopBar() {
       <img src="icon.svg" alt="" width="26" height="26"/>
       "Did It Reproduce"
     </a>
+    <nav>
+      for screen in Screen.all { <ScreenLink screen={screen}/> }
+    </nav>
     <div class="row tools">
       <button
         class="ghost icon"
@@ -28,4 +32,14 @@ pub view TopBar() {
       </button>
     </div>
   </header>
+}
+
+view ScreenLink(screen: Screen) {
+  <a href="?screen={screen.name}" aria-current={if navigation.screen == screen { "page" }}>
+    match screen {
+      :queue => <Icon name={icons.scale}/>
+      :results => <Icon name={icons.table_2}/>
+    }
+    {screen.title}
+  </a>
 }
