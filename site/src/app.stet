@@ -4,6 +4,7 @@ import widgets/toasts
 import widgets/tooltips
 import ./commands
 import ./navigation
+import ./views/claims_screen { ClaimsScreen }
 import ./views/queue_screen { QueueScreen }
 import ./views/result_dialog { ResultDialog }
 import ./views/results_screen { ResultsScreen }
@@ -18,6 +19,7 @@ view Page() {
     match navigation.screen {
       :queue => <QueueScreen/>
       :results => <ResultsScreen/>
+      :claims => <ClaimsScreen/>
     }
     <ResultDialog/>
     <toasts.ToastList/>

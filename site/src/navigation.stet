@@ -4,6 +4,7 @@ import router
 pub table Screen | title: Str {
   queue          | "Queue"
   results        | "Results"
+  claims         | "Claims"
 }
 
 pub live screen = Screen.from_name(router.query("screen") else "") else :queue

@@ -23,7 +23,7 @@ table Row      | method: Str    | dataset: Str     | printed: Str | runs: Str   
   full_tickets | "Full tuning"  | "Tickets"        | "83.2 ± 0.4" | "83.05 83.61 82.88 83.34 83.17" | :matches
   tern_patents | "Tern"         | "Patents"        | "78.0"       | "77.12 77.48 76.95 77.31 77.24" | :differs
   full_patents | "Full tuning"  | "Patents"        | "76.5"       | "76.41 76.72 76.30 76.58 76.49" | :matches
-  no_gate      | "Ungated Tern" | "Patents"        | "75.9"       | "77.05 76.61 77.32 76.88"       | none
+  no_gate      | "Ungated Tern" | "Patents"        | "75.9"       | "77.05 76.61 77.32 76.86"       | none
   little_data  | "Tern"         | "10% of Reviews" | "88.20"      | ""                              | none
   tern_latency | "Tern"         | "one CPU"        | "12"         | "12.4 14.9"                     | :needs_runs(3)
   full_latency | "Full tuning"  | "one CPU"        | "12"         | "11.8 12.1 12.3"                | none

@@ -39,6 +39,7 @@ view ScreenLink(screen: Screen) {
     match screen {
       :queue => <Icon name={icons.scale}/>
       :results => <Icon name={icons.table_2}/>
+      :claims => <Icon name={icons.network}/>
     }
     {screen.title}
   </a>

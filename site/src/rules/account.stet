@@ -1,0 +1,103 @@
+// One comparison in words and numbers, as the claims' screen and the report both give it.
+import ./conclusion { Comparison, Experiments, Side }
+import ./exact { Exact }
+import ./figure { Figure }
+import ./relation { Relation, lead_between }
+import ./spread { spread_of }
+import ./wording { name_of }
+
+// "So far" means that the runs are in, and a verdict isn't.
+pub table Outcome | title: Str {
+  holds           | "Holds"
+  does_not_hold   | "Fails"
+  holds_so_far    | "Holds so far"
+  fails_so_far    | "Fails so far"
+  no_runs         | "No runs yet"
+}
+
+pub data Account {
+  left: Text,
+  verb: Text,
+  right: Text,
+  printed: Text,
+  measured: Text,
+  outcome: Outcome,
+  cautions: List<Text>,
+}
+
+pub fn account_of(comparison: Comparison, experiments: Experiments) -> Account {
+  left = operand(:experiment(comparison.left), experiments)
+  right = operand(comparison.right, experiments)
+  lead = lead_text(comparison.relation, left, right)
+  Account {
+    left: left.name,
+    verb: verb_for(comparison.relation),
+    right: right.name,
+    printed: "{left.printed} vs {right.printed}",
+    measured: "{left.mean} vs {right.mean}{lead}",
+    outcome: outcome_of(comparison, experiments),
+    cautions: cautions_for(comparison, experiments),
+  }
+}
+
+data Operand { name: Text, printed: Figure, runs: List<Figure>, mean: Text }
+
+fn operand(side: Side, experiments: Experiments) -> Operand {
+  match side {
+    :number(figure) => Operand {
+      name: "{figure}",
+      printed: figure,
+      runs: [figure],
+      mean: "{figure}",
+    }
+    :experiment(id) => {
+      experiment = experiments.get(id) else panic("a study has all that its conclusions rest on")
+      (printed, runs) = (experiment.evidence.printed.figure, experiment.evidence.runs)
+      mean = spread_of(runs)?.mean_text(printed) else "not run"
+      Operand { name: name_of(experiment.label), printed, runs, mean }
+    }
+  }
+}
+
+fn verb_for(relation: Relation) -> Text {
+  match relation {
+    :higher => "is higher than"
+    :lower => "is lower than"
+    :at_least => "is at least"
+    :at_most => "is at most"
+    :higher_by(margin) => "is at least {margin} higher than"
+    :lower_by(margin) => "is at least {margin} lower than"
+    :within(margin) => "is within {margin} of"
+  }
+}
+
+// The difference between the means, with enough digits to show which side of a margin it's on.
+fn lead_text(relation: Relation, left: Operand, right: Operand) -> Text {
+  lead = lead_between(left.runs, right.runs) else return ""
+  margin = relation.margin()?.value() else Exact.zero()
+  " ({lead.written_with_sign([margin, margin.negated()], left.printed.finer_notation())})"
+}
+
+fn outcome_of(comparison: Comparison, experiments: Experiments) -> Outcome {
+  sides = [Side.experiment(comparison.left), comparison.right]
+  if sides.any(side => side.runs(experiments).is_empty()) { return :no_runs }
+  match (comparison.is_settled(experiments), comparison.holds(experiments)) {
+    (true, true) => :holds
+    (true, false) => :does_not_hold
+    (false, true) => :holds_so_far
+    (false, false) => :fails_so_far
+  }
+}
+
+fn cautions_for(comparison: Comparison, experiments: Experiments) -> List<Text> {
+  var cautions = List<Text>()
+  if comparison.is_close_call(experiments) {
+    cautions.push("A close call: within the runs' spread, it could go either way.")
+  }
+
+  if not comparison.holds_as_printed(experiments) {
+    cautions.push("It doesn't hold in the paper's own numbers.")
+  }
+
+  cautions
+}

@@ -1,0 +1,60 @@
+// A claim with its status and each of its comparisons.
+import icons { Icon }
+import ./badges { StageIcon, StatusBadge }
+import ../notebook
+import ../rules/account { account_of }
+import ../rules/agenda { Standing }
+import ../rules/conclusion { Comparison, Side }
+import ../rules/reasons { reason_for }
+
+// Any children go at the end of the heading.
+pub view ClaimSection(standing: Standing, children: view(), ...article) {
+  <article ...>
+    <header>
+      <div>
+        <p class="eyebrow">"Claim {standing.number}"</p>
+        <h3>{standing.conclusion.statement}</h3>
+        <p class="muted reason">{reason_for(standing, notebook.current.experiments)}</p>
+      </div>
+      <StatusBadge status={standing.status}/>
+      children()
+    </header>
+    <ul>
+      for i, comparison in standing.conclusion.comparisons key i {
+        <ComparisonLine comparison={comparison}/>
+      }
+    </ul>
+  </article>
+}
+
+view ComparisonLine(comparison: Comparison) {
+  live told = account_of(comparison, notebook.current.experiments)
+
+  <li>
+    <b class="outcome" data-outcome={@told.outcome}>{@told.outcome.title}</b>
+    <div>
+      <p class="sentence">
+        <SideName side={:experiment(comparison.left)} name={@told.left}/>
+        " {@told.verb} "
+        <SideName side={comparison.right} name={@told.right}/>
+      </p>
+      <p class="numbers">
+        <span>"Printed " <mark>{@told.printed}</mark></span>
+        <span>"Measured " <span class="measured">{@told.measured}</span></span>
+      </p>
+      for caution in @told.cautions {
+        <p class="caution"><Icon name={icons.triangle_alert}/>" {caution}"</p>
+      }
+    </div>
+  </li>
+}
+
+view SideName(side: Side, name: Str) {
+  if side is :experiment(id) and notebook.current.experiments.get(id) is some(experiment) {
+    <a href="?result={id}" data-tip={experiment.stage().title}>
+      <StageIcon stage={experiment.stage()}/>{name}
+    </a>
+  } else {
+    <b>{name}</b>
+  }
+}
