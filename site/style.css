@@ -15,7 +15,9 @@
 body { background: var(--sidebar) }
 h1 { font-size: 1.9rem; letter-spacing: -0.01em }
 h1, h2, h3, p, li { overflow-wrap: anywhere }
-h2 { font-size: 1.3rem }
+h2 { font-size: 1.3rem; font-family: var(--font-heading) }
+p { margin: 0 }
+::placeholder { font-style: italic }
 
 .eyebrow {
   font: 600 0.74rem/1.4 var(--font-sans);

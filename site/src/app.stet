@@ -4,6 +4,7 @@ import widgets/toasts
 import widgets/tooltips
 import ./commands
 import ./navigation
+import ./views/claim_dialog { ClaimDialog }
 import ./views/claims_screen { ClaimsScreen }
 import ./views/queue_screen { QueueScreen }
 import ./views/result_dialog { ResultDialog }
@@ -22,6 +23,7 @@ view Page() {
       :claims => <ClaimsScreen/>
     }
     <ResultDialog/>
+    <ClaimDialog/>
     <toasts.ToastList/>
     <tooltips.Tooltips/>
   </div>

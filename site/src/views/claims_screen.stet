@@ -1,3 +1,5 @@
+import icons { Icon }
+import ./claim_dialog
 import ./claim_section { ClaimSection }
 import ../notebook
 
@@ -10,6 +12,13 @@ pub view ClaimsScreen() {
           "A claim is supported once its results are all judged, and its comparisons hold in your means."
         </p>
       </hgroup>
+      <button
+        class="primary"
+        disabled={notebook.entries.is_empty()}
+        on.click={claim_dialog.open_new()}
+      >
+        <Icon name={icons.plus}/>"Add a claim"
+      </button>
     </header>
     if notebook.standings.is_empty() {
       <p class="empty">
@@ -17,7 +26,17 @@ pub view ClaimsScreen() {
       </p>
     }
     <div class="stack">
-      for standing in notebook.standings { <ClaimSection class="card" standing={standing}/> }
+      for standing in notebook.standings {
+        <ClaimSection class="card" standing={standing}>
+          <button
+            class="ghost icon small"
+            aria-label="Edit claim {standing.number}"
+            on.click={claim_dialog.open(standing)}
+          >
+            <Icon name={icons.pencil}/>
+          </button>
+        </ClaimSection>
+      }
     </div>
   </main>
 }

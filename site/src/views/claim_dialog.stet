@@ -1,0 +1,77 @@
+// The form that adds a claim, changes one or deletes one.
+import icons { Icon }
+import ./comparison_fields { ComparisonFields }
+import ./form_dialog { FormDialog }
+import ../notebook
+import ../rules/agenda { Standing }
+import ../rules/claim_draft { ClaimDraft, ComparisonDraft }
+
+var is_open = false
+var draft = ClaimDraft {}
+var problem: Text? = none
+
+// This is none for a new claim.
+var edited_id: Int? = none
+
+pub fn open_new() {
+  (@is_open, @draft, @problem, @edited_id) = (true, ClaimDraft {}, none, none)
+}
+
+pub fn open(standing: Standing) {
+  open_new()
+  (@draft, @edited_id) = (ClaimDraft.from(standing.conclusion), standing.id)
+}
+
+fn save() {
+  (id, conclusion) = (@edited_id, @draft.conclusion())
+  if notebook.change("Saved the claim.", it => it.save_conclusion(id, conclusion)) {
+    @is_open = false
+  }
+}
+
+fn delete(id: Int) {
+  notebook.change("Deleted the claim.", it => it.remove_conclusion(id))
+  @is_open = false
+}
+
+pub view ClaimDialog() {
+  if @is_open {
+    <FormDialog
+      title={if @edited_id is none { "New claim" } else { "Edit claim" }}
+      submit="Save claim"
+      problem={@problem}
+      on.submit={save() catch mistake { @problem = mistake.message }}
+      on.close={@is_open = false}
+    >
+      view extra() {
+        if @edited_id is some(id) {
+          <button type="button" class="ghost danger" on.click={delete(id)}>"Delete"</button>
+        }
+      }
+      <Fields/>
+    </FormDialog>
+  }
+}
+
+view Fields() {
+  <label>
+    "What the paper claims"
+    <input
+      placeholder="Our method beats the baseline on all three datasets."
+      value={edit @draft.statement}
+    />
+  </label>
+  <p class="eyebrow">"It's supported only if all of these hold"</p>
+  for i in 0..@draft.rows.size {
+    <ComparisonFields
+      number={i + 1}
+      row={edit @draft.rows[i]}
+      on.remove={_ = @draft.rows.remove(i)}
+    />
+  }
+  <div class="row">
+    <button type="button" on.click={@draft.rows.push(ComparisonDraft {})}>
+      <Icon name={icons.plus}/>"A single comparison"
+    </button>
+  </div>
+}
