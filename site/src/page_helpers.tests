@@ -15,3 +15,13 @@ pub fn result_row(tab: BrowserTab, number: Int) -> Text {
   cells = tab.texts(css("tbody tr:nth-child({number}) > *"))
   cells.filter(cell => not cell.is_blank()).join(" | ")
 }
+
+// Picks each name in a field that takes several.
+pub fn pick(tab: BrowserTab, field: Str, names: [Str]) {
+  for name in names {
+    tab.type(field, name)
+    tab.click(css("[role=option]", text: name))
+  }
+
+  tab.press("tab")
+}

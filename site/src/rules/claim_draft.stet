@@ -2,6 +2,8 @@
 import ./conclusion { Comparison, Conclusion, Side }
 import ./figure { Figure }
 import ./relation { Relation }
+import ./study { Study }
+import ./sweep { Sweep }
 import ./typed_runs { Mistake }
 
 pub table Kind | words: Str            | has_margin: Bool {
@@ -25,7 +27,7 @@ pub data ComparisonDraft {
   number: Text = "",
 }
 
-pub data ClaimDraft { statement: Text = "", rows: List<ComparisonDraft> = [] }
+pub data ClaimDraft { statement: Text = "", rows: List<ComparisonDraft> = [], sweep: Sweep? = none }
 
 pub fn ClaimDraft.from(conclusion: Conclusion) -> ClaimDraft {
   ClaimDraft { statement: conclusion.statement, rows: conclusion.comparisons.map(row_for) }
@@ -57,7 +59,7 @@ table kind_of(relation: Relation) -> Kind {
   :within(_)    => :within
 }
 
-pub fn ClaimDraft.conclusion(self) -> Conclusion {
+pub fn ClaimDraft.conclusion(self, study: Study) -> Conclusion {
   if @statement.is_blank() {
     fail Mistake { message: "Write down what the paper claims." }
   }
@@ -69,6 +71,7 @@ pub fn ClaimDraft.conclusion(self) -> Conclusion {
     })
   }
 
+  if @sweep is some(sweep) { comparisons.append(sweep.comparisons(study)) }
   if comparisons.is_empty() { fail Mistake { message: "Add at least one comparison." } }
   Conclusion { statement: @statement.trim(), comparisons }
 }

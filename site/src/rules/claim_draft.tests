@@ -17,7 +17,7 @@ test "opening a claim's form and saving it changes nothing" {
     comparisons: [Comparison { left: 1, relation, right }],
   }
 
-  expect ClaimDraft.from(conclusion).conclusion() == conclusion
+  expect ClaimDraft.from(conclusion).conclusion(Study()) == conclusion
 }
 
 test "a margin has to be a plain number above zero" {

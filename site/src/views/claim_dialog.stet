@@ -2,9 +2,11 @@
 import icons { Icon }
 import ./comparison_fields { ComparisonFields }
 import ./form_dialog { FormDialog }
+import ./sweep_fields { SweepFields }
 import ../notebook
 import ../rules/agenda { Standing }
 import ../rules/claim_draft { ClaimDraft, ComparisonDraft }
+import ../rules/sweep { Sweep }
 
 var is_open = false
 var draft = ClaimDraft {}
@@ -22,8 +24,13 @@ pub fn open(standing: Standing) {
   (@draft, @edited_id) = (ClaimDraft.from(standing.conclusion), standing.id)
 }
 
+fn start_sweep() {
+  label = (notebook.entries.first() else return).experiment.label
+  @draft.sweep = Sweep { winner: label.method, metric: label.metric }
+}
+
 fn save() {
-  (id, conclusion) = (@edited_id, @draft.conclusion())
+  (id, conclusion) = (@edited_id, @draft.conclusion(notebook.current))
   if notebook.change("Saved the claim.", it => it.save_conclusion(id, conclusion)) {
     @is_open = false
   }
@@ -69,7 +76,15 @@ view Fields() {
       on.remove={_ = @draft.rows.remove(i)}
     />
   }
+  if @draft.sweep is some(sweep) {
+    <SweepFields sweep={edit sweep} on.remove={@draft.sweep = none}/>
+  }
   <div class="row">
+    if @draft.sweep is none {
+      <button type="button" on.click={start_sweep()}>
+        <Icon name={icons.plus}/>"One method beats others"
+      </button>
+    }
     <button type="button" on.click={@draft.rows.push(ComparisonDraft {})}>
       <Icon name={icons.plus}/>"A single comparison"
     </button>

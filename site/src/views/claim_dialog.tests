@@ -1,4 +1,5 @@
 import test_tabs { css, open_tab }
+import ../page_helpers { pick }
 
 with test_tabs
 
@@ -49,4 +50,32 @@ test "a claim can be deleted" {
   tab.click("Edit claim 1")
   tab.click("Delete")
   expect tab.texts(css("article h3"))[0] == "Tern passes 91% accuracy on Reviews."
+}
+
+test "a method can beat another on several datasets, where lower is better" {
+  tab = open_tab("/?screen=claims")
+  tab.click("Add a claim")
+  tab.type("What the paper claims", "Full tuning scores less.")
+  tab.click("One method beats others")
+  tab.type("This method", "Full tuning")
+  tab.type("Where", "lower is better")
+  pick(tab, "Beats", ["Tern"])
+  pick(tab, "On each of", ["Reviews", "Patents"])
+  expect tab.is_visible("That makes 2 comparisons.")
+  tab.click("Save claim")
+  expect tab.texts(css("article:last-child .sentence")) == [
+    "Full tuning on Reviews (accuracy) is lower than Tern on Reviews (accuracy)",
+    "Full tuning on Patents (accuracy) is lower than Tern on Patents (accuracy)",
+  ]
+  expect tab.texts(css("article .stamp")).last() == "Supported"
+}
+
+test "a dataset that a rival has no result on isn't skipped" {
+  tab = open_tab("/?screen=claims")
+  tab.click("Edit claim 2")
+  tab.click("One method beats others")
+  pick(tab, "Beats", ["Ungated Tern"])
+  pick(tab, "On each of", ["Patents", "Tickets"])
+  tab.click("Save claim")
+  expect tab.is_visible("There's no result for Ungated Tern on Tickets (accuracy).")
 }
