@@ -1,0 +1,72 @@
+// The report as a Markdown file.
+import ./account { Account, account_of }
+import ./agenda { Standing, entries, standings }
+import ./reasons { reason_for }
+import ./report { Remark, how_it_was_decided, report_of }
+import ./result_rows { row_for }
+import ./study { Study }
+
+pub fn markdown_of(study: Study) -> Text {
+  told = report_of(study)
+  var blocks: List<Text> = [
+    "# Did it reproduce? {plain(told.title)}",
+    plain(told.byline),
+    told.summary,
+  ]
+  for standing in standings(study) { blocks.append(claim_blocks(standing, study)) }
+
+  blocks.push(
+    section("Reruns still needed", if told.reruns.is_empty() { "None." } else { list(told.reruns) })
+  )
+  blocks.push(section("Verdicts still needed", list(told.unjudged)))
+  blocks.push(section("Every result", results_table(study)))
+  blocks.push(section("Notes", list(told.notes)))
+  blocks.push(how_it_was_decided)
+  blocks.filter(block => not block.is_empty()).join("\n\n") + "\n"
+}
+
+fn claim_blocks(standing: Standing, study: Study) -> List<Text> {
+  accounts = standing.conclusion.comparisons.map(it => account_of(it, study.experiments))
+  [
+    "## Claim {standing.number}: {plain(standing.conclusion.statement)}",
+    "**{standing.status.title}.** {reason_for(standing, study.experiments)}",
+    accounts.map(comparison_item).join("\n"),
+  ]
+}
+
+fn comparison_item(told: Account) -> Text {
+  lines: List<Text> = [
+    "- **{told.outcome.title}:** {plain(told.left)} {told.verb} {plain(told.right)}.",
+    "Printed {told.printed}. Measured {told.measured}.",
+  ]
+  (lines + told.cautions).join("\n  ")
+}
+
+fn section(heading: Str, body: Str) -> Text {
+  if body.is_empty() { "" } else { "## {heading}\n\n{body}" }
+}
+
+fn list(remarks: [Remark]) -> Text {
+  remarks.map(it => "- **{plain(it.name)}:** {plain(it.text)}").join("\n")
+}
+
+fn results_table(study: Study) -> Text {
+  var table =
+    "| Method | Dataset | Metric | Printed | Mean | SD | Runs | Verdict |\n|-|-|-|-:|-:|-:|-:|-|"
+  for row in entries(study).map(row_for) {
+    table += "\n| {plain(row.method)} | {plain(row.dataset)} | {plain(row.metric)} "
+    table += "| {row.printed} | {row.mean} | {row.deviation} | {row.runs} | {row.stage.title} |"
+  }
+
+  table
+}
+
+// Puts her own words on one line, and keeps a name such as "A*" from being read as Markdown.
+fn plain(text: Str) -> Text {
+  var escaped = text.lines().join(" ")
+  for mark in ["\\", "*", "_", "`", "|", "[", "<", "$", "~"] {
+    escaped = escaped.replace(mark, "\\{mark}")
+  }
+
+  escaped
+}

@@ -1,0 +1,62 @@
+// What the report says besides its claims. The screen and the Markdown file both draw on this.
+import ./agenda { Entry, entries, numbers_resting_on, queue, reruns, standings }
+import ./conclusion { Status }
+import ./study { Paper, Study }
+import ./wording { dotted, name_of, verdict_text }
+
+pub const how_it_was_decided = "A claim is supported when every result that it rests on has been "
+  + "judged to match or to differ, and all of its comparisons hold between the means of the runs. "
+  + "No test of significance is made."
+
+// One line about a result.
+pub data Remark { key id: Int, name: Text, text: Text }
+
+pub data Report {
+  title: Text,
+  byline: Text,
+  summary: Text,
+  reruns: List<Remark>,
+  unjudged: List<Remark>,
+  notes: List<Remark>,
+}
+
+pub fn report_of(study: Study) -> Report {
+  unjudged = queue(study).filter(it => it.experiment.stage() != :not_run)
+  noted = entries(study).filter(it => not it.experiment.note.is_blank())
+  Report {
+    title: if study.paper.title.is_empty() { "An untitled paper" } else { study.paper.title },
+    byline: byline(study.paper),
+    summary: summary_of(study),
+    reruns: reruns(study).map(it => remark(it, what_it_needs(it) + what_it_holds_up(it, study))),
+    unjudged: unjudged.map(it => remark(it, what_it_needs(it) + what_it_holds_up(it, study))),
+    notes: noted.map(it => remark(it, it.experiment.note.trim())),
+  }
+}
+
+fn byline(paper: Paper) -> Text {
+  dotted([paper.citation, if paper.rerun_by.is_empty() { "" } else { "Rerun by {paper.rerun_by}" }])
+}
+
+// As in "5 claims: 2 supported, 1 not supported, 2 open."
+pub fn summary_of(study: Study) -> Text {
+  all = standings(study)
+  if all.is_empty() { return "No claims have been entered." }
+  counts = Status.all.map(status => "{all.count(it => it.status == status)} {status.title.lower_ascii()}")
+  "{all.size.with_noun("claim", "claims")}: {counts.join(", ")}."
+}
+
+fn remark(entry: Entry, text: Str) -> Remark {
+  Remark { id: entry.id, name: name_of(entry.experiment.label), text }
+}
+
+fn what_it_needs(entry: Entry) -> Text {
+  done = entry.experiment.evidence.runs.size
+  if entry.experiment.verdict is some(verdict) { return "{verdict_text(verdict)}, with {done} done." }
+  if done == 0 { "not run yet." } else { "has {done.with_noun("run", "runs")} and no verdict." }
+}
+
+fn what_it_holds_up(entry: Entry, study: Study) -> Text {
+  numbers = numbers_resting_on(study, entry.id).map(number => "{number}")
+  if numbers.is_empty() { return " No claim rests on it." }
+  " Holds up {if numbers.size == 1 { "claim" } else { "claims" }} {numbers.join(", ")}."
+}
