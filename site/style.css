@@ -53,3 +53,9 @@ mark {
 @media (min-width: 54rem) {
   .toasts { --toasts-inset: auto auto 1rem 1rem; width: 16.5rem }
 }
+
+@media print {
+  :root { --font-size: 12px; font-size: 12px }
+  body { background: none }
+  .shell > header { display: none }
+}

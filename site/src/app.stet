@@ -7,6 +7,7 @@ import ./navigation
 import ./views/claim_dialog { ClaimDialog }
 import ./views/claims_screen { ClaimsScreen }
 import ./views/queue_screen { QueueScreen }
+import ./views/report_screen { ReportScreen }
 import ./views/result_dialog { ResultDialog }
 import ./views/results_screen { ResultsScreen }
 import ./views/top_bar { TopBar }
@@ -21,6 +22,7 @@ view Page() {
       :queue => <QueueScreen/>
       :results => <ResultsScreen/>
       :claims => <ClaimsScreen/>
+      :report => <ReportScreen/>
     }
     <ResultDialog/>
     <ClaimDialog/>

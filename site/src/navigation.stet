@@ -5,6 +5,7 @@ pub table Screen | title: Str {
   queue          | "Queue"
   results        | "Results"
   claims         | "Claims"
+  report         | "Report"
 }
 
 pub live screen = Screen.from_name(router.query("screen") else "") else :queue

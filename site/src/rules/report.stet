@@ -41,7 +41,8 @@ fn byline(paper: Paper) -> Text {
 pub fn summary_of(study: Study) -> Text {
   all = standings(study)
   if all.is_empty() { return "No claims have been entered." }
-  counts = Status.all.map(status => "{all.count(it => it.status == status)} {status.title.lower_ascii()}")
+  counts =
+    Status.all.map(status => "{all.count(it => it.status == status)} {status.title.lower_ascii()}")
   "{all.size.with_noun("claim", "claims")}: {counts.join(", ")}."
 }
 
@@ -51,7 +52,10 @@ fn remark(entry: Entry, text: Str) -> Remark {
 
 fn what_it_needs(entry: Entry) -> Text {
   done = entry.experiment.evidence.runs.size
-  if entry.experiment.verdict is some(verdict) { return "{verdict_text(verdict)}, with {done} done." }
+  if entry.experiment.verdict is some(verdict) {
+    return "{verdict_text(verdict)}, with {done} done."
+  }
+
   if done == 0 { "not run yet." } else { "has {done.with_noun("run", "runs")} and no verdict." }
 }
 

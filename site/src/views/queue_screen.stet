@@ -1,5 +1,6 @@
 import ./badges { StageIcon }
 import ./claims_panel { ClaimsPanel }
+import ./queue_done { QueueDone }
 import ./result_card { ResultCard }
 import ../judging
 import ../notebook
@@ -42,8 +43,4 @@ view RailLink(entry: Entry) {
       <small>{dotted([@label.metric, "{entry.experiment.evidence.printed}"])}</small>
     </span>
   </a>
-}
-
-view QueueDone() {
-  <section class="card done"><h1>"The queue is clear"</h1></section>
 }

@@ -40,6 +40,7 @@ view ScreenLink(screen: Screen) {
       :queue => <Icon name={icons.scale}/>
       :results => <Icon name={icons.table_2}/>
       :claims => <Icon name={icons.network}/>
+      :report => <Icon name={icons.file_text}/>
     }
     {screen.title}
   </a>

@@ -1,0 +1,42 @@
+import test_tabs { css, open_tab }
+import ../page_helpers { add_runs }
+
+with test_tabs
+
+test "the report gives each claim's status, and the reruns that are still needed" {
+  tab = open_tab("/")
+  tab.click("Matches")
+  tab.click("Differs")
+  tab.type("How many more", "1")
+  tab.click("Needs more runs")
+  tab.click("Report")
+  expect tab.texts(css(".summary")) == ["5 claims: 2 supported, 1 not supported, 2 open."]
+  expect tab.texts(css(".stamp")) == ["Supported", "Supported", "Not supported", "Open", "Open"]
+  expect tab.texts(css(".scoreboard [data-state=not_supported]")) == ["3"]
+  expect tab.texts(css(".reruns li")) == [
+    "Tern on 10% of Reviews (accuracy): not run yet. Holds up claim 5.",
+    "Tern on one CPU (latency in ms): needs 3 more runs, with 2 done. Holds up claim 4.",
+    "Full tuning on one CPU (latency in ms): needs 1 more run, with 3 done. Holds up claim 4.",
+  ]
+  expect tab.has_text(css(".notes"), "Every seed falls short.")
+}
+
+test "a rerun that has been done is waiting for a verdict instead" {
+  tab = open_tab("/?result=9")
+  add_runs(tab, "12.1 12.2 12.0")
+  tab.click("Report")
+  expect tab.count(css(".reruns li")) == 1
+  expect tab.texts(css(".unjudged li"))[0]
+    == "Tern on one CPU (latency in ms): has 5 runs and no verdict. Holds up claim 4."
+}
+
+test "the report is copied and downloaded as it stands" {
+  tab = open_tab("/")
+  tab.click("Matches")
+  tab.click("Report")
+  tab.click("Copy")
+  tab.click("Download Markdown")
+  copied = tab.copied() else panic("nothing was copied")
+  expect copied.contains("5 claims: 2 supported, 0 not supported, 3 open.")
+  expect tab.downloads().map(it => it.text()) == [copied]
+}
