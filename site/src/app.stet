@@ -4,13 +4,16 @@ import widgets/toasts
 import widgets/tooltips
 import ./commands
 import ./navigation
+import ./notebook
 import ./views/claim_dialog { ClaimDialog }
 import ./views/claims_screen { ClaimsScreen }
+import ./views/paper_dialog { OpenDialog, PaperDialog }
 import ./views/queue_screen { QueueScreen }
 import ./views/report_screen { ReportScreen }
 import ./views/result_dialog { ResultDialog }
 import ./views/results_screen { ResultsScreen }
 import ./views/top_bar { TopBar }
+import ./views/welcome { FirstSteps }
 
 const config = site.Config { base: "./" }
 
@@ -19,6 +22,7 @@ view Page() {
     <title>"{navigation.screen.title} · Did It Reproduce"</title>
     <TopBar/>
     match navigation.screen {
+      :queue if notebook.entries.is_empty() => <FirstSteps/>
       :queue => <QueueScreen/>
       :results => <ResultsScreen/>
       :claims => <ClaimsScreen/>
@@ -26,6 +30,8 @@ view Page() {
     }
     <ResultDialog/>
     <ClaimDialog/>
+    <PaperDialog/>
+    <OpenDialog/>
     <toasts.ToastList/>
     <tooltips.Tooltips/>
   </div>

@@ -56,6 +56,8 @@ pub fn add_typed_runs() {
   if notebook.change(done, it => it.add_runs(id, runs)) { @unadded[id] = "" }
 }
 
+pub fn forget_typed_runs() { @unadded = Map() }
+
 pub fn write_note(note: Str) {
   id = (@shown else return).id
   notebook.set_note(id, note)

@@ -16,6 +16,8 @@ pub fn turn_to(id: Int?) {
   if @screen != :queue or id == @chosen_id { return }
   match id {
     some(chosen) => router.replace("?result={chosen}")
-    none => router.replace("?screen=queue")
+    none => start_over()
   }
 }
+
+pub fn start_over() { router.replace("?screen=queue") }

@@ -4,7 +4,7 @@ import extra/undo
 import widgets/toasts
 import ./navigation
 import ./rules/agenda
-import ./rules/example { example_study }
+import ./rules/example { example_study, example_title }
 import ./rules/reasons { news }
 import ./rules/study { Refusal, Study }
 
@@ -22,8 +22,19 @@ pub live current = @saved.value
 pub live entries = agenda.entries(@current)
 pub live queue = agenda.queue(@current)
 pub live standings = agenda.standings(@current)
+pub live is_example = @current.paper.title == example_title
 pub live can_undo = @history.can_undo()
 pub live can_redo = @history.can_redo()
+
+task warn_if_unreadable {
+  run while @saved.is_unreadable
+
+  toasts.show(
+    "The saved study couldn't be read, so this is the example.",
+    kind: :error,
+    duration: 0s,
+  )
+}
 
 // Makes a change, and announces it with `done` and whatever it did to the claims. If the rules
 // refuse it, this tells her why and returns false.

@@ -25,3 +25,9 @@ pub fn pick(tab: BrowserTab, field: Str, names: [Str]) {
 
   tab.press("tab")
 }
+
+pub fn start_study(tab: BrowserTab) {
+  tab.click("Start your own study")
+  tab.type("The paper's title", "Shortcuts")
+  tab.click("Start")
+}

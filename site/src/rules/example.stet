@@ -5,12 +5,11 @@ import ./figure { Figure, Printed }
 import ./relation { Relation }
 import ./study { Paper, Study }
 
+pub const example_title = "Tern: Sparse Adapters That Do More With Less"
+
 pub fn example_study() -> Study {
   var study = Study()
-  study.paper = Paper {
-    title: "Tern: Sparse Adapters That Do More With Less",
-    citation: "A made-up paper, 2026",
-  }
+  study.paper = Paper { title: example_title, citation: "A made-up paper, 2026" }
 
   fill(edit study) catch _ { panic("the example breaks a rule") }
   study

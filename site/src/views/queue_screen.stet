@@ -2,6 +2,7 @@ import ./badges { StageIcon }
 import ./claims_panel { ClaimsPanel }
 import ./queue_done { QueueDone }
 import ./result_card { ResultCard }
+import ./welcome { ExampleNotice }
 import ../judging
 import ../notebook
 import ../rules/agenda { Entry }
@@ -11,6 +12,7 @@ import ../rules/wording { dotted, name_of, title_of }
 pub view QueueScreen() {
   <main class="queue">
     <div class="middle">
+      if notebook.is_example { <ExampleNotice/> }
       if judging.shown is some(entry) { <ResultCard entry={entry}/> } else { <QueueDone/> }
     </div>
     <aside class="claims" aria-label="All claims"><ClaimsPanel/></aside>

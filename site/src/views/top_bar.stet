@@ -1,6 +1,10 @@
 import icons { Icon }
+import uploads
+import widgets/menus { Menu, MenuItem }
+import ./paper_dialog
 import ../navigation { Screen }
 import ../notebook
+import ../study_files
 
 pub view TopBar() {
   <header>
@@ -30,6 +34,7 @@ pub view TopBar() {
       >
         <Icon name={icons.redo_2}/>
       </button>
+      <StudyButtons/>
     </div>
   </header>
 }
@@ -43,5 +48,35 @@ view ScreenLink(screen: Screen) {
       :report => <Icon name={icons.file_text}/>
     }
     {screen.title}
+    if screen == :queue and not notebook.queue.is_empty() {
+      <span class="count wide-only" aria-hidden="true">"{notebook.queue.size}"</span>
+    }
   </a>
+}
+
+view StudyButtons() {
+  live title = notebook.current.paper.title
+
+  <uploads.FileButton
+    class="ghost icon"
+    aria-label="Open a saved study"
+    data-tip="Open a saved study"
+    accept=".json"
+    multiple={false}
+    on.files={for file in value { study_files.open_file(file) }}
+  >
+    <Icon name={icons.folder_open}/>
+  </uploads.FileButton>
+  <Menu class="ghost" aria-label="Study">
+    view label() {
+      <span class="study-title wide-only">
+        if @title.is_empty() { "Study" } else { {@title} }
+      </span>
+      <Icon name={icons.chevron_down}/>
+    }
+    <MenuItem on.click={paper_dialog.open_details()}>"Paper details"</MenuItem>
+    <MenuItem on.click={study_files.download()}>"Save to a file"</MenuItem>
+    <MenuItem on.click={paper_dialog.open_new()}>"New study"</MenuItem>
+    <MenuItem on.click={study_files.open_example()}>"Open the example"</MenuItem>
+  </Menu>
 }

@@ -1,0 +1,38 @@
+// Saving the study to a file, and putting another in its place.
+import browser
+import json
+import widgets/toasts
+import ./judging
+import ./navigation
+import ./notebook
+import ./rules/example { example_study }
+import ./rules/study { Study }
+
+// A study that's ready to open, once she has agreed to give up the present one.
+pub var offered: Study? = none
+
+pub fn download() {
+  Files.download(File([json.encode(notebook.current)], "study.json"))
+}
+
+pub action open_file(file: File) {
+  skip if running
+
+  text = await Files.read_text(file) else ""
+  if json.try_decode<Study>(text) is some(opened) {
+    @offered = opened
+  } else {
+    toasts.show("That file isn't a study that this page saved.", kind: :warning)
+  }
+}
+
+pub fn open_example() { @offered = example_study() }
+
+pub fn decline() { @offered = none }
+
+pub fn switch_to(next: Study, done: Str) {
+  notebook.change(done, it => it = copy next)
+  judging.forget_typed_runs()
+  navigation.start_over()
+  @offered = none
+}

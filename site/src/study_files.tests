@@ -1,0 +1,66 @@
+import test_tabs { BrowserTab, css, open_tab, wait }
+import ./page_helpers { heading, start_study, statuses }
+
+with test_tabs
+
+fn choose_file(tab: BrowserTab, text: Str) {
+  tab.add_file("study.json", "application/json", text.bytes)
+  tab.type(css("header input[type=file]"), "study.json")
+  wait(1s)
+}
+
+test "a new study is empty on every screen, and Undo brings back the old one" {
+  tab = open_tab("/")
+  start_study(tab)
+  expect heading(tab) == "Begin with the paper's numbers"
+  tab.click("Claims")
+  expect tab.is_disabled("Add a claim")
+  tab.click("Report")
+  expect heading(tab) == "Shortcuts" and tab.is_visible("No claims have been entered.")
+  tab.click("Undo")
+  expect tab.count(css(".stamp")) == 5
+}
+
+test "a study that's saved to a file opens in another browser" {
+  tab = open_tab("/")
+  tab.click("Matches")
+  tab.click("Study")
+  tab.click("Save to a file")
+
+  other = open_tab("/", browser: "laptop")
+  choose_file(other, tab.downloads()[0].text())
+  agrees = each(true, false)
+  other.click(if agrees { "Open" } else { "Cancel" })
+  expect statuses(other)[0] == if agrees { "Supported" } else { "Open" }
+}
+
+test "a file that isn't a study changes nothing" {
+  tab = open_tab("/")
+  choose_file(tab, each(`{}`, "hello"))
+  expect tab.has_text(css(".toasts"), "isn't a study") and tab.is_disabled("Undo")
+}
+
+test "runs that were typed for one study don't turn up in the next" {
+  tab = open_tab("/")
+  tab.type("New runs", "84")
+  tab.click("Study")
+  tab.click("Open the example")
+  tab.click("Open")
+  expect heading(tab) == "Tern on Tickets" and tab.value("New runs") == ""
+}
+
+test "the paper's details head the report" {
+  tab = open_tab("/?screen=report")
+  tab.click("Study")
+  tab.click("Paper details")
+  tab.type("Your name", "Ada")
+  tab.click("Save details")
+  expect tab.is_visible("A made-up paper, 2026 · Rerun by Ada")
+}
+
+test "she's told if what was saved can't be read" {
+  tab = open_tab("/")
+  tab.store(:unsent, "study", "damaged")
+  tab.reload()
+  expect tab.has_text(css(".toasts"), "couldn't be read")
+}

@@ -1,0 +1,82 @@
+// The dialogs that name the paper, start a new study and open another.
+import ./form_dialog { FormDialog }
+import ../notebook
+import ../rules/study { Paper, Study }
+import ../study_files
+
+type Purpose = new_study | details
+
+var purpose: Purpose? = none
+var draft = Paper {}
+
+pub fn open_new() { (@purpose, @draft) = (:new_study, Paper {}) }
+
+pub fn open_details() { (@purpose, @draft) = (:details, notebook.current.paper) }
+
+fn save() {
+  paper = Paper {
+    title: @draft.title.trim(),
+    citation: @draft.citation.trim(),
+    rerun_by: @draft.rerun_by.trim(),
+  }
+
+  if @purpose == :new_study {
+    var fresh = Study()
+    fresh.paper = paper
+    study_files.switch_to(fresh, "Started a new study.")
+  } else {
+    notebook.change("Saved the details.", it => it.paper = copy paper)
+  }
+
+  @purpose = none
+}
+
+pub view PaperDialog() {
+  live is_new = @purpose == :new_study
+
+  if @purpose is not none {
+    <FormDialog
+      title={if @is_new { "New study" } else { "Paper details" }}
+      submit={if @is_new { "Start" } else { "Save details" }}
+      problem={none}
+      on.submit={save()}
+      on.close={@purpose = none}
+    >
+      view extra() {
+        if @is_new { <SaveFirst/> }
+      }
+      <label>"The paper's title" <input value={edit @draft.title}/></label>
+      <div class="fields">
+        <label>"Authors and year" <input value={edit @draft.citation}/></label>
+        <label>"Your name" <input value={edit @draft.rerun_by}/></label>
+      </div>
+      if @is_new { <ReplacingWarning/> }
+    </FormDialog>
+  }
+}
+
+pub view OpenDialog() {
+  if study_files.offered is some(offered) {
+    <FormDialog
+      title="Open this study?"
+      submit="Open"
+      problem={none}
+      on.submit={study_files.switch_to(offered, "Opened the study.")}
+      on.close={study_files.decline()}
+    >
+      view extra() { <SaveFirst/> }
+      <p><b>{offered.paper.title}</b></p>
+      <ReplacingWarning/>
+    </FormDialog>
+  }
+}
+
+view ReplacingWarning() {
+  <p class="muted">"It takes the place of the study that's open. To keep that, save it first."</p>
+}
+
+view SaveFirst() {
+  <button type="button" class="ghost" on.click={study_files.download()}>
+    "Save the open study"
+  </button>
+}
