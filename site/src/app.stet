@@ -12,6 +12,7 @@ import ./views/queue_screen { QueueScreen }
 import ./views/report_screen { ReportScreen }
 import ./views/result_dialog { ResultDialog }
 import ./views/results_screen { ResultsScreen }
+import ./views/table_dialog { TableDialog }
 import ./views/top_bar { TopBar }
 import ./views/welcome { FirstSteps }
 
@@ -29,6 +30,7 @@ view Page() {
       :report => <ReportScreen/>
     }
     <ResultDialog/>
+    <TableDialog/>
     <ClaimDialog/>
     <PaperDialog/>
     <OpenDialog/>

@@ -2,6 +2,7 @@ import icons { Icon }
 import extra/data_table { DataTable, FilterOption, column }
 import ./badges { StageBadge }
 import ./result_dialog
+import ./table_dialog
 import ../notebook
 import ../rules/experiment { Label, Stage }
 import ../rules/result_rows { ResultRow, row_for }
@@ -19,6 +20,9 @@ pub view ResultsScreen() {
         <p>"Each number as the paper prints it, beside what you measured."</p>
       </hgroup>
       <div class="row">
+        <button on.click={table_dialog.open()}>
+          <Icon name={icons.clipboard_paste}/>"Paste a table"
+        </button>
         <button class="primary" on.click={result_dialog.open_new()}>
           <Icon name={icons.plus}/>"Add a result"
         </button>

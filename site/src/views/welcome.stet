@@ -1,6 +1,7 @@
 // What a newcomer sees: a word about the example, and then how to begin an empty study.
 import ./paper_dialog
 import ./result_dialog
+import ./table_dialog
 
 pub view ExampleNotice() {
   <div class="notice">
@@ -21,6 +22,7 @@ pub view FirstSteps() {
       <li><b>"Judge the queue."</b>" The claims and the report follow your verdicts."</li>
     </ol>
     <div class="row">
+      <button class="primary" on.click={table_dialog.open()}>"Paste a table"</button>
       <button on.click={result_dialog.open_new()}>"Add a result"</button>
     </div>
     <p class="muted">"Your study is kept in this browser, and isn't sent anywhere."</p>

@@ -1,0 +1,36 @@
+import test_tabs { css, open_tab }
+import ./page_helpers { add_runs, heading, pick, start_study, statuses }
+
+with test_tabs
+
+test "a whole study, from the paper's table to the report" {
+  tab = open_tab("/")
+  start_study(tab)
+  tab.click("Paste a table")
+  tab.type("The table", "Method,News,Law\nOurs,91.0,80.50\nBase,90.0,79.00")
+  tab.click("Add these results")
+
+  tab.click("Claims")
+  tab.click("Add a claim")
+  tab.type("What the paper claims", "Ours wins on both.")
+  tab.click("One method beats others")
+  pick(tab, "Beats", ["Base"])
+  pick(tab, "On each of", ["News", "Law"])
+  tab.click("Save claim")
+
+  // On Law, both means are 79.1, and a tie isn't a win.
+  tab.click("Queue")
+  for runs in ["91.1 90.9", "79.0 79.2", "90.2 89.9", "78.9 79.1 79.3"] {
+    expect statuses(tab) == ["Open"]
+    add_runs(tab, runs)
+    tab.click("Matches")
+  }
+
+  expect heading(tab) == "The queue is clear" and statuses(tab) == ["Not supported"]
+  tab.click("Read the report")
+  expect tab.texts(css(".numbers mark")) == ["91.0 vs 90.0", "80.50 vs 79.00"]
+  expect tab.texts(css(".numbers .measured"))
+    == ["91.00 vs 90.05 (+0.95)", "79.100 vs 79.100 (0.000)"]
+  expect tab.texts(css(".outcome")) == ["Holds", "Fails"] and tab.is_visible("None.")
+  expect tab.texts(css(".reason")) == ["1 of 2 comparisons fails in the runs. 1 is a close call."]
+}

@@ -1,0 +1,32 @@
+fn read_back(text: Str) -> List<Text> {
+  read_table(text, "F1", "").map(cell => "{title_of(cell.label)}: {cell.printed}")
+}
+
+const tabbed = "\tNews\tLaw\r\nOurs\t91.40 ± 0.10\t80.0%\r\n\r\nBase\t.90\t\r\n"
+const commas = "Method, News, Law\nOurs,91.40+-0.10,\"80.0%\"\nBase,.90,N/A"
+
+const markdown =
+  "| | News | Law |\n|---|:-:|--:|\n| Ours | **91.40 ± 0.10** | 80.0% |\n| Base | .90 | – |"
+
+const latex: List<Text> = [
+  `\begin{tabular}{l|cc}`,
+  `\toprule Method & News & Law \\ \midrule`,
+  `% Old & 1 & 2 \\`,
+  `\textbf{Ours} & $\mathbf{91.40}_{\pm 0.10}$ & 80.0\% \\`,
+  `Base & .90 & -- \\ \bottomrule`,
+  `\end{tabular}`,
+]
+
+test "a table is read from each format, with its digits" {
+  text = each(Text(tabbed), Text(commas), Text(markdown), latex.join("\n"))
+  expect read_back(text)
+    == ["Ours on News: 91.40 ± 0.10", "Ours on Law: 80.0%", "Base on News: .90"]
+}
+
+test "a table that might be misread is refused" {
+  expect read_back(
+    each("", "Ours 1 2\nBase 3 4", "M,A,B\nOurs,1", "M,A\nOurs,76,3")
+  ) fails Mistake { .. }
+  expect read_back(each("M,A,a\nOurs,1,2", "M,A\n,1")) fails Mistake { .. }
+  expect read_back("M,A\nOurs,9†") fails Mistake { message: "“9†”, for Ours on A, isn't a number." }
+}

@@ -1,0 +1,87 @@
+// The form that takes a whole table of printed results.
+import ./form_dialog { FormDialog }
+import ../notebook
+import ../rules/experiment { Evidence }
+import ../rules/pasted_table { Cell, read_table }
+import ../rules/typed_runs { Mistake }
+import ../rules/wording { title_of }
+
+const sample = "Method, Reviews, Tickets\nOurs, 91.40, 84.7 ± 0.3\nBaseline, 90.10, 83.2 ± 0.4"
+
+data TableDraft { text: Text = "", metric: Text = "", source: Text = "" }
+
+var is_open = false
+var draft = TableDraft {}
+var problem: Text? = none
+
+pub fn open() { (@is_open, @draft, @problem) = (true, TableDraft {}, none) }
+
+fn read_cells() -> List<Cell> {
+  read_table(@draft.text, @draft.metric.trim(), @draft.source.trim())
+}
+
+fn is_new(cell: Cell) -> Bool { notebook.current.id_of(cell.label) is none }
+
+fn save() {
+  cells = read_cells().filter(cell => is_new(cell))
+  if cells.is_empty() {
+    fail Mistake { message: "There are no new results in that table." }
+  }
+
+  is_saved = notebook.change("Added {cells.size.with_noun("result", "results")}.", it => {
+    for cell in cells {
+      it.add_experiment(cell.label, Evidence { printed: cell.printed })
+    }
+  })
+
+  if is_saved { @is_open = false }
+}
+
+pub view TableDialog() {
+  if @is_open {
+    <FormDialog
+      title="A table from the paper"
+      submit="Add these results"
+      problem={@problem}
+      on.submit={save() catch mistake { @problem = mistake.message }}
+      on.close={@is_open = false}
+    >
+      <p class="muted">
+        "Put a method on each row and a dataset in each column. "
+        "Paste it from a spreadsheet, a web page, CSV, Markdown or plain LaTeX."
+      </p>
+      <textarea
+        class="pasted"
+        aria-label="The table"
+        placeholder={sample}
+        value={edit @draft.text}
+        on.input={@problem = none}
+      ></textarea>
+      <div class="fields">
+        <label>"What it measures" <input placeholder="accuracy" value={edit @draft.metric}/></label>
+        <label>
+          "Where it's printed" <input placeholder="Table 2" value={edit @draft.source}/>
+        </label>
+      </div>
+      <Preview/>
+    </FormDialog>
+  }
+}
+
+// A table that's half typed has no preview. Its mistake is shown when she tries to add it.
+view Preview() {
+  live cells = read_cells() catch _ { [] }
+
+  <ul class="preview">
+    for i, cell in @cells key i {
+      <li>
+        "{title_of(cell.label)} "
+        if is_new(cell) {
+          <mark>"{cell.printed}"</mark>
+        } else {
+          <i>"is already entered, and is left alone"</i>
+        }
+      </li>
+    }
+  </ul>
+}

@@ -1,0 +1,19 @@
+import test_tabs { css, open_tab }
+import ../page_helpers { result_row }
+
+with test_tabs
+
+test "a pasted table adds what's new, and leaves alone what's there" {
+  tab = open_tab("/?screen=results")
+  tab.click("Paste a table")
+  tab.type("The table", "Method,Reviews,Poems\nTern,12,oops")
+  tab.type("What it measures", "accuracy")
+  tab.click("Add these results")
+  expect tab.is_visible("“oops”, for Tern on Poems, isn't a number.")
+  tab.type("The table", "Method,Reviews,Poems\nTern,12,60.00")
+  expect tab.texts(css(".preview li"))
+    == ["Tern on Reviews is already entered, and is left alone", "Tern on Poems 60.00"]
+  tab.click("Add these results")
+  expect result_row(tab, 1).starts_with("Tern | Reviews | accuracy | 91.40 |")
+  expect result_row(tab, 11) == "Tern | Poems | accuracy | 60.00 | – | – | 0 | Not run yet"
+}
