@@ -7,6 +7,7 @@ import ./navigation
 import ./notebook
 import ./views/claim_dialog { ClaimDialog }
 import ./views/claims_screen { ClaimsScreen }
+import ./views/log_dialog { LogDialog }
 import ./views/paper_dialog { OpenDialog, PaperDialog }
 import ./views/queue_screen { QueueScreen }
 import ./views/report_screen { ReportScreen }
@@ -31,6 +32,7 @@ view Page() {
     }
     <ResultDialog/>
     <TableDialog/>
+    <LogDialog/>
     <ClaimDialog/>
     <PaperDialog/>
     <OpenDialog/>

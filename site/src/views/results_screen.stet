@@ -1,6 +1,7 @@
 import icons { Icon }
 import extra/data_table { DataTable, FilterOption, column }
 import ./badges { StageBadge }
+import ./log_dialog
 import ./result_dialog
 import ./table_dialog
 import ../notebook
@@ -22,6 +23,9 @@ pub view ResultsScreen() {
       <div class="row">
         <button on.click={table_dialog.open()}>
           <Icon name={icons.clipboard_paste}/>"Paste a table"
+        </button>
+        <button disabled={@rows.is_empty()} on.click={log_dialog.open()}>
+          <Icon name={icons.list_plus}/>"Paste runs"
         </button>
         <button class="primary" on.click={result_dialog.open_new()}>
           <Icon name={icons.plus}/>"Add a result"

@@ -1,0 +1,81 @@
+// Reads a CSV log with a line for each run, and finds the result that each belongs to.
+import csv
+import ./agenda { Entry, entries }
+import ./figure { Figure }
+import ./study { Study }
+import ./typed_runs { Mistake }
+import ./wording { name_of }
+
+// One result's runs in the log. `skipped` counts those that were left out as already entered.
+pub data Batch { key id: Int, name: Text, runs: List<Figure> = [], skipped: Int = 0 }
+
+pub fn read_log(text: Str, study: Study, skips_entered: Bool) -> List<Batch> {
+  all = entries(study)
+  logged = runs_by_id(text, all) catch csv.ParseError(error) {
+    fail Mistake { message: "Line {error.line} isn't valid CSV." }
+  }
+
+  all.filter_map(entry => batch_for(entry, try logged.get(entry.id), skips_entered))
+}
+
+// Each run that's already entered cancels just one line, since two runs can give the same number.
+fn batch_for(entry: Entry, logged: [Figure], skips_entered: Bool) -> Batch {
+  var runs = List<Figure>()
+  var unmatched = copy entry.experiment.evidence.runs
+  for run in logged {
+    if skips_entered and unmatched.find_where(it => it.ticks == run.ticks) is some(position) {
+      _ = unmatched.remove(position)
+    } else {
+      runs.push(run)
+    }
+  }
+
+  Batch {
+    id: entry.id,
+    name: name_of(entry.experiment.label),
+    runs,
+    skipped: logged.size - runs.size,
+  }
+}
+
+fn runs_by_id(text: Str, all: [Entry]) -> Map<Int, List<Figure>> {
+  var reader = csv.named_reader(text, csv.guess_separator(text))
+  reader.rename_columns(name => name.trim().lower_ascii())
+  if not reader.names.has("method") or not reader.names.has("value") {
+    fail Mistake { message: "The first line has to name a “method” column and a “value” column." }
+  }
+
+  var runs = Map<Int, List<Figure>>()
+  while reader.next() {
+    written = (reader.get("value") else "").trim()
+    unreadable = Mistake { message: "“{written}”, on line {reader.line}, isn't a plain number." }
+    if written.has(',') { fail unreadable }
+    run = Figure.read(written) else fail unreadable
+    runs.get_or_insert(id_on_line(reader, all), []).push(run)
+  }
+
+  runs
+}
+
+fn id_on_line(reader: csv.Reader, all: [Entry]) -> Int {
+  var ids = List<Int>()
+  for entry in all {
+    label = entry.experiment.label
+    if fits(reader.get("method"), label.method)
+        and fits(reader.get("dataset"), label.dataset)
+        and fits(reader.get("metric"), label.metric) {
+      ids.push(entry.id)
+    }
+  }
+
+  match ids {
+    [id] => id
+    [] => fail Mistake { message: "Line {reader.line} doesn't fit any of your results." }
+    else => fail Mistake {
+      message: "Line {reader.line} fits several results. Add a dataset or a metric column.",
+    }
+  }
+}
+
+// A column that the log doesn't have fits anything.
+fn fits(cell: Str?, name: Str) -> Bool { (cell else return true).trim().equals_no_case_ascii(name) }
