@@ -1,6 +1,7 @@
 import icons { Icon }
 import ./claim_dialog
 import ./claim_section { ClaimSection }
+import ./verdict_map { VerdictMap }
 import ../notebook
 
 pub view ClaimsScreen() {
@@ -24,6 +25,8 @@ pub view ClaimsScreen() {
       <p class="empty">
         "No claims yet. A claim compares the paper's results, so enter those first."
       </p>
+    } else {
+      <VerdictMap/>
     }
     <div class="stack">
       for standing in notebook.standings {
