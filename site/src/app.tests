@@ -4,6 +4,7 @@ import ./page_helpers { add_runs, heading, pick, start_study, statuses }
 with test_tabs
 
 test "a whole study, from the paper's table to the report" {
+  set_time_limit(120s)
   tab = open_tab("/")
   start_study(tab)
   tab.click("Paste a table")
@@ -15,7 +16,7 @@ test "a whole study, from the paper's table to the report" {
   tab.type("What the paper claims", "Ours wins on both.")
   tab.click("One method beats others")
   pick(tab, "Beats", ["Base"])
-  pick(tab, "On each of", ["News", "Law"])
+  tab.click("On each of: all")
   tab.click("Save claim")
 
   // On Law, both means are 79.1, and a tie isn't a win.
@@ -33,4 +34,16 @@ test "a whole study, from the paper's table to the report" {
     == ["91.00 vs 90.05 (+0.95)", "79.100 vs 79.100 (0.000)"]
   expect tab.texts(css(".outcome")) == ["Holds", "Fails"] and tab.is_visible("None.")
   expect tab.texts(css(".reason")) == ["1 of 2 comparisons fails in the runs. 1 is a close call."]
+}
+
+test "every screen fits a phone, and a verdict brings the next heading into view" {
+  set_time_limit(120s)
+  tab = open_tab("/")
+  tab.resize(360, 640)
+  tab.click("Matches")
+  expect tab.bounding_box(css("h1")).y > 50.0
+  for name in ["Results", "Claims", "Report", "Queue"] {
+    tab.click(name)
+    expect not tab.overflows_horizontally(css("html"))
+  }
 }

@@ -32,13 +32,19 @@ pub fn judge(verdict: Verdict) {
   next = next_after(notebook.queue, entry.id)
   done = "{title_of(entry.experiment.label)} {verdict_text(verdict)}."
   if notebook.change(done, it => it.judge(entry.id, verdict, entry.experiment.evidence)) {
-    navigation.turn_to(next)
+    move_on(next)
   }
 }
 
 pub fn skip() {
   entry = @shown else return
-  navigation.turn_to(next_after(notebook.queue, entry.id))
+  move_on(next_after(notebook.queue, entry.id))
+}
+
+// On a phone, she has scrolled past the heading to reach the buttons.
+fn move_on(next: Int?) {
+  navigation.turn_to(next)
+  Window.scroll_into_view("result-title")
 }
 
 pub fn type_runs(text: Str) {

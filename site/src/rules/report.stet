@@ -52,6 +52,10 @@ fn remark(entry: Entry, text: Str) -> Remark {
 
 fn what_it_needs(entry: Entry) -> Text {
   done = entry.experiment.evidence.runs.size
+  if entry.experiment.verdict is some(:needs_runs(count)) and done == 0 {
+    return "not run yet, and needs {count.with_noun("run", "runs")}."
+  }
+
   if entry.experiment.verdict is some(verdict) {
     return "{verdict_text(verdict)}, with {done} done."
   }

@@ -15,11 +15,10 @@ li { margin-block: 0.3rem; white-space: pre-line }
 .summary { font: 1.25rem/1.3 var(--font-heading) }
 
 @media screen {
-  .paper { padding: clamp(1rem, 4vw, 3.2rem); border: 1px solid var(--border); background: var(--card); box-shadow: 0 2px 14px #0000000f }
-  .every-result { max-height: 80vh }
+  .paper { padding: clamp(1rem, 4vw, 3.2rem); box-shadow: 0 2px 14px #0000000f }
 }
 
 @media print {
-  main { padding: 0 }
+  main, .paper { padding: 0; border: none; break-inside: auto }
   .exports { display: none }
 }

@@ -14,7 +14,7 @@ pub view ReportScreen() {
 
   <main>
     <ExportButtons/>
-    <div class="paper">
+    <div class="card paper">
       <header>
         <p class="eyebrow">"Did it reproduce?"</p>
         <h1>{@told.title}</h1>
@@ -89,9 +89,13 @@ pub view Remarks(remarks: [Remark], ...ul) {
 
 view EveryResult() {
   live rows = notebook.entries.map(row_for)
-  live table = data_table.table(@rows, row => "{row.id}", result_columns(), is_paged: false)
+  live columns = result_columns().map(it => data_table.Column { ..it, sortable: false })
 
-  <data_table.Table class="every-result" table={@table} label="Every result">
+  // A report is read and printed whole, so its table has one page with every row on it.
+  live one_page = data_table.Query { page_size: max(1, @rows.size) }
+  live table = data_table.table(@rows, row => "{row.id}", @columns, @one_page)
+
+  <data_table.Table table={@table} label="Every result">
     view cell(row, field) {
       <ResultCell row={row} field={field} text={@table.cell_text(row, field)}/>
     }

@@ -1,5 +1,5 @@
 import test_tabs { css, open_tab }
-import ../page_helpers { add_runs }
+import ../page_helpers { add_runs, result_row }
 
 with test_tabs
 
@@ -39,4 +39,23 @@ test "the report is copied and downloaded as it stands" {
   copied = tab.copied() else panic("nothing was copied")
   expect copied.contains("5 claims: 2 supported, 0 not supported, 3 open.")
   expect tab.downloads().map(it => it.text()) == [copied]
+}
+
+test "the report's table has every result of a large study" {
+  set_time_limit(120s)
+  tab = open_tab("/?screen=results")
+  tab.click("Paste a table")
+  tab.type("The table", "M,A,B\n" + List.filled_by(60, i => "M{i},{i}.0,{i}.50").join("\n"))
+  tab.click("Add these results")
+  tab.click("Report")
+  expect tab.count(css("tbody a")) == 130
+  expect result_row(tab, 130) == "M59 | B | 59.50 | – | – | 0 | Not run yet"
+}
+
+test "a result that has never been run says how many runs she asked for" {
+  tab = open_tab("/?result=8")
+  tab.click("Needs more runs")
+  tab.click("Report")
+  expect tab.texts(css(".reruns li"))[0]
+    .ends_with("not run yet, and needs 3 runs. Holds up claim 5.")
 }

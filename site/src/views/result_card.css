@@ -1,5 +1,6 @@
 .result { display: grid; grid-template-columns: minmax(0, 1fr); gap: 0.85rem; padding: clamp(1rem, 2.2vw, 1.6rem) }
 header { display: flex; align-items: center; gap: 0.4rem }
+h1 { font-size: clamp(1.4rem, 4vw, 1.9rem); scroll-margin-top: 5rem }
 hgroup { display: flex; flex: 1; flex-flow: row wrap; align-items: baseline; gap: 0 0.8rem }
 
 .versus { display: grid; grid-template-columns: 1fr 1fr; gap: 1rem; margin: 0 }

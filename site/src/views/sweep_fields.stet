@@ -55,9 +55,15 @@ view Several(id: HtmlName, label: Str, names: List<Text>, edit chosen: List<Text
   live matching = names.filter(name => text_search.contains(name, @search))
 
   <div class="several">
-    <label for={id}>{label}</label>
+    <div class="row">
+      <label for={id}>{label}</label>
+      <button type="button" class="link end" aria-label="{label}: all" on.click={@chosen = names}>
+        "All"
+      </button>
+    </div>
     <MultiSelect
       id={id}
+      placeholder="Choose…"
       chosen={@chosen.map(option_for)}
       options={@matching.map(option_for)}
       on.search={@search = value}
