@@ -95,6 +95,10 @@ fn cautions_for(comparison: Comparison, experiments: Experiments) -> List<Text> 
     cautions.push("A close call: within the runs' spread, it could go either way.")
   }
 
+  if experiments.any((id, it) => comparison.rests_on(id) and it.evidence.runs.size == 1) {
+    cautions.push("It rests on a single run, whose spread isn't known.")
+  }
+
   if not comparison.holds_as_printed(experiments) {
     cautions.push("It doesn't hold in the paper's own numbers.")
   }
