@@ -24,3 +24,19 @@ test "a key gives no verdict from a note, or while runs are waiting to be added"
   tab.press_in("Skip for now", "m")
   expect heading(tab) == "Tern on Tickets" and tab.texts(css(".result .pill")) == ["To judge"]
 }
+
+test "Escape leaves the runs' field, so that a key can give the verdict" {
+  tab = open_tab("/?result=8")
+  tab.type("New runs", "88.2 88.3")
+  for key in ["enter", "escape", "m"] { tab.press(key) }
+  expect tab.is_visible("Tern on 10% of Reviews (accuracy): Matches")
+}
+
+test "a key that's held down judges just one result" {
+  key = each("m", "enter")
+  tab = open_tab("/")
+  tab.focus("Matches")
+  tab.key_down(key)
+  for _ in 0..3 { tab.key_repeat(key) }
+  expect heading(tab) == "Ungated Tern on Patents"
+}

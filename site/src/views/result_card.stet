@@ -19,7 +19,7 @@ pub view ResultCard(entry: Entry) {
   <article class="card result">
     <header>
       <hgroup aria-live="polite">
-        <h1 id="result-title">{title_of(@label)}</h1>
+        <h1 id="result-title" tabindex="-1">{title_of(@label)}</h1>
         <p class="muted">{dotted([@label.metric, @label.source])}</p>
       </hgroup>
       <StageBadge stage={entry.experiment.stage()}/>

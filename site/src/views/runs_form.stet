@@ -14,8 +14,10 @@ pub view RunsForm(entry: Entry) {
         id="new-runs"
         aria-label="New runs"
         placeholder="Type or paste runs"
+        data-tip="Press A to come here, and Escape to leave"
         autocomplete="off"
         value={judging.new_runs}
+        on.keydown.escape={Window.focus("result-title")}
         on.input={
           @problem = none
           judging.type_runs(value)

@@ -10,7 +10,7 @@ pub view VerdictButtons(entry: Entry) {
     <Choice entry={entry} stage={:differs} letter="D" verdict={:differs}/>
     <Choice entry={entry} stage={:needs_runs} letter="N" verdict={judging.request}/>
     if next_after(notebook.queue, entry.id) is not none {
-      <button class="link skip" on.click={judging.skip()}>
+      <button class="link skip" data-tip="Next in the queue" data-tip-keys="S" on.click={judging.skip()}>
         if entry.experiment.verdict is none { "Skip for now" } else { "Back to the queue" }
       </button>
     }
@@ -34,6 +34,7 @@ view Choice(entry: Entry, stage: Stage, letter: Literal, verdict: Verdict?) {
     aria-keyshortcuts={letter}
     aria-pressed={entry.experiment.stage() == stage}
     disabled={not (verdict is some(given) and judging.allows(given))}
+    on.keydown.enter={if event.repeat { event.prevent_default() }}
     on.click={
       // The second half of a double click would land on the next result, which she hasn't seen.
       if event.click_count <= 1 { judging.judge(verdict else return) }
