@@ -11,7 +11,7 @@ test "a whole study, from the paper's table to the report" {
   tab.type("The table", "Method,News,Law\nOurs,91.0,80.50\nBase,90.0,79.00")
   tab.click("Add these results")
 
-  tab.click("Claims")
+  tab.click("Add the claims")
   tab.click("Add a claim")
   tab.type("What the paper claims", "Ours wins on both.")
   tab.click("One method beats others")

@@ -1,6 +1,7 @@
 main { width: 100%; max-width: 66rem; margin-inline: auto; padding: 1rem clamp(0.5rem, 2vw, 1.4rem) 3rem }
 .exports { justify-content: end; gap: 0.3rem; margin-bottom: 0.8rem }
 
+header { display: block }
 h1 { margin: 0.3rem 0; font-size: clamp(1.7rem, 4vw, 2.4rem); line-height: 1.15 }
 h2 { margin: 2.2rem 0 1rem; padding-bottom: 0.3rem; border-bottom: 2px solid var(--foreground); break-after: avoid }
 .claim + .claim { margin-top: 1.8rem }
