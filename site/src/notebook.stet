@@ -65,7 +65,12 @@ pub fn step_forward() {
 // This also turns to the result that changed, so that she sees what happened.
 fn restore(restored: Study, done: Str) {
   before = copy @current
-  @saved.set(restored)
+  outcome = save(newest => {
+    if newest != before { fail Refusal.changed }
+    newest = copy restored
+  })
+
+  if outcome is none { return forget_history() }
   @noted_id = none
   announce(done, before)
   if @entries.first_where(it => before.experiments.get(it.id) != it.experiment) is some(changed) {

@@ -1,4 +1,4 @@
-import test_tabs { css, open_tab, wait }
+import test_tabs { BrowserTab, css, open_tab, wait }
 import ./page_helpers { add_runs, heading, statuses }
 
 with test_tabs
@@ -33,4 +33,31 @@ test "Undo can't erase what another tab did" {
   add_runs(second, "91.4")
   wait(1s)
   expect first.is_disabled("Undo")
+}
+
+// Another tab adds a run of 60 to Ungated Tern, and this one hasn't heard yet.
+fn add_unheard_run(tab: BrowserTab) {
+  text = tab.stored(:unsent, "study") else panic("nothing is saved")
+  tab.store(:unsent, "study", text.replace(`"76.86"`, `"76.86","60"`), is_heard: false)
+}
+
+test "a verdict is refused if there are runs that she hasn't seen" {
+  tab = open_tab("/")
+  tab.click("Matches")
+  add_unheard_run(tab)
+  tab.click("Differs")
+  expect tab.has_text(css(".toasts"), "Look at it again.")
+  expect statuses(tab)[2] == "Open" and tab.texts(css(".runs li")).last() == "60"
+}
+
+test "Undo can't erase a change that this tab has yet to hear of" {
+  tab = open_tab("/")
+  tab.click("Matches")
+  tab.click("Skip for now")
+  add_unheard_run(tab)
+  if each(false, true) { tab.click("Matches") }
+  for _ in 0..2 { tab.press("ctrl+z") }
+
+  tab.visit("/?result=7")
+  expect tab.texts(css(".runs li")).last() == "60"
 }
