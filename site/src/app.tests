@@ -47,3 +47,9 @@ test "every screen fits a phone, and a verdict brings the next heading into view
     expect not tab.overflows_horizontally(css("html"))
   }
 }
+
+test "random use breaks nothing" {
+  set_time_limit(180s)
+  tab = open_tab(each("/", "/?screen=results", "/?screen=claims"))
+  tab.run_random_steps(40)
+}

@@ -9,6 +9,9 @@ pub data Entry { key id: Int, experiment: Experiment }
 pub data Standing { key id: Int, number: Int, conclusion: Conclusion, status: Status }
 
 pub fn entries(study: Study) -> List<Entry> {
+  claim result.size == study.experiments.size
+  claim every id, experiment in study.experiments { result.has(Entry { id, experiment }) }
+
   study.experiments.map((id, experiment) => Entry { id, experiment })
 }
 

@@ -65,7 +65,11 @@ pub fn Comparison.holds_as_printed(self, experiments: Experiments) -> Bool {
   @relation.holds([left], [right])
 }
 
-pub fn Conclusion.rests_on(self, id: Int) -> Bool { @comparisons.any(it => it.rests_on(id)) }
+pub fn Conclusion.rests_on(self, id: Int) -> Bool {
+  claim result == any each in @comparisons { each.left == id or each.right == :experiment(id) }
+
+  @comparisons.any(it => it.rests_on(id))
+}
 
 // The experiments that it rests on, each once, in the order that it mentions them.
 pub fn Conclusion.experiment_ids(self) -> List<Int> {

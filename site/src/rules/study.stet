@@ -105,6 +105,12 @@ pub fn Study.correct_experiment(
   evidence: Evidence,
   seen: Evidence,
 ) {
+  claim if succeeds and evidence != seen {
+    @experiments.get(id) is some(corrected) and corrected.verdict is none
+  }
+
+  claim every each, before in old @experiments { each == id or @experiments.get(each) == before }
+
   if @id_of(label) is some(other) and other != id { fail Refusal.duplicate }
   edit experiment = @experiments.get(id) else fail Refusal.gone
   if experiment.evidence != seen { fail Refusal.changed }
@@ -115,6 +121,7 @@ pub fn Study.correct_experiment(
 // Dropping the comparisons along with it could turn a failed conclusion into a supported one.
 pub fn Study.remove_experiment(edit self, id: Int) {
   claim identical(@conclusions, old @conclusions)
+  claim every each, before in old @experiments { each == id or @experiments.get(each) == before }
 
   if @conclusions.any((_, conclusion) => conclusion.rests_on(id)) { fail Refusal.in_use }
   @experiments.retain((other, _) => other != id)

@@ -9,7 +9,9 @@ import ../rules/wording { name_of }
 pub view ClaimsPanel() {
   <h2 class="eyebrow">"The paper's claims"</h2>
   if notebook.standings.is_empty() {
-    <p class="muted">"None yet. " <a href="?screen=claims">"Add the claims"</a> " to see your verdicts reach them."</p>
+    <p class="muted">
+      "None yet. " <a href="?screen=claims">"Add the claims"</a> " to see your verdicts reach them."
+    </p>
   }
   <ol>
     for standing in notebook.standings { <ClaimTile standing={standing}/> }

@@ -10,7 +10,12 @@ pub view VerdictButtons(entry: Entry) {
     <Choice entry={entry} stage={:differs} letter="D" verdict={:differs}/>
     <Choice entry={entry} stage={:needs_runs} letter="N" verdict={judging.request}/>
     if next_after(notebook.queue, entry.id) is not none {
-      <button class="link skip" data-tip="Next in the queue" data-tip-keys="S" on.click={judging.skip()}>
+      <button
+        class="link skip"
+        data-tip="Next in the queue"
+        data-tip-keys="S"
+        on.click={judging.skip()}
+      >
         if entry.experiment.verdict is none { "Skip for now" } else { "Back to the queue" }
       </button>
     }
