@@ -34,6 +34,7 @@ test "each verdict brings the next result, and is still there after a reload" {
   tab = open_tab("/")
   tab.click("Matches")
   expect heading(tab) == "Ungated Tern on Patents"
+  expect tab.texts(css("nav .count")) == ["3"]
   tab.click("Differs")
   tab.click("Matches")
   expect tab.is_disabled("Matches") and tab.is_disabled("Differs")

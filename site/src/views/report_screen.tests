@@ -59,3 +59,11 @@ test "a result that has never been run says how many runs she asked for" {
   expect tab.texts(css(".reruns li"))[0]
     .ends_with("not run yet, and needs 3 runs. Holds up claim 5.")
 }
+
+test "the rerun that holds up the most claims is listed first, with each of them" {
+  tab = open_tab("/?result=5")
+  tab.click("Needs more runs")
+  tab.click("Report")
+  expect tab.texts(css(".reruns li"))[0]
+    == "Tern on Patents (accuracy): needs 3 more runs, with 5 done. Holds up claims 1, 3."
+}

@@ -57,3 +57,10 @@ test "a note is saved with its result, and leaves the verdict alone" {
   tab.click("Back to the queue")
   expect tab.value("Note for the report") == ""
 }
+
+test "a single run is shown as she typed it, with no spread" {
+  tab = open_tab("/?result=8")
+  expect tab.texts(css(".hers dd")) == ["None yet"]
+  add_runs(tab, "87.5")
+  expect tab.texts(css(".hers dd")) == ["87.5 (-0.700)"]
+}

@@ -1,0 +1,37 @@
+import ./experiment { Experiment, Label }
+import ./helpers { evidence_of, number }
+
+// Compares an experiment that's printed as 8, and has these runs, with the number 10.
+fn against_ten(runs: Str, relation: Relation) -> Account {
+  var experiments = Map<Int, Experiment>()
+  experiments[1] = Experiment(Label { method: "Ours" }, evidence_of("8", runs))
+  account_of(Comparison { left: 1, relation, right: :number(number("10")) }, experiments)
+}
+
+test "each relation's words agree with what's checked" {
+  two = number("2")
+  relations = [
+    Relation.higher,
+    :lower,
+    :at_least,
+    :at_most,
+    :higher_by(two),
+    :lower_by(two),
+    :within(two),
+  ]
+  accounts = relations.map(it => against_ten("8 8", it))
+  expect accounts.map(it => "{it.verb} {it.right}: {it.outcome.title}") == [
+    "is higher than 10: Fails so far",
+    "is lower than 10: Holds so far",
+    "is at least 10: Fails so far",
+    "is at most 10: Holds so far",
+    "is at least 2 higher than 10: Fails so far",
+    "is at least 2 lower than 10: Holds so far",
+    "is within 2 of 10: Holds so far",
+  ]
+}
+
+test "a lead that just misses its margin isn't shown as meeting it" {
+  expect against_ten("8.004", :lower_by(number("2"))).measured == "8.0 vs 10 (-1.996)"
+  expect against_ten("11.996", :higher_by(number("2"))).measured == "12.0 vs 10 (+1.996)"
+}
