@@ -111,8 +111,6 @@ pub proof fn no_win_without_a_better_run(a: [Figure], b: [Figure], level: Figure
 
   total_is_bounded(a, level)
   total_is_bounded(b, level)
-  prove total(a) * b.size <= level.ticks.value() * a.size * b.size
-  prove total(b) * a.size >= level.ticks.value() * b.size * a.size
 }
 
 proof fn total_is_bounded(runs: [Figure], level: Figure) {
