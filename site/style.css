@@ -34,15 +34,38 @@ mark {
 }
 
 .measured { color: var(--run-ink); font-weight: 600 }
-.fields { display: grid; grid-template-columns: repeat(auto-fit, minmax(10rem, 1fr)); align-items: start; gap: 0.8rem }
-.pasted { min-height: 7rem; max-height: 16rem; font-family: ui-monospace, monospace; font-size: 0.87rem }
+
+.fields {
+  display: grid;
+  grid-template-columns: repeat(auto-fit, minmax(10rem, 1fr));
+  align-items: start;
+  gap: 0.8rem;
+}
+
+.pasted {
+  min-height: 7rem;
+  max-height: 16rem;
+  font-family: ui-monospace, monospace;
+  font-size: 0.87rem;
+}
+
 .preview { max-height: 11rem; overflow-y: auto; margin: 0; padding-inline-start: 1.2rem }
 .preview:empty { display: none }
 
 /* A result's stage or a claim's status sets the colors of whatever shows it. */
 [data-state] { --tone: var(--muted-foreground); --mark: var(--input); --wash: var(--secondary) }
-[data-state=reopened] { --tone: var(--primary-text); --mark: var(--run-ink); --wash: var(--selected) }
-[data-state=needs_runs] { --tone: var(--warning); --mark: var(--warning-mark); --wash: var(--warning-soft) }
+
+[data-state=reopened] {
+  --tone: var(--primary-text);
+  --mark: var(--run-ink);
+  --wash: var(--selected);
+}
+
+[data-state=needs_runs] {
+  --tone: var(--warning);
+  --mark: var(--warning-mark);
+  --wash: var(--warning-soft);
+}
 
 [data-state=matches], [data-state=supported] {
   --tone: var(--success); --mark: var(--success-mark); --wash: var(--success-soft);

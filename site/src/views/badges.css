@@ -12,7 +12,11 @@
   background: var(--wash);
 }
 
-.stamp:not([data-state=open]) { color: var(--card); background: var(--tone); print-color-adjust: exact }
+.stamp:not([data-state=open]) {
+  color: var(--card);
+  background: var(--tone);
+  print-color-adjust: exact;
+}
 
 @media screen and (prefers-reduced-motion: no-preference) {
   .stamp:not([data-state=open]) { animation: stamp 0.35s ease-out }

@@ -4,7 +4,16 @@ header > div { flex: 1 1 16rem }
 h3 { margin: 0.1rem 0; font: 600 1.25rem/1.25 var(--font-heading) }
 
 ul { margin: 0.7rem 0 0; padding: 0; list-style: none }
-li { display: flex; flex-wrap: wrap; gap: 0.1rem 0.6rem; margin: 0; padding: 0.6rem 0; border-top: 1px solid var(--border) }
+
+li {
+  display: flex;
+  flex-wrap: wrap;
+  gap: 0.1rem 0.6rem;
+  margin: 0;
+  padding: 0.6rem 0;
+  border-top: 1px solid var(--border);
+}
+
 li:last-child { padding-bottom: 0 }
 li > div { flex: 1 1 18rem; min-width: 0 }
 
@@ -13,7 +22,21 @@ li > div { flex: 1 1 18rem; min-width: 0 }
 .outcome[data-outcome=does_not_hold] { color: var(--destructive) }
 
 .sentence { color: var(--muted-foreground) }
-.sentence a, .sentence b { font-weight: 500; color: var(--foreground); text-decoration-color: var(--border) }
+
+.sentence a, .sentence b {
+  font-weight: 500;
+  color: var(--foreground);
+  text-decoration-color: var(--border);
+}
+
 .sentence a :global(.stage-icon) { margin-inline: 0.1em 0.25em; vertical-align: -0.15em }
-.numbers { display: flex; flex-wrap: wrap; gap: 0 1.4rem; font-size: 0.9rem; color: var(--muted-foreground) }
+
+.numbers {
+  display: flex;
+  flex-wrap: wrap;
+  gap: 0 1.4rem;
+  font-size: 0.9rem;
+  color: var(--muted-foreground);
+}
+
 .caution { font-size: 0.87rem; color: var(--warning) }

@@ -24,7 +24,15 @@ circle { fill: var(--run-ink); stroke: var(--card); stroke-width: 1.5 }
 @keyframes land { from { opacity: 0; translate: 0 -14px } }
 
 figcaption, figcaption span { display: flex; align-items: center; gap: 0.4rem }
-figcaption { flex-wrap: wrap; justify-content: center; gap: 0 1.2rem; font-size: 0.8rem; color: var(--muted-foreground) }
+
+figcaption {
+  flex-wrap: wrap;
+  justify-content: center;
+  gap: 0 1.2rem;
+  font-size: 0.8rem;
+  color: var(--muted-foreground);
+}
+
 .key-rounding { width: 14px; height: 12px; background: var(--paper-wash) }
 .key-error { width: 16px; height: 2px; background: var(--paper-ink) }
 .key-run { width: 10px; height: 10px; border-radius: 50%; background: var(--run-ink) }

@@ -1,4 +1,9 @@
-.verdicts { display: grid; grid-template-columns: 1fr 1fr 1.35fr; gap: 0.5rem 0.6rem; align-items: center }
+.verdicts {
+  display: grid;
+  grid-template-columns: 1fr 1fr 1.35fr;
+  gap: 0.5rem 0.6rem;
+  align-items: center;
+}
 
 .choice {
   height: 100%;

@@ -39,7 +39,6 @@ view Choice(entry: Entry, stage: Stage, letter: Literal, verdict: Verdict?) {
     aria-keyshortcuts={letter}
     aria-pressed={entry.experiment.stage() == stage}
     disabled={not (verdict is some(given) and judging.allows(given))}
-    on.keydown.enter={if event.repeat { event.prevent_default() }}
     on.click={
       // The second half of a double click would land on the next result, which she hasn't seen.
       if event.click_count <= 1 { judging.judge(verdict else return) }
