@@ -9,7 +9,16 @@ pub type Verdict = matches | differs | needs_runs(RunCount)
 // What was measured. `source` is where the paper prints it, such as "Table 2".
 pub data Label { method: Text, dataset: Text = "", metric: Text = "", source: Text = "" }
 
+// Two labels name one result if they differ only in capitals, or in where it's printed.
+pub spec fn name_one_result(a: Label, b: Label) -> Bool {
+  a.method.lower_ascii() == b.method.lower_ascii()
+    and a.dataset.lower_ascii() == b.dataset.lower_ascii()
+    and a.metric.lower_ascii() == b.metric.lower_ascii()
+}
+
 pub fn Label.is_same_as(self, other: Label) -> Bool {
+  claim result == name_one_result(self, other)
+
   @method.equals_no_case_ascii(other.method)
     and @dataset.equals_no_case_ascii(other.dataset)
     and @metric.equals_no_case_ascii(other.metric)

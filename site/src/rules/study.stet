@@ -1,7 +1,7 @@
 // Everything that the student has entered about one paper.
 import json { Json }
 import ./conclusion { Comparison, Conclusion, Experiments }
-import ./experiment { Evidence, Experiment, Label, Verdict }
+import ./experiment { Evidence, Experiment, Label, Verdict, name_one_result }
 import ./figure { Figure }
 
 pub data Paper { title: Text = "", citation: Text = "", rerun_by: Text = "" }
@@ -31,8 +31,18 @@ pub type Study {
       @experiments.get(id) is some(after) and after.evidence.printed == before.evidence.printed
     }
   }
+  // No change makes two experiments of one result, which could then be given opposite verdicts.
+  claim every pub method {
+    if are_distinct(old @experiments) { are_distinct(@experiments) }
+  }
 
 pub Study is Json
+
+spec fn are_distinct(experiments: Experiments) -> Bool {
+  every i, a in experiments {
+    every j, b in experiments { i == j or not name_one_result(a.label, b.label) }
+  }
+}
 
 fn has_both_sides(comparison: Comparison, experiments: Experiments) -> Bool {
   if comparison.right is :experiment(id) and not experiments.has(id) { return false }
@@ -41,7 +51,15 @@ fn has_both_sides(comparison: Comparison, experiments: Experiments) -> Bool {
 
 pub fn Study.new() -> Study { Study { next_id: 1 } }
 
+// Whether the experiment with this id is the one that `label` names.
+pub spec fn is_named(study: Study, id: Int, label: Label) -> Bool {
+  study.experiments.get(id) is some(found) and name_one_result(found.label, label)
+}
+
 pub fn Study.id_of(self, label: Label) -> Int? {
+  claim if result is some(id) { is_named(self, id, label) }
+  claim (result is none) == every _, each in @experiments { not name_one_result(each.label, label) }
+
   for id, experiment in @experiments {
     if experiment.label.is_same_as(label) { return id }
   }

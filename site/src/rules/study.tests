@@ -68,6 +68,25 @@ test "a correction doesn't overwrite runs that it hadn't seen" {
   expect study.correct_experiment(1, Label { method: "A" }, corrected, seen) fails Refusal.changed
 }
 
+test "a result is told from another by its method, its dataset and its metric" {
+  var study = Study()
+  first = Label { method: "Ours", dataset: "News", metric: "accuracy", source: "Table 1" }
+  other = each(
+    Label { ..first, method: "Base" },
+    Label { ..first, dataset: "Law" },
+    Label { ..first, metric: "F1" },
+    Label { ..first, metric: "" },
+  )
+  evidence = evidence_of("5.0", "")
+  study.add_experiment(first, evidence)
+  study.add_experiment(other, evidence)
+  expect (study.id_of(first), study.id_of(other)) == (some(1), some(2))
+
+  again = Label { method: "OURS", dataset: "news", metric: "Accuracy", source: "Figure 3" }
+  expect study.add_experiment(again, evidence) fails Refusal.duplicate
+  expect study.correct_experiment(2, again, evidence, evidence) fails Refusal.duplicate
+}
+
 test "a file that isn't a whole study is refused" {
   saved = json.encode(ladder())
   expect json.try_decode<Study>(saved) == ladder()
