@@ -31,12 +31,46 @@ pub type Study {
       @experiments.get(id) is some(after) and after.evidence.printed == before.evidence.printed
     }
   }
+  // Only judging gives a verdict, and no verdict outlasts the evidence that it was given on.
+  claim every pub method except [judge] { gives_no_verdict(old @experiments, @experiments) }
+  // A note, a new experiment or a change to the conclusions leaves all runs and verdicts alone.
+  claim every pub method except [add_runs, judge, correct_experiment, remove_experiment] {
+    keeps_runs_and_verdicts(old @experiments, @experiments)
+  }
+  claim every pub method except [save_conclusion, remove_conclusion] {
+    identical(@conclusions, old @conclusions)
+  }
+  // A change that's refused is refused whole.
+  claim every pub method {
+    if fails {
+      identical(@experiments, old @experiments) and identical(@conclusions, old @conclusions)
+    }
+  }
   // No change makes two experiments of one result, which could then be given opposite verdicts.
   claim every pub method {
     if are_distinct(old @experiments) { are_distinct(@experiments) }
   }
 
 pub Study is Json
+
+pub spec fn gives_no_verdict(before: Experiments, after: Experiments) -> Bool {
+  every id, now in after {
+    if now.verdict is not none {
+      before.get(id) is some(was) and was.verdict == now.verdict and was.evidence == now.evidence
+    }
+  }
+}
+
+pub spec fn keeps_runs_and_verdicts(before: Experiments, after: Experiments) -> Bool {
+  every id, was in before {
+    after.get(id) is some(now) and now.evidence == was.evidence and now.verdict == was.verdict
+  }
+}
+
+// Every key but `id` has the value that it had, or still has none.
+spec fn changes_only<T: Equal>(id: Int, before: Map<Int, T>, after: Map<Int, T>) -> Bool {
+  every other: Int { other == id or after.get(other) == before.get(other) }
+}
 
 spec fn are_distinct(experiments: Experiments) -> Bool {
   every i, a in experiments {
@@ -45,6 +79,10 @@ spec fn are_distinct(experiments: Experiments) -> Bool {
 }
 
 fn has_both_sides(comparison: Comparison, experiments: Experiments) -> Bool {
+  claim result == every id: Int {
+    if comparison.rests_on(id) { experiments.has(id) }
+  }
+
   if comparison.right is :experiment(id) and not experiments.has(id) { return false }
   experiments.has(comparison.left)
 }
@@ -68,8 +106,13 @@ pub fn Study.id_of(self, label: Label) -> Int? {
 }
 
 pub fn Study.add_experiment(edit self, label: Label, evidence: Evidence) -> ignorable Int {
+  claim succeeds == every _, each in old @experiments { not name_one_result(each.label, label) }
   claim if succeeds {
-    @experiments.get(result) is some(added) and added.evidence == evidence
+    @experiments.get(result) is some(added) and added.label == label and added.evidence == evidence
+  }
+
+  claim if succeeds {
+    not (old @experiments).has(result) and changes_only(result, old @experiments, @experiments)
   }
 
   if @id_of(label) is not none { fail Refusal.duplicate }
@@ -81,6 +124,13 @@ pub fn Study.add_experiment(edit self, label: Label, evidence: Evidence) -> igno
 
 pub fn Study.add_runs(edit self, id: Int, runs: [Figure]) {
   claim succeeds == (old @experiments).has(id)
+  claim if (old @experiments).get(id) is some(was) {
+    @experiments.get(id) is some(now)
+      and now.evidence.runs == was.evidence.runs + runs
+      and (now.label, now.note) == (was.label, was.note)
+      and if runs.is_empty() { now == was }
+  }
+
   claim if succeeds and runs.size > 0 {
     @experiments.get(id) is some(rerun) and rerun.verdict is none
   }
@@ -92,25 +142,40 @@ pub fn Study.add_runs(edit self, id: Int, runs: [Figure]) {
   }
 
   // None of her other work is lost.
-  claim every other, before in old @experiments { other == id or @experiments.get(other) == before }
-  claim identical(@conclusions, old @conclusions)
+  claim changes_only(id, old @experiments, @experiments)
 
   edit experiment = @experiments.get(id) else fail Refusal.gone
   experiment.add_runs(runs)
 }
 
 pub fn Study.judge(edit self, id: Int, verdict: Verdict, seen: Evidence) {
+  claim succeeds
+    == ((old @experiments).get(id) is some(was)
+      and was.evidence == seen
+      and (verdict is :needs_runs(_) or seen.runs.size > 0))
+
   claim if succeeds {
     @experiments.get(id) is some(judged) and judged.verdict == verdict and judged.evidence == seen
   }
 
-  claim every other, before in old @experiments { other == id or @experiments.get(other) == before }
+  claim if (old @experiments).get(id) is some(was) {
+    @experiments.get(id) is some(now) and (now.label, now.note) == (was.label, was.note)
+  }
+
+  claim changes_only(id, old @experiments, @experiments)
 
   edit experiment = @experiments.get(id) else fail Refusal.gone
   if not experiment.judge(verdict, seen) { fail Refusal.changed }
 }
 
 pub fn Study.set_note(edit self, id: Int, note: Str) {
+  claim succeeds == (old @experiments).has(id)
+  claim if (old @experiments).get(id) is some(was) {
+    @experiments.get(id) is some(now) and now.note == note and now.label == was.label
+  }
+
+  claim changes_only(id, old @experiments, @experiments)
+
   edit experiment = @experiments.get(id) else fail Refusal.gone
   experiment.note = note
 }
@@ -123,11 +188,20 @@ pub fn Study.correct_experiment(
   evidence: Evidence,
   seen: Evidence,
 ) {
-  claim if succeeds and evidence != seen {
-    @experiments.get(id) is some(corrected) and corrected.verdict is none
+  spec is_current = (old @experiments).get(id) is some(was) and was.evidence == seen
+  spec is_name_free = every other, each in old @experiments {
+    other == id or not name_one_result(each.label, label)
   }
 
-  claim every each, before in old @experiments { each == id or @experiments.get(each) == before }
+  claim if is_current and is_name_free { succeeds }
+  claim if succeeds { is_current }
+  claim if succeeds and (old @experiments).get(id) is some(was) {
+    @experiments.get(id) is some(now)
+      and (now.label, now.evidence, now.note) == (label, evidence, was.note)
+      and if evidence == seen { now.verdict == was.verdict } else { now.verdict is none }
+  }
+
+  claim changes_only(id, old @experiments, @experiments)
 
   if @id_of(label) is some(other) and other != id { fail Refusal.duplicate }
   edit experiment = @experiments.get(id) else fail Refusal.gone
@@ -138,8 +212,9 @@ pub fn Study.correct_experiment(
 
 // Dropping the comparisons along with it could turn a failed conclusion into a supported one.
 pub fn Study.remove_experiment(edit self, id: Int) {
-  claim identical(@conclusions, old @conclusions)
-  claim every each, before in old @experiments { each == id or @experiments.get(each) == before }
+  claim fails == any _, conclusion in old @conclusions { conclusion.rests_on(id) }
+  claim if succeeds { not @experiments.has(id) }
+  claim changes_only(id, old @experiments, @experiments)
 
   if @conclusions.any((_, conclusion) => conclusion.rests_on(id)) { fail Refusal.in_use }
   @experiments.retain((other, _) => other != id)
@@ -147,6 +222,21 @@ pub fn Study.remove_experiment(edit self, id: Int) {
 
 // Replaces the conclusion that has this id, or with none, adds one at the end.
 pub fn Study.save_conclusion(edit self, id: Int?, conclusion: Conclusion) {
+  spec has_its_experiments = every each in conclusion.comparisons {
+    has_both_sides(each, old @experiments)
+  }
+
+  spec has_its_place = if id is some(known) { (old @conclusions).has(known) }
+  spec place = id else old @next_id
+  claim succeeds == (has_its_experiments and has_its_place)
+  claim if succeeds { @conclusions.get(place) == conclusion }
+  claim if succeeds {
+    @conclusions.keys() == (old @conclusions).keys() + if id is none { [place] } else { [] }
+  }
+
+  claim changes_only(place, old @conclusions, @conclusions)
+  claim identical(@experiments, old @experiments)
+
   if not conclusion.comparisons.all(it => has_both_sides(it, @experiments)) { fail Refusal.gone }
   if id is some(known) {
     if not @conclusions.has(known) { fail Refusal.gone }
@@ -158,5 +248,8 @@ pub fn Study.save_conclusion(edit self, id: Int?, conclusion: Conclusion) {
 }
 
 pub fn Study.remove_conclusion(edit self, id: Int) {
+  claim not @conclusions.has(id) and changes_only(id, old @conclusions, @conclusions)
+  claim identical(@experiments, old @experiments)
+
   @conclusions.retain((other, _) => other != id)
 }

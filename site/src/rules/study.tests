@@ -51,6 +51,13 @@ test "any session gives the statuses of a plain model" (steps: List<Step>) {
   }
 }
 
+test "every run of a long list arrives, in order and with its digits" {
+  var study = ladder()
+  typed = List.filled_by(500, i => "{i}.50")
+  study.add_runs(2, numbers(typed.join(" ")))
+  expect study.experiments.get(2)?.evidence == evidence_of("5.0", "5 {typed.join(" ")}")
+}
+
 test "an experiment can only be removed once no conclusion rests on it" {
   var study = ladder()
   expect study.remove_experiment(3) fails Refusal.in_use
