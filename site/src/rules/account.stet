@@ -26,6 +26,10 @@ pub data Account {
 }
 
 pub fn account_of(comparison: Comparison, experiments: Experiments) -> Account {
+  claim (result.outcome == :holds)
+    == (comparison.is_settled(experiments) and comparison.holds(experiments))
+  claim (result.outcome is :holds | :holds_so_far) == comparison.holds(experiments)
+
   left = operand(:experiment(comparison.left), experiments)
   right = operand(comparison.right, experiments)
   lead = lead_text(comparison.relation, left, right)

@@ -11,12 +11,20 @@ pub data Standing { key id: Int, number: Int, conclusion: Conclusion, status: St
 pub fn entries(study: Study) -> List<Entry> {
   claim result.size == study.experiments.size
   claim every id, experiment in study.experiments { result.has(Entry { id, experiment }) }
+  claim result.map(it => it.id) == study.experiments.keys()
+  claim every each in result { study.experiments.get(each.id) == each.experiment }
 
   study.experiments.map((id, experiment) => Entry { id, experiment })
 }
 
 pub fn standings(study: Study) -> List<Standing> {
+  // The study's own conclusions are listed, each once and in the order that she entered them.
   claim result.size == study.conclusions.size
+  claim result.map(it => it.id) == study.conclusions.keys()
+  claim every i, each in result {
+    study.conclusions.get(each.id) == each.conclusion and each.number == i + 1
+  }
+
   claim every each in result { each.status == each.conclusion.status(study.experiments) }
 
   var all = List<Standing>()
@@ -46,6 +54,10 @@ pub fn next_after(waiting: [Entry], id: Int) -> Int? {
 
 // The numbers of the conclusions that rest on an experiment.
 pub fn numbers_resting_on(study: Study, id: Int) -> List<Int> {
+  spec all = study.conclusions.values()
+  claim every i, conclusion in all { result.has(i + 1) == conclusion.rests_on(id) }
+  claim every number in result { 1 <= number <= all.size }
+
   var numbers = List<Int>(), number = 0
   for _, conclusion in study.conclusions {
     number += 1

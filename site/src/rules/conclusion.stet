@@ -73,6 +73,8 @@ pub fn Conclusion.rests_on(self, id: Int) -> Bool {
 
 // The experiments that it rests on, each once, in the order that it mentions them.
 pub fn Conclusion.experiment_ids(self) -> List<Int> {
+  claim every id: Int { result.has(id) == @rests_on(id) }
+
   var ids = List<Int>()
   for comparison in @comparisons {
     if not ids.has(comparison.left) { ids.push(comparison.left) }

@@ -21,6 +21,8 @@ pub data Report {
 }
 
 pub fn report_of(study: Study) -> Report {
+  claim result.reruns.map(it => it.id) == reruns(study).map(it => it.id)
+
   unjudged = queue(study).filter(it => it.experiment.stage() != :not_run)
   noted = entries(study).filter(it => not it.experiment.note.is_blank())
   Report {
