@@ -2,7 +2,7 @@
 import ./conclusion { Comparison }
 import ./experiment { Label }
 import ./relation { Relation }
-import ./study { Study }
+import ./study { Study, is_named }
 import ./typed_runs { Mistake }
 import ./wording { name_of }
 
@@ -16,11 +16,43 @@ pub data Sweep {
   better: Better = :higher,
 }
 
+// Whether a comparison says that the winner beats this rival on this dataset.
+spec fn says_beats(
+  comparison: Comparison,
+  sweep: Sweep,
+  rival: Text,
+  dataset: Text,
+  study: Study,
+) -> Bool {
+  is_named(study, comparison.left, Label { method: sweep.winner, dataset, metric: sweep.metric })
+    and comparison.right is :experiment(right)
+    and is_named(study, right, Label { method: rival, dataset, metric: sweep.metric })
+    and match sweep.better {
+      :higher => comparison.relation == :higher
+      :lower => comparison.relation == :lower
+    }
+}
+
+pub spec fn covers_every_pair(comparisons: [Comparison], sweep: Sweep, study: Study) -> Bool {
+  every rival in sweep.rivals {
+    every dataset in sweep.datasets {
+      any each in comparisons { says_beats(each, sweep, rival, dataset, study) }
+    }
+  }
+}
+
 // There's one for each rival on each dataset. A result that's missing is a mistake, since to skip
 // it would let "on all three" be supported by two.
 pub fn Sweep.comparisons(self, study: Study) -> List<Comparison> {
   claim if succeeds {
     result.size == @rivals.size * @datasets.size and result.size > 0
+  }
+
+  claim if succeeds { covers_every_pair(result, self, study) }
+
+  // A result that had to beat itself would sink the claim, whatever her runs.
+  claim if succeeds {
+    every each in result { each.right != :experiment(each.left) }
   }
 
   if @rivals.is_empty() {
@@ -31,7 +63,9 @@ pub fn Sweep.comparisons(self, study: Study) -> List<Comparison> {
     fail Mistake { message: "Choose the datasets that {@winner} wins on." }
   }
 
-  if @rivals.has(@winner) { fail Mistake { message: "{@winner} can't beat itself." } }
+  if @rivals.any(rival => rival.equals_no_case_ascii(@winner)) {
+    fail Mistake { message: "{@winner} can't beat itself." }
+  }
 
   relation: Relation = if @better == :higher { :higher } else { :lower }
   var all = List<Comparison>()
