@@ -3,7 +3,7 @@ import ./conclusion { Comparison, Conclusion, Side }
 import ./figure { Figure }
 import ./relation { Relation }
 import ./study { Study }
-import ./sweep { Sweep }
+import ./sweep { Sweep, covers_every_pair }
 import ./typed_runs { Mistake }
 
 pub table Kind | words: Str            | has_margin: Bool {
@@ -59,7 +59,40 @@ table kind_of(relation: Relation) -> Kind {
   :within(_)    => :within
 }
 
+// Whether a comparison says what a row of the form does, with its numbers as she typed them.
+spec fn says_the_same(comparison: Comparison, row: ComparisonDraft) -> Bool {
+  is_same_relation = match comparison.relation {
+    :higher => row.kind == :higher
+    :lower => row.kind == :lower
+    :at_least => row.kind == :at_least
+    :at_most => row.kind == :at_most
+    :higher_by(margin) => row.kind == :higher_by and margin.written == row.margin.trim()
+    :lower_by(margin) => row.kind == :lower_by and margin.written == row.margin.trim()
+    :within(margin) => row.kind == :within and margin.written == row.margin.trim()
+  }
+
+  is_same_right = match comparison.right {
+    :number(figure) => row.right == fixed_number and figure.written == row.number.trim()
+    :experiment(id) => row.right.to_int() == id
+  }
+
+  row.left == comparison.left and is_same_relation and is_same_right
+}
+
 pub fn ClaimDraft.conclusion(self, study: Study) -> Conclusion {
+  // Every comparison that she entered is in the conclusion, and there are no others.
+  spec swept = if @sweep is some(sweep) { sweep.rivals.size * sweep.datasets.size } else { 0 }
+  claim if succeeds { result.comparisons.size == @rows.size + swept }
+  claim if succeeds {
+    every i, row in @rows { says_the_same(result.comparisons[i], row) }
+  }
+
+  claim if succeeds and @sweep is some(sweep) {
+    covers_every_pair(result.comparisons[@rows.size..], sweep, study)
+  }
+
+  claim if succeeds { result.statement == @statement.trim() }
+
   if @statement.is_blank() {
     fail Mistake { message: "Write down what the paper claims." }
   }
@@ -77,6 +110,12 @@ pub fn ClaimDraft.conclusion(self, study: Study) -> Conclusion {
 }
 
 fn ComparisonDraft.comparison(self) -> Comparison {
+  claim if succeeds { says_the_same(result, self) }
+
+  // "At least as high as itself", or "-2 above", would be supported without her method doing well.
+  claim if succeeds { result.right != :experiment(result.left) }
+  claim if succeeds and result.relation.margin() is some(margin) { margin.ticks.value() > 0 }
+
   left = @left else fail Mistake { message: "needs a result to compare." }
   right = @right_side()
   if right == :experiment(left) { fail Mistake { message: "compares a result with itself." } }

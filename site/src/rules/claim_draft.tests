@@ -1,3 +1,4 @@
+import ./example { example_study }
 import ./helpers { number }
 
 test "opening a claim's form and saving it changes nothing" {
@@ -23,4 +24,32 @@ test "opening a claim's form and saving it changes nothing" {
 test "a margin has to be a plain number above zero" {
   row = ComparisonDraft { left: 1, kind: :within, margin: each("", "0", "-1", "10%"), right: "2" }
   expect row.comparison() fails Mistake { .. }
+}
+
+test "single comparisons and a sweep's all have to hold" {
+  study = example_study()
+  sweep = Sweep {
+    winner: "Tern",
+    metric: "accuracy",
+    rivals: ["Full tuning"],
+    datasets: ["Reviews"],
+  }
+
+  above_95 = ComparisonDraft { left: 1, right: fixed_number, number: " 95.0 " }
+  draft = ClaimDraft { statement: "Tern wins.", sweep }
+  expect draft.conclusion(study).status(study.experiments) == :supported
+
+  with_both = ClaimDraft { ..draft, rows: [above_95] }.conclusion(study)
+  expect with_both.status(study.experiments) == :not_supported
+  expect with_both.comparisons == [
+    Comparison { left: 1, relation: :higher, right: :number(number("95.0")) },
+    Comparison { left: 1, relation: :higher, right: :experiment(2) },
+  ]
+}
+
+test "opening the form of a claim with several comparisons keeps them all" {
+  study = example_study()
+  for _, conclusion in study.conclusions {
+    expect ClaimDraft.from(conclusion).conclusion(study) == conclusion
+  }
 }
