@@ -1,6 +1,7 @@
 // Reads a CSV log with a line for each run, and finds the result that each belongs to.
 import csv
 import ./agenda { Entry, entries }
+import ./experiment { Label }
 import ./figure { Figure }
 import ./study { Study }
 import ./typed_runs { Mistake }
@@ -20,9 +21,23 @@ pub fn read_log(text: Str, study: Study, skips_entered: Bool) -> List<Batch> {
 
 // Each run that's already entered cancels just one line, since two runs can give the same number.
 fn batch_for(entry: Entry, logged: [Figure], skips_entered: Bool) -> Batch {
+  claim result.id == entry.id and result.runs.size + result.skipped == logged.size
+  claim if not skips_entered { result.runs == logged }
+  claim every run in result.runs { logged.has(run) }
+
+  // A value that she hasn't entered is never left out, so it always reopens the verdict.
+  claim every run in logged {
+    result.runs.has(run) or entry.experiment.evidence.runs.any(it => it.ticks == run.ticks)
+  }
+
   var runs = List<Figure>()
   var unmatched = copy entry.experiment.evidence.runs
-  for run in logged {
+  for at, run in logged {
+    invariant every each in unmatched { entry.experiment.evidence.runs.has(each) }
+    invariant every each in logged[..at] {
+      runs.has(each) or entry.experiment.evidence.runs.any(it => it.ticks == each.ticks)
+    }
+
     if skips_entered and unmatched.find_where(it => it.ticks == run.ticks) is some(position) {
       _ = unmatched.remove(position)
     } else {
@@ -57,9 +72,32 @@ fn runs_by_id(text: Str, all: [Entry]) -> Map<Int, List<Figure>> {
   runs
 }
 
+// Whether every column that the log has, of these three, agrees with the label on this line.
+spec fn is_on_line(label: Label, reader: csv.Reader) -> Bool {
+  agrees(reader.get("method"), label.method)
+    and agrees(reader.get("dataset"), label.dataset)
+    and agrees(reader.get("metric"), label.metric)
+}
+
+spec fn agrees(cell: Str?, name: Str) -> Bool {
+  if cell is some(text) { text.trim().lower_ascii() == name.lower_ascii() }
+}
+
 fn id_on_line(reader: csv.Reader, all: [Entry]) -> Int {
+  claim succeeds == (all.count(it => is_on_line(it.experiment.label, reader)) == 1)
+  claim if succeeds {
+    every entry in all {
+      if is_on_line(entry.experiment.label, reader) { entry.id == result }
+    }
+  }
+
   var ids = List<Int>()
-  for entry in all {
+  for at, entry in all {
+    invariant ids.size == all[..at].count(it => is_on_line(it.experiment.label, reader))
+    invariant every each in all[..at] {
+      if is_on_line(each.experiment.label, reader) { ids.has(each.id) }
+    }
+
     label = entry.experiment.label
     if fits(reader.get("method"), label.method)
         and fits(reader.get("dataset"), label.dataset)
@@ -78,4 +116,8 @@ fn id_on_line(reader: csv.Reader, all: [Entry]) -> Int {
 }
 
 // A column that the log doesn't have fits anything.
-fn fits(cell: Str?, name: Str) -> Bool { (cell else return true).trim().equals_no_case_ascii(name) }
+fn fits(cell: Str?, name: Str) -> Bool {
+  claim result == agrees(cell, name)
+
+  (cell else return true).trim().equals_no_case_ascii(name)
+}

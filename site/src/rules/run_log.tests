@@ -1,8 +1,12 @@
 import ./example { example_study }
+import ./helpers { evidence_of }
 import ./typed_runs { write_runs }
 
 fn read_back(text: Str, skips_entered: Bool = true) -> List<Text> {
-  batches = read_log(text, example_study(), skips_entered)
+  in_words(read_log(text, example_study(), skips_entered))
+}
+
+fn in_words(batches: [Batch]) -> List<Text> {
   batches.map(it => "{it.id}: {write_runs(it.runs)}, skipping {it.skipped}")
 }
 
@@ -20,3 +24,49 @@ test "a line has to fit exactly one result, and hold a number" {
 }
 
 expect read_back("") fails Mistake { .. }
+
+type Bit = Int where 0 <= it <= 1
+type Digit = Int where 0 <= it <= 3
+data Line { method: Bit, dataset: Bit, metric: Bit, value: Digit }
+
+// The results are numbered from 1 in binary, by method, dataset and metric.
+fn Line.id(self) -> Int { 1 + 4 * @method + 2 * @dataset + @metric }
+
+// Each result already has runs of 1, 1 and 2.
+fn eight_results() -> Study {
+  var study = Study()
+  for i in 0..8 {
+    label = Label { method: "M{i / 4}", dataset: "D{i / 2 % 2}", metric: "F{i % 2}" }
+    study.add_experiment(label, evidence_of("1", "1 1 2"))
+  }
+
+  study
+}
+
+test "each line of a log reaches its own result" (lines: List<Line>, skips_entered: Bool) {
+  var log = "Metric,value,seed,dataset,method"
+  for line in lines {
+    log += "\nf{line.metric},{line.value}.0,7, D{line.dataset},M{line.method}"
+  }
+
+  var expected = List<Text>()
+  for id in 1..=8 {
+    values = lines.filter(it => it.id() == id).map(it => it.value)
+    var kept = List<Text>()
+    for i, value in values {
+      entered = if skips_entered { [0, 2, 1, 0][value] } else { 0 }
+      if values[..i].count(it => it == value) >= entered { kept.push("{value}.0") }
+    }
+
+    if values.size > 0 {
+      expected.push("{id}: {kept.join(", ")}, skipping {values.size - kept.size}")
+    }
+  }
+
+  expect in_words(read_log(log, eight_results(), skips_entered)) == expected
+}
+
+test "a run of another metric isn't taken for the one that she has" {
+  log = "method,dataset,metric,value\nTern,Reviews,F1,70"
+  expect read_back(log) fails Mistake { message: "Line 2 doesn't fit any of your results." }
+}
