@@ -13,6 +13,8 @@ pub data Notation { places: Int, exponent: Int = 0 }
 
 // What a 1 in the last written place is worth, in ticks.
 pub fn Notation.last_digit(self) -> Integer {
+  claim result.value() == big.power(10, tick_places - @places + @exponent)
+
   Integer.from_int(10).pow(tick_places - @places + @exponent)
 }
 
@@ -94,7 +96,13 @@ pub fn Span.around(middle: Exact, reach: Exact) -> Span {
   Span { low: middle.minus(reach), high: middle.plus(reach) }
 }
 
+spec fn is_at_most(a: Exact, b: Exact) -> Bool {
+  a.ticks.value() * b.parts <= b.ticks.value() * a.parts
+}
+
 pub fn Span.has(self, number: Exact) -> Bool {
+  claim result == (is_at_most(@low, number) and is_at_most(number, @high))
+
   @low.compare(number) <= 0 and number.compare(@high) <= 0
 }
 

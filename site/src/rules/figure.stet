@@ -26,10 +26,45 @@ pub Figure is Shown, FromText {
 
 pub fn Figure.value(self) -> Exact { Exact { ticks: @ticks } }
 
+// What a 1 in a figure's last written place is worth, in ticks.
+pub spec fn last_digit_of(figure: Figure) -> Int {
+  big.power(10, tick_places - figure.notation.places + figure.notation.exponent)
+}
+
+// Whether `ticks / parts` is at most half of the last digit away from the figure.
+pub spec fn is_near(ticks: Int, parts: Int, figure: Figure) -> Bool {
+  reach = last_digit_of(figure) * parts
+  -reach <= 2 * (ticks - figure.ticks.value() * parts) <= reach
+}
+
 // Everything that could have been rounded to this figure. Both ends count, since a paper doesn't
 // say which way it rounds a tie.
 pub fn Figure.rounding_range(self) -> Span {
+  spec doubled = 2 * @ticks.value()
+  claim result.low.parts == 2 and result.low.ticks.value() == doubled - last_digit_of(self)
+  claim result.high.parts == 2 and result.high.ticks.value() == doubled + last_digit_of(self)
+
   Span.around(@value(), Exact { ticks: @notation.last_digit(), parts: 2 })
+}
+
+// A mean that the paper would have printed just this way is never shown outside the range, however
+// the paper rounds a tie.
+pub proof fn range_has_what_rounds_to_it(figure: Figure, mean: Exact, ties: Round) {
+  require ties is :half_up | :half_down | :half_even
+
+  spec unit = figure.notation.last_digit()
+
+  require mean.in_units(unit, ties).value() * unit.value() == figure.ticks.value()
+
+  claim if figure.rounding_range() returns range and range.has(mean) returns is_inside { is_inside }
+
+  prove is_near(mean.ticks.value(), mean.parts, figure)
+}
+
+// As in "76.295 to 76.305".
+pub fn Figure.range_text(self) -> Text {
+  (range, notation) = (@rounding_range(), @finer_notation())
+  "{range.low.written(notation)} to {range.high.written(notation)}"
 }
 
 // The notation for numbers that are set beside this one, such as the ends of its rounding range.

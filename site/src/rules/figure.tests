@@ -1,10 +1,7 @@
 import json
 import ./helpers { number }
 
-fn range_of(text: Str) -> Text {
-  (range, notation) = (number(text).rounding_range(), number(text).finer_notation())
-  "{range.low.written(notation)} to {range.high.written(notation)}"
-}
+fn range_of(text: Str) -> Text { number(text).range_text() }
 
 test "the rounding range follows the digits that were printed" {
   expect range_of("76.3") == "76.25 to 76.35"
@@ -16,6 +13,43 @@ test "the rounding range follows the digits that were printed" {
   expect range_of("12,400") == "12399.5 to 12400.5"
   expect range_of("3.2E-4") == "3.15e-4 to 3.25e-4"
   expect range_of("3.2×10^21") == "3.15e21 to 3.25e21"
+}
+
+type Places = Int where 0 <= it <= 12
+type Power = Int where -40 <= it <= 99
+type Mark = small_e | capital_e | times_ten
+
+// Writes 1250 with 2 places as "12.50".
+fn with_point(digits: Int, places: Int) -> Text {
+  unit = 10.pow(places)
+  fraction = if places > 0 { ".{(digits.abs() % unit).zero_pad(places)}" } else { "" }
+  "{if digits < 0 { "-" } else { "" }}{digits.abs() / unit}{fraction}"
+}
+
+test "any range ends 5 below and 5 above, in the next place" (digits: i32, places: Places) {
+  (low, high) = (Int(digits) * 10 - 5, Int(digits) * 10 + 5)
+  expected = "{with_point(low, places + 1)} to {with_point(high, places + 1)}"
+  text = with_point(digits, places)
+  for spelling in [copy text, "{text}%", text.replace("-", "−")] {
+    expect range_of(spelling) == expected
+  }
+}
+
+test "a power of ten moves the range with it" (
+  digits: i32,
+  places: Places,
+  power: Power,
+  mark: Mark,
+) {
+  figure = number("{with_point(digits, places)}{["e", "E", "×10^"][Int(mark)]}{power}")
+  range = figure.rounding_range()
+  for (end, offset) in [(range.low, -5), (range.high, 5)] {
+    expect end.to_float() == "{Int(digits) * 10 + offset}e{power - places - 1}".to_float()
+  }
+}
+
+test "commas between thousands change neither the value nor the range" (whole: u32) {
+  expect range_of("{Int(whole).with_commas()}.0") == range_of("{whole}.0")
 }
 
 test "a figure keeps its digits through a save" {

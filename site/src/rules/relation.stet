@@ -72,6 +72,13 @@ pub fn Relation.margin(self) -> Figure? {
 
 // The lowest run and the highest.
 pub fn extremes(runs: [Figure]) -> (Figure, Figure)? {
+  claim (result is none) == runs.is_empty()
+  claim if result is some((lowest, highest)) {
+    runs.has(lowest) and runs.has(highest) and every run in runs {
+      lowest.ticks.value() <= run.ticks.value() <= highest.ticks.value()
+    }
+  }
+
   var low = try runs.first(), high = try runs.first()
   for run in runs {
     if run.ticks.compare(low.ticks) < 0 { low = run }

@@ -1,8 +1,8 @@
 // How the runs lie around a printed number. This informs her verdict, and never gives it.
 import ./exact { Exact }
 import ./experiment { Evidence }
-import ./figure { Figure }
-import ./relation { extremes, mean }
+import ./figure { Figure, is_near, last_digit_of }
+import ./relation { extremes, mean, total }
 
 // `deviation` is the sample standard deviation, which a single run doesn't have.
 pub data Spread { average: Exact, lowest: Figure, highest: Figure, deviation: F64? }
@@ -53,6 +53,25 @@ pub table Reading   | sentence: Str {
 }
 
 pub fn reading_of(evidence: Evidence) -> Reading {
+  spec runs = evidence.runs
+  spec figure = evidence.printed.figure
+  claim (result == :no_runs) == runs.is_empty() and if result == :one_run { runs.size == 1 }
+  claim if result is not :no_runs | :wrong_scale | :one_run {
+    (result == :rounds_to_printed) == is_near(total(runs), runs.size, figure)
+  }
+
+  claim if result == :all_above {
+    every run in runs {
+      2 * (run.ticks.value() - figure.ticks.value()) > last_digit_of(figure)
+    }
+  }
+
+  claim if result == :all_below {
+    every run in runs {
+      2 * (figure.ticks.value() - run.ticks.value()) > last_digit_of(figure)
+    }
+  }
+
   spread = spread_of(evidence.runs) else return :no_runs
   printed = evidence.printed.figure
   range = printed.rounding_range()

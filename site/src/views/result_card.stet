@@ -58,13 +58,10 @@ pub view ResultCard(entry: Entry) {
 }
 
 view PrintedSide(printed: Printed) {
-  live range = printed.figure.rounding_range()
-  live notation = printed.figure.finer_notation()
-
   <div class="theirs">
     <dt class="eyebrow">"The paper prints"</dt>
     <dd class="big"><mark>"{printed}"</mark></dd>
-    <dd>"Rounded from {@range.low.written(@notation)} to {@range.high.written(@notation)}"</dd>
+    <dd>"Rounded from {printed.figure.range_text()}"</dd>
   </div>
 }
 
