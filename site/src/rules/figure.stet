@@ -18,10 +18,29 @@ pub Figure is Shown, FromText {
   // Reads numbers as papers print them: 76.30, 76.30%, −0.5, .93, 12,400, 3.2e-4 or 3.2×10^-4.
   fn read(text: Str) -> Figure? {
     claim if result is some(figure) { figure.text() == text }
+    claim if result is some(figure) and is_plain(text) {
+      figure.notation == Notation { places: places_in(text) }
+        and figure.ticks.value() == digits_in(text) * last_digit_of(figure)
+    }
 
     (ticks, notation) = try read_value(text)
     Figure { written: text, ticks, notation }
   }
+}
+
+// The commonest notation, as in 76.30 or -5, with no %, commas or exponent.
+spec fn is_plain(text: Str) -> Bool {
+  every byte in text.bytes { byte is '0'..='9' | '.' | '-' }
+}
+
+// For -76.30, that's 2.
+spec fn places_in(text: Str) -> Int { ((text.strip_prefix("-") else text).cut('.').1 else "").size }
+
+// For -76.30, that's -7630.
+spec fn digits_in(text: Str) -> Int {
+  (whole, fraction) = (text.strip_prefix("-") else text).cut('.')
+  magnitude = value_of_digits(whole.bytes + (fraction else "").bytes, 10)
+  if text.starts_with("-") { -magnitude } else { magnitude }
 }
 
 pub fn Figure.value(self) -> Exact { Exact { ticks: @ticks } }
@@ -73,9 +92,23 @@ pub fn Figure.finer_notation(self) -> Notation {
 }
 
 fn read_value(text: Str) -> (Integer, Notation)? {
+  claim if result is some((ticks, notation)) and is_plain(text) {
+    notation.places == places_in(text)
+      and notation.exponent == 0
+      and ticks.value() == digits_in(text) * big.power(10, tick_places - notation.places)
+  }
+
   if text.size > max_length { return none }
   plain = (text.strip_suffix("%") else text).lower_ascii().replace("−", "-").replace("×10^", "e")
+  prove if is_plain(text) { text.strip_suffix("%") is none }
+  prove if is_plain(text) { text.lower_ascii() == text }
+  prove if is_plain(text) {
+    text.replace("−", "-") == text and text.replace("×10^", "e") == text
+  }
+
+  prove if is_plain(text) { plain == text }
   (mantissa, power) = plain.cut('e')
+  prove if is_plain(text) { mantissa == text and power is none }
   exponent = try (power else "0").to_int()
   (digits, places) = try read_decimal(mantissa)
   if not (-max_exponent <= exponent <= max_exponent) { return none }
@@ -87,11 +120,17 @@ fn read_value(text: Str) -> (Integer, Notation)? {
 
 // Reads "-1,234.50" as the digits -123450, of which 2 are after the point.
 fn read_decimal(text: Str) -> (Integer, Size)? {
+  claim if result is some((digits, places)) and is_plain(text) {
+    places == places_in(text) and digits.value() == digits_in(text)
+  }
+
   unsigned = text.strip_prefix("-") else text.strip_prefix("+") else text
   (whole, after_point) = unsigned.cut('.')
   fraction = after_point else ""
   if whole.has(',') and not is_in_thousands(whole) { return none }
 
+  prove if is_plain(text) { not whole.has(',') }
+  prove if is_plain(text) { whole.replace(",", "") == whole }
   magnitude = try big.Nat.parse_decimal(whole.replace(",", "") + fraction)
   (Integer.from_sign_and_magnitude(text.starts_with("-"), magnitude), fraction.size)
 }
