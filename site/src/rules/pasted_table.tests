@@ -1,3 +1,5 @@
+import ./helpers { Spelling }
+
 fn read_back(text: Str) -> List<Text> {
   read_table(text, "F1", "").map(cell => "{title_of(cell.label)}: {cell.printed}")
 }
@@ -29,4 +31,36 @@ test "a table that might be misread is refused" {
   ) fails Mistake { .. }
   expect read_back(each("M,A,a\nOurs,1,2", "M,A\n,1")) fails Mistake { .. }
   expect read_back("M,A\nOurs,9†") fails Mistake { message: "“9†”, for Ours on A, isn't a number." }
+}
+
+type Format = tabs | commas | markdown | latex
+
+fn Format.line(self, cells: [Text]) -> Text {
+  match self {
+    :tabs => cells.join("\t")
+    :commas => cells.join(",")
+    :markdown => "| {cells.join(" | ")} |"
+    :latex => cells.join(" & ").replace("%", `\%`) + ` \\`
+  }
+}
+
+test "any table's numbers keep their digits, each under its own method and dataset" (
+  format: Format,
+  first: [Spelling?; 3],
+  rest: List<[Spelling?; 3]>,
+) {
+  var lines: List<Text> = [format.line(["Method", "D0", "D1", "D2"])], expected = List<Text>()
+  for i, row in [first] + rest {
+    lines.push(format.line([Text("M{i}")] + row.map(cell => cell?.text() else "")))
+    for j, cell in row {
+      if cell is some(number) { expected.push("M{i} on D{j}: {number.text()}") }
+    }
+  }
+
+  expect read_back(lines.join("\n")) == expected
+}
+
+test "each cell has the table's metric and source" {
+  expect read_table("M,Law\nOurs,1", "F1", "Table 2").map(cell => cell.label)
+    == [Label { method: "Ours", dataset: "Law", metric: "F1", source: "Table 2" }]
 }

@@ -1,7 +1,14 @@
+import ./helpers { Spelling }
+
 test "runs are read from a list in any usual form, with their digits" {
   text =
     each("1.50 2.0 -3.0e2", "[1.50, 2.0, -3.0e2]", "1.50,2.0,-3.0e2", "1.50\r\n2.0;\t-3.0e2 ,\n")
   expect write_runs(read_runs(text)) == "1.50, 2.0, -3.0e2"
+}
+
+test "every run of a long list is read, even if they're all the same" (run: Spelling) {
+  typed = List.filled(100, run.text())
+  expect read_runs(typed.join("\n")).map(it => it.written) == typed
 }
 
 test "a comma that could be part of a number is refused" {
