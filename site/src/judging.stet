@@ -2,6 +2,7 @@
 import ./navigation
 import ./notebook
 import ./rules/agenda { next_after }
+import ./rules/change { NewRuns }
 import ./rules/experiment { RunCount, Verdict }
 import ./rules/typed_runs { read_runs }
 import ./rules/wording { title_of, verdict_text }
@@ -31,9 +32,7 @@ pub fn judge(verdict: Verdict) {
   entry = copy (@shown else return)
   next = next_after(notebook.queue, entry.id)
   done = "{title_of(entry.experiment.label)} {verdict_text(verdict)}."
-  if notebook.change(done, it => it.judge(entry.id, verdict, entry.experiment.evidence)) {
-    move_on(next)
-  }
+  if notebook.change(done, :judge(entry.id, verdict, entry.experiment.evidence)) { move_on(next) }
 }
 
 pub fn skip() {
@@ -59,7 +58,7 @@ pub fn add_typed_runs() {
   id = (@shown else return).id
   runs = read_runs(@new_runs)
   done = "Added {runs.size.with_noun("run", "runs")}."
-  if notebook.change(done, it => it.add_runs(id, runs)) { @unadded[id] = "" }
+  if notebook.change(done, :add_runs([NewRuns { id, runs }])) { @unadded[id] = "" }
 }
 
 pub fn forget_typed_runs() { @unadded = Map() }

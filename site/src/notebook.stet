@@ -4,6 +4,7 @@ import extra/undo
 import widgets/toasts
 import ./navigation
 import ./rules/agenda
+import ./rules/change { Change }
 import ./rules/example { example_study, example_title }
 import ./rules/reasons { news }
 import ./rules/study { Refusal, Study }
@@ -38,16 +39,20 @@ task warn_if_unreadable {
 
 // Makes a change, and announces it with `done` and whatever it did to the claims. If the rules
 // refuse it, this tells her why and returns false.
-pub fn change(done: Str, make_change: pure fn(edit Study) fails Refusal) -> ignorable Bool {
-  before = save(make_change) else return false
-  announce(done, before)
-  if before != @current { @history.record(before) }
-  @noted_id = none
+pub fn change(done: Str, wanted: Change) -> ignorable Bool {
+  before = apply(wanted) else return false
+  finish_step(done, before)
   true
 }
 
+// No rule relates the two studies, so app.stet limits who may call this.
+pub fn replace_study(next: Study, done: Str) {
+  before = save(newest => newest = copy next) else return
+  finish_step(done, before)
+}
+
 pub fn set_note(id: Int, note: Str) {
-  before = save(it => it.set_note(id, note)) else return
+  before = apply(:set_note(id, note)) else return
   if @noted_id != id { @history.record(before) }
   @noted_id = id
 }
@@ -78,6 +83,8 @@ fn restore(restored: Study, done: Str) {
   }
 }
 
+fn apply(wanted: Change) -> Study? { save(newest => wanted.apply(edit newest)) }
+
 // Returns the study as it was, or none if the change was refused.
 fn save(make_change: pure fn(edit Study) fails Refusal) -> Study? {
   @saved.change(newest => {
@@ -88,6 +95,12 @@ fn save(make_change: pure fn(edit Study) fails Refusal) -> Study? {
     toasts.show(refusal.message, kind: :warning)
     return none
   }
+}
+
+fn finish_step(done: Str, before: Study) {
+  announce(done, before)
+  if before != @current { @history.record(before) }
+  @noted_id = none
 }
 
 fn announce(done: Str, before: Study) {

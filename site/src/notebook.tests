@@ -61,3 +61,20 @@ test "Undo can't erase a change that this tab has yet to hear of" {
   tab.visit("/?result=7")
   expect tab.texts(css(".runs li")).last() == "60"
 }
+
+test "a table that's refused partway adds nothing" {
+  tab = open_tab("/")
+  tab.click("Matches")
+  tab.click("Results")
+  tab.click("Paste a table")
+  tab.type("The table", "M,Patents\nWren,1\nFinch,2")
+  tab.type("What it measures", "accuracy")
+
+  // Another tab renames a result to Finch, and this one hasn't heard yet.
+  text = tab.stored(:unsent, "study") else panic("nothing is saved")
+  tab.store(:unsent, "study", text.replace("Ungated Tern", "Finch"), is_heard: false)
+  tab.click("Add these results")
+  expect tab.has_text(css(".toasts"), "already a result")
+  tab.reload()
+  expect tab.count(css("tbody a")) == 10
+}

@@ -6,7 +6,7 @@ import ./judging
 import ./navigation
 import ./notebook
 import ./rules/example { example_study }
-import ./rules/study { Study }
+import ./rules/study { Paper, Study }
 
 // A study that's ready to open, once she has agreed to give up the present one.
 pub var offered: Study? = none
@@ -30,8 +30,16 @@ pub fn open_example() { @offered = example_study() }
 
 pub fn decline() { @offered = none }
 
-pub fn switch_to(next: Study, done: Str) {
-  notebook.change(done, it => it = copy next)
+pub fn accept() { switch_to(copy (@offered else return), "Opened the study.") }
+
+pub fn start_new(paper: Paper) {
+  var fresh = Study()
+  fresh.paper = paper
+  switch_to(fresh, "Started a new study.")
+}
+
+fn switch_to(next: Study, done: Str) {
+  notebook.replace_study(next, done)
   judging.forget_typed_runs()
   navigation.start_over()
   @offered = none

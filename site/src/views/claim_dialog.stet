@@ -30,14 +30,14 @@ fn start_sweep() {
 }
 
 fn save() {
-  (id, conclusion) = (@edited_id, @draft.conclusion(notebook.current))
-  if notebook.change("Saved the claim.", it => it.save_conclusion(id, conclusion)) {
+  conclusion = @draft.conclusion(notebook.current)
+  if notebook.change("Saved the claim.", :save_conclusion(@edited_id, conclusion)) {
     @is_open = false
   }
 }
 
 fn delete(id: Int) {
-  notebook.change("Deleted the claim.", it => it.remove_conclusion(id))
+  notebook.change("Deleted the claim.", :remove_conclusion(id))
   @is_open = false
 }
 

@@ -1,6 +1,7 @@
 // The form that takes many results' runs at once.
 import ./form_dialog { FormDialog }
 import ../notebook
+import ../rules/change { NewRuns }
 import ../rules/run_log { Batch, read_log }
 import ../rules/typed_runs { Mistake, write_runs }
 
@@ -25,11 +26,8 @@ fn save() {
   }
 
   done = "Added {count.with_noun("run", "runs")}."
-  is_saved = notebook.change(done, it => {
-    for batch in batches { it.add_runs(batch.id, batch.runs) }
-  })
-
-  if is_saved { @is_open = false }
+  added = batches.map(it => NewRuns { id: it.id, runs: it.runs })
+  if notebook.change(done, :add_runs(added)) { @is_open = false }
 }
 
 pub view LogDialog() {

@@ -1,7 +1,7 @@
 // The dialogs that name the paper, start a new study and open another.
 import ./form_dialog { FormDialog }
 import ../notebook
-import ../rules/study { Paper, Study }
+import ../rules/study { Paper }
 import ../study_files
 
 type Purpose = new_study | details
@@ -21,11 +21,9 @@ fn save() {
   }
 
   if @purpose == :new_study {
-    var fresh = Study()
-    fresh.paper = paper
-    study_files.switch_to(fresh, "Started a new study.")
+    study_files.start_new(paper)
   } else {
-    notebook.change("Saved the details.", it => it.paper = copy paper)
+    notebook.change("Saved the details.", :set_paper(paper))
   }
 
   @purpose = none
@@ -61,7 +59,7 @@ pub view OpenDialog() {
       title="Open this study?"
       submit="Open"
       problem={none}
-      on.submit={study_files.switch_to(offered, "Opened the study.")}
+      on.submit={study_files.accept()}
       on.close={study_files.decline()}
     >
       view extra() { <SaveFirst/> }

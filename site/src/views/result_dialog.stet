@@ -2,6 +2,7 @@
 import ./form_dialog { FormDialog }
 import ../notebook
 import ../rules/agenda { Entry }
+import ../rules/change { Change, NewExperiment }
 import ../rules/result_draft { ResultDraft }
 import ../rules/wording { title_of }
 
@@ -24,21 +25,17 @@ pub fn open(id: Int) {
 fn save() {
   label = @draft.label()
   evidence = @draft.evidence()
-  done = "Saved {title_of(label)}."
-  is_saved = match copy @original {
-    some(was) => notebook.change(
-      done,
-      it => it.correct_experiment(was.id, label, evidence, was.experiment.evidence),
-    )
-    none => notebook.change(done, it => { it.add_experiment(label, evidence) })
+  wanted: Change = match @original {
+    some(was) => :correct_experiment(was.id, label, evidence, was.experiment.evidence)
+    none => :add_experiments([NewExperiment { label, evidence }])
   }
 
-  if is_saved { @is_open = false }
+  if notebook.change("Saved {title_of(label)}.", wanted) { @is_open = false }
 }
 
 fn delete(entry: Entry) {
   done = "Deleted {title_of(entry.experiment.label)}."
-  if notebook.change(done, it => it.remove_experiment(entry.id)) { @is_open = false }
+  if notebook.change(done, :remove_experiment(entry.id)) { @is_open = false }
 }
 
 pub view ResultDialog() {

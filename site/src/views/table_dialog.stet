@@ -1,6 +1,7 @@
 // The form that takes a whole table of printed results.
 import ./form_dialog { FormDialog }
 import ../notebook
+import ../rules/change { NewExperiment }
 import ../rules/experiment { Evidence }
 import ../rules/pasted_table { Cell, read_table }
 import ../rules/typed_runs { Mistake }
@@ -28,13 +29,10 @@ fn save() {
     fail Mistake { message: "There are no new results in that table." }
   }
 
-  is_saved = notebook.change("Added {cells.size.with_noun("result", "results")}.", it => {
-    for cell in cells {
-      it.add_experiment(cell.label, Evidence { printed: cell.printed })
-    }
-  })
-
-  if is_saved { @is_open = false }
+  done = "Added {cells.size.with_noun("result", "results")}."
+  added =
+    cells.map(it => NewExperiment { label: it.label, evidence: Evidence { printed: it.printed } })
+  if notebook.change(done, :add_experiments(added)) { @is_open = false }
 }
 
 pub view TableDialog() {

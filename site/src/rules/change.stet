@@ -1,0 +1,126 @@
+// All that a handler can ask of the open study. Since a change is data, a handler can't go around
+// the rules by putting another study in its place.
+import ./conclusion { Conclusion, Experiments }
+import ./experiment { Evidence, Experiment, Label, Verdict }
+import ./figure { Figure }
+import ./study { Paper, Study, gives_no_verdict, keeps_runs_and_verdicts }
+
+pub data NewExperiment { label: Label, evidence: Evidence }
+pub data NewRuns { id: Int, runs: List<Figure> }
+
+pub type Change =
+  | set_paper(Paper)
+  | add_experiments(List<NewExperiment>)
+  | add_runs(List<NewRuns>)
+  | judge(id: Int, verdict: Verdict, seen: Evidence)
+  | set_note(id: Int, note: Text)
+  | correct_experiment(id: Int, label: Label, evidence: Evidence, seen: Evidence)
+  | remove_experiment(id: Int)
+  | save_conclusion(id: Int?, conclusion: Conclusion)
+  | remove_conclusion(id: Int)
+
+// If one item of a list is refused, those before it stay applied. The notebook then saves nothing.
+pub fn Change.apply(self, edit study: Study) {
+  claim if self is not :judge(..) { gives_no_verdict(old study.experiments, study.experiments) }
+  claim if self is not :add_runs(_) | :judge(..) | :correct_experiment(..) | :remove_experiment(_) {
+    keeps_runs_and_verdicts(old study.experiments, study.experiments)
+  }
+
+  claim if self is not :save_conclusion(..) | :remove_conclusion(_) {
+    identical(study.conclusions, old study.conclusions)
+  }
+
+  // No printed number is altered, and no run is lost, unless she corrects or deletes that result.
+  claim every id, was in old study.experiments {
+    rewrites(self, id) or is_kept(id, was, study.experiments)
+  }
+
+  // All of a log's runs arrive, and reopen their results and every conclusion that rests on one.
+  claim if succeeds and self is :add_runs(batches) {
+    have_arrived(batches, old study.experiments, study.experiments)
+  }
+
+  claim if succeeds and self is :add_runs(batches) {
+    every batch in batches {
+      is_reopened(batch, study.experiments) and every _, conclusion in study.conclusions {
+        if batch.runs.size > 0 and conclusion.rests_on(batch.id) {
+          conclusion.status(study.experiments) == :open
+        }
+      }
+    }
+  }
+
+  match self {
+    :set_paper(paper) => study.paper = paper
+    :add_experiments(all) => for each in all { study.add_experiment(each.label, each.evidence) }
+    :add_runs(batches) => add_batches(edit study, batches)
+    :judge(id, verdict, seen) => study.judge(id, verdict, seen)
+    :set_note(id, note) => study.set_note(id, note)
+    :correct_experiment(id, label, evidence, seen) =>
+      study.correct_experiment(id, label, evidence, seen)
+    :remove_experiment(id) => study.remove_experiment(id)
+    :save_conclusion(id, conclusion) => study.save_conclusion(id, conclusion)
+    :remove_conclusion(id) => study.remove_conclusion(id)
+  }
+}
+
+fn add_batches(edit study: Study, batches: [NewRuns]) {
+  claim gives_no_verdict(old study.experiments, study.experiments)
+  claim identical(study.conclusions, old study.conclusions)
+  claim every id, was in old study.experiments { is_kept(id, was, study.experiments) }
+  claim if succeeds {
+    have_arrived(batches, old study.experiments, study.experiments)
+  }
+
+  claim if succeeds {
+    every batch in batches { is_reopened(batch, study.experiments) }
+  }
+
+  for at, batch in batches {
+    invariant gives_no_verdict(old study.experiments, study.experiments)
+    invariant identical(study.conclusions, old study.conclusions)
+    invariant every id, was in old study.experiments { is_kept(id, was, study.experiments) }
+    invariant have_arrived(batches[..at], old study.experiments, study.experiments)
+    invariant every done in batches[..at] { is_reopened(done, study.experiments) }
+
+    study.add_runs(batch.id, batch.runs)
+  }
+}
+
+spec fn have_arrived(batches: [NewRuns], before: Experiments, after: Experiments) -> Bool {
+  every id, was in before {
+    after.get(id) is some(now)
+      and now.evidence.runs
+        == was.evidence.runs + batches.flat_map(it => if it.id == id { it.runs } else { [] })
+  }
+}
+
+spec fn is_reopened(batch: NewRuns, experiments: Experiments) -> Bool {
+  batch.runs.is_empty() or (experiments.get(batch.id) is some(now) and now.verdict is none)
+}
+
+spec fn is_kept(id: Int, was: Experiment, experiments: Experiments) -> Bool {
+  experiments.get(id) is some(now)
+    and now.evidence.printed == was.evidence.printed
+    and was.evidence.runs.is_prefix_of(now.evidence.runs)
+}
+
+spec fn rewrites(change: Change, id: Int) -> Bool {
+  match change {
+    :correct_experiment(chosen, _, _, _) | :remove_experiment(chosen) => chosen == id
+    else => false
+  }
+}
+
+// A claim is never decided behind her back. After a change that gives no verdict, it has the status
+// that it had, or is open.
+pub proof fn only_a_verdict_decides(
+  conclusion: Conclusion,
+  before: Experiments,
+  after: Experiments,
+) {
+  require gives_no_verdict(before, after)
+  claim if conclusion.status(before) returns was and conclusion.status(after) returns now {
+    now == was or now == :open
+  }
+}
