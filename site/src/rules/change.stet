@@ -16,7 +16,7 @@ pub type Change =
   | set_note(id: Int, note: Text)
   | correct_experiment(id: Int, label: Label, evidence: Evidence, seen: Evidence)
   | remove_experiment(id: Int)
-  | save_conclusion(id: Int?, conclusion: Conclusion)
+  | save_conclusion(id: Int?, conclusion: Conclusion, seen: Conclusion?)
   | remove_conclusion(id: Int)
 
 // If one item of a list is refused, those before it stay applied. The notebook then saves nothing.
@@ -59,7 +59,7 @@ pub fn Change.apply(self, edit study: Study) {
     :correct_experiment(id, label, evidence, seen) =>
       study.correct_experiment(id, label, evidence, seen)
     :remove_experiment(id) => study.remove_experiment(id)
-    :save_conclusion(id, conclusion) => study.save_conclusion(id, conclusion)
+    :save_conclusion(id, conclusion, seen) => study.save_conclusion(id, conclusion, seen: seen)
     :remove_conclusion(id) => study.remove_conclusion(id)
   }
 }

@@ -220,13 +220,17 @@ pub fn Study.remove_experiment(edit self, id: Int) {
   @experiments.retain((other, _) => other != id)
 }
 
-// Replaces the conclusion that has this id, or with none, adds one at the end.
-pub fn Study.save_conclusion(edit self, id: Int?, conclusion: Conclusion) {
+// Replaces the conclusion that has this id, or with none, adds one at the end. `seen` is the one
+// that she began from, so that a comparison from another tab isn't dropped.
+pub fn Study.save_conclusion(edit self, id: Int?, conclusion: Conclusion, seen: Conclusion? = none) {
   spec has_its_experiments = every each in conclusion.comparisons {
     has_both_sides(each, old @experiments)
   }
 
-  spec has_its_place = if id is some(known) { (old @conclusions).has(known) }
+  spec has_its_place = if id is some(known) {
+    (old @conclusions).get(known) is some(was) and seen == was
+  }
+
   spec place = id else old @next_id
   claim succeeds == (has_its_experiments and has_its_place)
   claim if succeeds { @conclusions.get(place) == conclusion }
@@ -240,6 +244,7 @@ pub fn Study.save_conclusion(edit self, id: Int?, conclusion: Conclusion) {
   if not conclusion.comparisons.all(it => has_both_sides(it, @experiments)) { fail Refusal.gone }
   if id is some(known) {
     if not @conclusions.has(known) { fail Refusal.gone }
+    if @conclusions.get(known) != seen { fail Refusal.changed }
     @conclusions[known] = conclusion
   } else {
     @conclusions[@next_id] = conclusion

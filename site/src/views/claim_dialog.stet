@@ -5,6 +5,7 @@ import ./form_dialog { FormDialog }
 import ./sweep_fields { SweepFields }
 import ../notebook
 import ../rules/agenda { Standing }
+import ../rules/change { Change }
 import ../rules/claim_draft { ClaimDraft, ComparisonDraft }
 import ../rules/sweep { Sweep }
 
@@ -12,16 +13,16 @@ var is_open = false
 var draft = ClaimDraft {}
 var problem: Text? = none
 
-// This is none for a new claim.
-var edited_id: Int? = none
+// The claim as it was when the form opened, or none for a new one.
+var original: Standing? = none
 
 pub fn open_new() {
-  (@is_open, @draft, @problem, @edited_id) = (true, ClaimDraft {}, none, none)
+  (@is_open, @draft, @problem, @original) = (true, ClaimDraft {}, none, none)
 }
 
 pub fn open(standing: Standing) {
   open_new()
-  (@draft, @edited_id) = (ClaimDraft.from(standing.conclusion), standing.id)
+  (@draft, @original) = (ClaimDraft.from(standing.conclusion), standing)
 }
 
 fn start_sweep() {
@@ -31,9 +32,8 @@ fn start_sweep() {
 
 fn save() {
   conclusion = @draft.conclusion(notebook.current)
-  if notebook.change("Saved the claim.", :save_conclusion(@edited_id, conclusion)) {
-    @is_open = false
-  }
+  wanted = Change.save_conclusion(@original?.id, conclusion, @original?.conclusion)
+  if notebook.change("Saved the claim.", wanted) { @is_open = false }
 }
 
 fn delete(id: Int) {
@@ -44,15 +44,15 @@ fn delete(id: Int) {
 pub view ClaimDialog() {
   if @is_open {
     <FormDialog
-      title={if @edited_id is none { "New claim" } else { "Edit claim" }}
+      title={if @original is none { "New claim" } else { "Edit claim" }}
       submit="Save claim"
       problem={@problem}
       on.submit={save() catch mistake { @problem = mistake.message }}
       on.close={@is_open = false}
     >
       view extra() {
-        if @edited_id is some(id) {
-          <button type="button" class="ghost danger" on.click={delete(id)}>"Delete"</button>
+        if @original is some(was) {
+          <button type="button" class="ghost danger" on.click={delete(was.id)}>"Delete"</button>
         }
       }
       <Fields/>

@@ -1,4 +1,4 @@
-import test_tabs { css, open_tab }
+import test_tabs { css, open_tab, wait }
 import ../page_helpers { pick }
 
 with test_tabs
@@ -78,4 +78,22 @@ test "a dataset that a rival has no result on isn't skipped" {
   pick(tab, "On each of", ["Patents", "Tickets"])
   tab.click("Save claim")
   expect tab.is_visible("There's no result for Ungated Tern on Tickets (accuracy).")
+}
+
+test "a form that was left open can't drop a comparison that another tab has added" {
+  (first, second) = (open_tab("/?screen=claims"), open_tab("/?screen=claims"))
+  first.click("Edit claim 2")
+  first.type("What the paper claims", "Tern does well.")
+
+  second.click("Edit claim 2")
+  second.click("A single comparison")
+  second.type("Result 2", "Tern on Patents (accuracy)")
+  second.type("Compared with 2", "Tern on Reviews (accuracy)")
+  second.click("Save claim")
+  wait(1s)
+
+  first.click("Save claim")
+  wait(1s)
+  expect second.texts(css("article .stamp"))[1] == "Not supported"
+  expect first.has_text(css(".toasts"), "changed in another tab")
 }
