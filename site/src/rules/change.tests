@@ -1,0 +1,214 @@
+import json
+import ./agenda { entries, queue, standings }
+import ./conclusion { Comparison, Status }
+import ./figure { Printed }
+import ./helpers { number }
+import ./relation { Relation }
+import ./report { report_of }
+
+// A place in a list, which wraps around, so that steps often meet at one result.
+type Place = Int where 0 <= it <= 3
+type Digit = Int where 0 <= it <= 4
+type Test = higher | lower | at_least | at_most | higher_by_1 | lower_by_1 | within_1
+type Against = place(Place) | fixed(Digit)
+data Row { left: Place, kind: Test, right: Against }
+
+type Step =
+  | add(printed: Digit, runs: List<Digit>)
+  | log(List<(Place, List<Digit>)>)
+  | judge(Place, Verdict)
+  | judge_all(Verdict)
+  | note(Place)
+  | correct(Place, printed: Digit, drops_a_run: Bool)
+  | remove(Place)
+  | write_claim(replaced: Place?, first: Row, second: Row?)
+  | remove_claim(Place)
+  | reload
+
+// The brief, in plain lists and small whole numbers. It shares no code with the rules.
+data PlainResult { id: Int, printed: Int, runs: List<Int>, verdict: Verdict? = none }
+data PlainRow { left: Int, kind: Test, right: Int?, fixed: Int = 0 }
+data PlainClaim { id: Int, rows: List<PlainRow> }
+data Model { results: List<PlainResult> = [], claims: List<PlainClaim> = [], next_id: Int = 1 }
+
+fn Model.result_of(self, id: Int) -> PlainResult {
+  @results.first_where(it => it.id == id) else panic("a claim has lost a result")
+}
+
+fn Model.holds(self, row: PlainRow) -> Bool {
+  left = @result_of(row.left).runs
+  right: List<Int> = if row.right is some(id) { @result_of(id).runs } else { [row.fixed] }
+  (lead, one) = (left.sum() * right.size - right.sum() * left.size, left.size * right.size)
+  match row.kind {
+    :higher => lead > 0
+    :lower => lead < 0
+    :at_least => lead >= 0
+    :at_most => lead <= 0
+    :higher_by_1 => lead >= one
+    :lower_by_1 => lead <= -one
+    :within_1 => lead.abs() <= one
+  }
+}
+
+fn PlainClaim.ids(self) -> List<Int> { @rows.map(it => it.left) + @rows.filter_map(it => it.right) }
+
+fn Model.status(self, plain: PlainClaim) -> Status {
+  if plain.ids().any(id => @result_of(id).verdict is none | some(:needs_runs(_))) { return :open }
+  if plain.rows.all(row => @holds(row)) { :supported } else { :not_supported }
+}
+
+fn Model.at(self, place: Place) -> edit PlainResult { @results[place % @results.size] }
+
+fn Model.row_for(self, row: Row) -> PlainRow {
+  left = @at(row.left).id
+  match row.right {
+    :place(place) => PlainRow { left, kind: row.kind, right: @at(place).id }
+    :fixed(fixed) => PlainRow { left, kind: row.kind, right: none, fixed }
+  }
+}
+
+fn figures(runs: [Int]) -> List<Figure> { runs.map(run => number("{run}")) }
+
+fn PlainResult.label(self) -> Label { Label { method: "M{@id}" } }
+
+fn PlainResult.evidence(self) -> Evidence {
+  Evidence { printed: Printed { figure: number("{@printed}.0") }, runs: figures(@runs) }
+}
+
+table relation_for(kind: Test) -> Relation {
+  :higher      => :higher
+  :lower       => :lower
+  :at_least    => :at_least
+  :at_most     => :at_most
+  :higher_by_1 => :higher_by(number("1"))
+  :lower_by_1  => :lower_by(number("1"))
+  :within_1    => :within(number("1"))
+}
+
+fn PlainRow.comparison(self) -> Comparison {
+  Comparison {
+    left: @left,
+    relation: relation_for(@kind),
+    right: if @right is some(id) { :experiment(id) } else { :number(number("{@fixed}")) },
+  }
+}
+
+fn PlainClaim.conclusion(self) -> Conclusion {
+  Conclusion { statement: "C{@id}", comparisons: @rows.map(it => it.comparison()) }
+}
+
+fn is_accepted(change: Change, edit study: Study) -> Bool {
+  change.apply(edit study) catch _ { return false }
+  true
+}
+
+// Takes a step in both. The model always keeps a result, so that a Place has one to name.
+fn take_step(step: Step, edit model: Model, edit study: Study) {
+  match step {
+    :add(printed, runs) => {
+      added = PlainResult { id: model.next_id, printed, runs: runs.map(it => Int(it)) }
+      new = NewExperiment { label: added.label(), evidence: added.evidence() }
+      expect is_accepted(:add_experiments([new]), edit study)
+      model.results.push(added)
+      model.next_id += 1
+    }
+    :log(lines) => {
+      var batches = List<NewRuns>()
+      for (place, digits) in lines {
+        runs = digits.map(it => Int(it))
+        batches.push(NewRuns { id: model.at(place).id, runs: figures(runs) })
+        model.at(place).runs += runs
+        if runs.size > 0 { model.at(place).verdict = none }
+      }
+
+      expect is_accepted(:add_runs(batches), edit study)
+    }
+    :judge(place, verdict) => judge_both(edit model.at(place), verdict, edit study)
+    :judge_all(verdict) => for edit each in model.results {
+      judge_both(edit each, verdict, edit study)
+    }
+    :note(place) => {
+      expect is_accepted(:set_note(model.at(place).id, "Slow."), edit study)
+    }
+    :correct(place, printed, drops_a_run) => {
+      edit plain = model.at(place)
+      seen = plain.evidence()
+      if printed != plain.printed { plain.verdict = none }
+      plain.printed = printed
+      if drops_a_run and plain.runs.pop() is not none { plain.verdict = none }
+      expect is_accepted(
+        :correct_experiment(plain.id, plain.label(), plain.evidence(), seen),
+        edit study,
+      )
+    }
+    :remove(place) => if model.results.size > 1 {
+      id = model.at(place).id
+      is_free = not model.claims.any(it => it.ids().has(id))
+      expect is_accepted(:remove_experiment(id), edit study) == is_free
+      if is_free { model.results.retain(it => it.id != id) }
+    }
+    :write_claim(replaced, first, second) => {
+      var rows: List<PlainRow> = [model.row_for(first)]
+      if second is some(row) { rows.push(model.row_for(row)) }
+      if replaced is some(place) and edit model.claims.get(place) is some(plain) {
+        seen = plain.conclusion()
+        plain.rows = rows
+        expect is_accepted(:save_conclusion(plain.id, plain.conclusion(), seen), edit study)
+      } else {
+        added = PlainClaim { id: model.next_id, rows }
+        expect is_accepted(:save_conclusion(none, added.conclusion(), none), edit study)
+        model.claims.push(added)
+        model.next_id += 1
+      }
+    }
+    :remove_claim(place) => if place < model.claims.size {
+      expect is_accepted(:remove_conclusion(model.claims.remove(place).id), edit study)
+    }
+    :reload => study = json.decode<Study>(json.encode(study))
+  }
+}
+
+fn judge_both(edit plain: PlainResult, verdict: Verdict, edit study: Study) {
+  is_allowed = plain.runs.size > 0 or verdict is :needs_runs(_)
+  expect is_accepted(:judge(plain.id, verdict, plain.evidence()), edit study) == is_allowed
+  if is_allowed { plain.verdict = verdict }
+}
+
+fn expect_agreement(model: Model, study: Study) {
+  expect entries(study).map(it => (it.id, it.experiment.evidence, it.experiment.verdict))
+    == model.results.map(it => (it.id, it.evidence(), it.verdict))
+  expect standings(study).map(it => (it.conclusion, it.status))
+    == model.claims.map(it => (it.conclusion(), model.status(it)))
+
+  unjudged = model.results.filter(it => it.verdict is none)
+  to_run = model.results.filter(it => it.runs.is_empty() or it.verdict is some(:needs_runs(_)))
+  told = report_of(study)
+  expect queue(study).map(it => it.id).sorted() == unjudged.map(it => it.id)
+  expect told.reruns.map(it => it.id).sorted() == to_run.map(it => it.id)
+  expect told.unjudged.map(it => it.id).sorted()
+    == unjudged.filter(it => it.runs.size > 0).map(it => it.id)
+
+  counts = Status.all.map(status => model.claims.count(it => model.status(it) == status))
+  expect model.claims.is_empty()
+    or told.summary.ends_with(
+      ": {counts[0]} supported, {counts[1]} not supported, {counts[2]} open."
+    )
+}
+
+test "any changes give the results, statuses and reruns of a plain model" (
+  row: Row,
+  steps: List<Step>,
+) {
+  opening: List<Step> = [
+    :add(1, [1, 2]),
+    :add(2, [2]),
+    :add(3, [0, 4, 2]),
+    :write_claim(none, row, none),
+    :judge_all(:matches),
+  ]
+  var model = Model {}, study = Study()
+  for step in opening + steps {
+    take_step(step, edit model, edit study)
+    expect_agreement(model, study)
+  }
+}
