@@ -40,3 +40,12 @@ test "a key that's held down judges just one result" {
   for _ in 0..3 { tab.key_repeat(key) }
   expect heading(tab) == "Ungated Tern on Patents"
 }
+
+test "a key does nothing to the study behind an open form" {
+  tab = open_tab("/")
+  tab.click("Matches")
+  tab.click("Edit this result")
+  tab.press_in("Cancel", each("m", "d", "n", "ctrl+z"))
+  tab.click("Cancel")
+  expect heading(tab) == "Ungated Tern on Patents" and tab.texts(css("nav .count")) == ["3"]
+}
