@@ -32,6 +32,7 @@ test "a study that's saved to a file opens in another browser" {
   agrees = each(true, false)
   other.click(if agrees { "Open" } else { "Cancel" })
   expect statuses(other)[0] == if agrees { "Supported" } else { "Open" }
+  expect not other.is_visible("Open this study?")
 }
 
 test "a file that isn't a study changes nothing" {

@@ -30,6 +30,8 @@ pub data ComparisonDraft {
 pub data ClaimDraft { statement: Text = "", rows: List<ComparisonDraft> = [], sweep: Sweep? = none }
 
 pub fn ClaimDraft.from(conclusion: Conclusion) -> ClaimDraft {
+  claim result.rows.size == conclusion.comparisons.size and result.sweep is none
+
   ClaimDraft { statement: conclusion.statement, rows: conclusion.comparisons.map(row_for) }
 }
 

@@ -53,3 +53,24 @@ test "opening the form of a claim with several comparisons keeps them all" {
     expect ClaimDraft.from(conclusion).conclusion(study) == conclusion
   }
 }
+
+test "each choice in the form means what its words say" {
+  choices = Kind.all.map(kind => {
+    row = ComparisonDraft { left: 1, kind, margin: "2", right: "2" }
+    passing = [7, 8, 9, 10, 11, 12, 13].filter(it => {
+      row.comparison().relation.holds([number("{it}")], [number("10")])
+    })
+
+    "{kind.words} 10: {passing.map(it => "{it}").join(" ")}"
+  })
+
+  expect choices == [
+    "is higher than 10: 11 12 13",
+    "is lower than 10: 7 8 9",
+    "is at least 10: 10 11 12 13",
+    "is at most 10: 7 8 9 10",
+    "is at least … above 10: 12 13",
+    "is at least … below 10: 7 8",
+    "is within … of 10: 8 9 10 11 12",
+  ]
+}

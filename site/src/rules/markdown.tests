@@ -1,4 +1,5 @@
 import ./conclusion { Comparison, Conclusion }
+import ./example { example_study }
 import ./experiment { Label }
 import ./helpers { evidence_of }
 
@@ -54,4 +55,27 @@ test "a whole report" {
     {how_it_was_decided}
 
     """
+}
+
+test "every claim is in the report, with its own status and each of its comparisons" {
+  var study = example_study()
+  for id in [3, 7] {
+    seen = copy (study.experiments.get(id) else panic("it's in the example")).evidence
+    study.judge(id, :matches, seen)
+  }
+
+  (claims, _) = markdown_of(study).cut_text("## Reruns")
+  outline = claims.lines().filter_map(line => {
+    if line.starts_with("## ") { return line.cut(':').0 }
+    line.split_text("**").list().get(1)
+  })
+
+  expect outline.join(" ")
+    == [
+      "## Claim 1 Supported. Holds: Holds: Holds:",
+      "## Claim 2 Supported. Holds:",
+      "## Claim 3 Not supported. Fails:",
+      "## Claim 4 Open. Fails so far:",
+      "## Claim 5 Open. No runs yet:",
+    ].join(" ")
 }

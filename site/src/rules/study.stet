@@ -222,7 +222,12 @@ pub fn Study.remove_experiment(edit self, id: Int) {
 
 // Replaces the conclusion that has this id, or with none, adds one at the end. `seen` is the one
 // that she began from, so that a comparison from another tab isn't dropped.
-pub fn Study.save_conclusion(edit self, id: Int?, conclusion: Conclusion, seen: Conclusion? = none) {
+pub fn Study.save_conclusion(
+  edit self,
+  id: Int?,
+  conclusion: Conclusion,
+  seen: Conclusion? = none,
+) {
   spec has_its_experiments = every each in conclusion.comparisons {
     has_both_sides(each, old @experiments)
   }

@@ -1,5 +1,5 @@
 import test_tabs { css, open_tab, wait }
-import ../page_helpers { pick }
+import ../page_helpers { pick, start_study }
 
 with test_tabs
 
@@ -68,6 +68,26 @@ test "a method can beat another on several datasets, where lower is better" {
     "Full tuning on Patents (accuracy) is lower than Tern on Patents (accuracy)",
   ]
   expect tab.texts(css("article .stamp")).last() == "Supported"
+}
+
+test "a method can beat all of the others on all of the datasets" {
+  tab = open_tab("/")
+  start_study(tab)
+  tab.click("Paste a table")
+  tab.type("The table", "M,X,Y,Z\nOurs,9,9,9\nA,1,2,3\nB,4,5,6\nC,7,8,0")
+  tab.click("Add these results")
+  tab.click("Claims")
+  tab.click("Add a claim")
+  tab.type("What the paper claims", "Ours always wins.")
+  tab.click("One method beats others")
+  tab.click("Beats: all")
+  tab.click("On each of: all")
+  tab.click("Save claim")
+
+  // They're all still there after the form has been opened and saved again.
+  tab.click("Edit claim 1")
+  tab.click("Save claim")
+  expect tab.texts(css(".numbers mark")) == [1, 2, 3, 4, 5, 6, 7, 8, 0].map(it => "9 vs {it}")
 }
 
 test "a dataset that a rival has no result on isn't skipped" {

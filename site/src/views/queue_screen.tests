@@ -9,6 +9,8 @@ test "a result is shown with its rounding range and her runs' spread" {
   expect tab.texts(css(".theirs dd")) == ["84.7 ± 0.3", "Rounded from 84.65 to 84.75"]
   expect tab.texts(css(".hers dd")) == ["84.61 (-0.09)", "Runs from 84.31 to 84.92, SD 0.24"]
   expect tab.has_text(css(".reading"), "your runs' spread reaches it")
+  expect tab.texts(css(".rail a small"))[..4]
+    == ["accuracy · 84.7 ± 0.3", "accuracy · 75.9", "latency in ms · 12", "accuracy · 88.20"]
 }
 
 fn percent(tab: BrowserTab, selector: Str, attribute: Str) -> Text {

@@ -60,6 +60,14 @@ test "a result that has never been run says how many runs she asked for" {
     .ends_with("not run yet, and needs 3 runs. Holds up claim 5.")
 }
 
+test "she can ask for as many as 999 runs" {
+  tab = open_tab("/?result=8")
+  tab.type("How many more", "999")
+  tab.click("Needs more runs")
+  tab.click("Report")
+  expect tab.has_text(css(".reruns"), "needs 999 runs")
+}
+
 test "the rerun that holds up the most claims is listed first, with each of them" {
   tab = open_tab("/?result=5")
   tab.click("Needs more runs")

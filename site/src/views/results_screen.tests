@@ -1,5 +1,5 @@
-import test_tabs { BrowserTab, css, open_tab, role }
-import ../page_helpers { result_row, statuses }
+import test_tabs { BrowserTab, css, open_tab, role, wait }
+import ../page_helpers { add_runs, result_row, statuses }
 
 with test_tabs
 
@@ -50,6 +50,18 @@ test "renaming keeps a verdict, and correcting a number reopens it" {
   tab.type(each("Printed number", "Measured runs"), "91.4")
   tab.click("Save result")
   expect statuses(tab)[1] == "Open"
+}
+
+test "a form that was left open can't erase runs that another tab has added" {
+  (first, second) = (open_tab("/?result=1"), open_tab("/?result=1"))
+  first.click("Edit this result")
+  first.type("Where it's printed", "Table 9")
+  add_runs(second, "12")
+  wait(1s)
+  first.click("Save result")
+  wait(1s)
+  expect first.has_text(css(".toasts"), "changed in another tab")
+  expect second.texts(css(".runs li")).last() == "12"
 }
 
 test "a result can be deleted, unless a claim rests on it" {

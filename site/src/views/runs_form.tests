@@ -21,6 +21,14 @@ test "adding runs reopens the verdict and every claim that rests on it, and no o
   expect tab.texts(css(".tile .reason"))[0].contains("1 is a close call.")
 }
 
+test "all of a long list is added, and is still there after a reload" {
+  typed = List.filled_by(40, i => "88.{i}0")
+  tab = open_tab("/?result=8")
+  add_runs(tab, typed.join(" "))
+  tab.reload()
+  expect tab.texts(css(".runs li")) == typed
+}
+
 test "a list with a mistake adds nothing, and stays to be mended" {
   tab = open_tab("/")
   add_runs(tab, "84.5 8a.6")
@@ -49,11 +57,12 @@ test "runs added in one tab reopen the claim in another, and both tabs' work is 
 }
 
 test "a note is saved with its result, and leaves the verdict alone" {
+  note = "Seeds 1 to 5, on one GPU. The paper gives no learning rate, so this uses the default."
   tab = open_tab("/?result=1")
-  tab.type("Note for the report", "Seeds 1 to 5")
+  tab.type("Note for the report", note)
   tab.reload()
   expect heading(tab) == "Tern on Reviews" and statuses(tab)[1] == "Supported"
-  expect tab.value("Note for the report") == "Seeds 1 to 5"
+  expect tab.value("Note for the report") == note
   tab.click("Back to the queue")
   expect tab.value("Note for the report") == ""
 }

@@ -17,3 +17,14 @@ test "a pasted table adds what's new, and leaves alone what's there" {
   expect result_row(tab, 1).starts_with("Tern | Reviews | accuracy | 91.40 |")
   expect result_row(tab, 11) == "Tern | Poems | accuracy | 60.00 | – | – | 0 | Not run yet"
 }
+
+test "a pasted number keeps its ± and its source" {
+  tab = open_tab("/?screen=results")
+  tab.click("Paste a table")
+  tab.type("The table", "Method,Poems\nWren,60.00 ± 0.10")
+  tab.type("Where it's printed", "Table 4")
+  tab.click("Add these results")
+  tab.click("Wren on Poems")
+  expect tab.texts(css(".theirs dd")) == ["60.00 ± 0.10", "Rounded from 59.995 to 60.005"]
+  expect tab.texts(css(".result hgroup p")) == ["Table 4"]
+}
