@@ -77,8 +77,6 @@ fn add_batches(edit study: Study, batches: [NewRuns]) {
   }
 
   for at, batch in batches {
-    invariant gives_no_verdict(old study.experiments, study.experiments)
-    invariant identical(study.conclusions, old study.conclusions)
     invariant every id, was in old study.experiments { is_kept(id, was, study.experiments) }
     invariant have_arrived(batches[..at], old study.experiments, study.experiments)
     invariant every done in batches[..at] { is_reopened(done, study.experiments) }

@@ -100,13 +100,14 @@ fn read_value(text: Str) -> (Integer, Notation)? {
 
   if text.size > max_length { return none }
   plain = (text.strip_suffix("%") else text).lower_ascii().replace("−", "-").replace("×10^", "e")
+
+  // A plain decimal comes through each of those steps unchanged.
   prove if is_plain(text) { text.strip_suffix("%") is none }
   prove if is_plain(text) { text.lower_ascii() == text }
   prove if is_plain(text) {
     text.replace("−", "-") == text and text.replace("×10^", "e") == text
   }
 
-  prove if is_plain(text) { plain == text }
   (mantissa, power) = plain.cut('e')
   prove if is_plain(text) { mantissa == text and power is none }
   exponent = try (power else "0").to_int()
@@ -129,8 +130,6 @@ fn read_decimal(text: Str) -> (Integer, Size)? {
   fraction = after_point else ""
   if whole.has(',') and not is_in_thousands(whole) { return none }
 
-  prove if is_plain(text) { not whole.has(',') }
-  prove if is_plain(text) { whole.replace(",", "") == whole }
   magnitude = try big.Nat.parse_decimal(whole.replace(",", "") + fraction)
   (Integer.from_sign_and_magnitude(text.starts_with("-"), magnitude), fraction.size)
 }

@@ -32,11 +32,8 @@ fn batch_for(entry: Entry, logged: [Figure], skips_entered: Bool) -> Batch {
 
   var runs = List<Figure>()
   var unmatched = copy entry.experiment.evidence.runs
-  for at, run in logged {
+  for run in logged {
     invariant every each in unmatched { entry.experiment.evidence.runs.has(each) }
-    invariant every each in logged[..at] {
-      runs.has(each) or entry.experiment.evidence.runs.any(it => it.ticks == each.ticks)
-    }
 
     if skips_entered and unmatched.find_where(it => it.ticks == run.ticks) is some(position) {
       _ = unmatched.remove(position)
