@@ -85,11 +85,13 @@ fn add_batches(edit study: Study, batches: [NewRuns]) {
   }
 }
 
+// Each experiment has gained just its own runs, and one that had none to gain is as it was.
 spec fn have_arrived(batches: [NewRuns], before: Experiments, after: Experiments) -> Bool {
   every id, was in before {
+    gained = batches.flat_map(it => if it.id == id { it.runs } else { [] })
     after.get(id) is some(now)
-      and now.evidence.runs
-        == was.evidence.runs + batches.flat_map(it => if it.id == id { it.runs } else { [] })
+      and now.evidence.runs == was.evidence.runs + gained
+      and if gained.is_empty() { now == was }
   }
 }
 
