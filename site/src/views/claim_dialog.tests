@@ -117,3 +117,26 @@ test "a form that was left open can't drop a comparison that another tab has add
   expect second.texts(css("article .stamp"))[1] == "Not supported"
   expect first.has_text(css(".toasts"), "changed in another tab")
 }
+
+test "all of the datasets means all, though two tables capitalize their names differently" {
+  tab = open_tab("/")
+  start_study(tab)
+  tab.click("Results")
+  for (pasted, metric) in [
+    ("M,X,Y\nOurs,9,8\nA,1,2", "accuracy"), ("M,Z\nours,3\na,7", "Accuracy"),
+  ] {
+    tab.click("Paste a table")
+    tab.type("The table", pasted)
+    tab.type("What it measures", metric)
+    tab.click("Add these results")
+  }
+
+  tab.click("Claims")
+  tab.click("Add a claim")
+  tab.type("What the paper claims", "Ours wins on all three.")
+  tab.click("One method beats others")
+  tab.click("Beats: all")
+  tab.click("On each of: all")
+  tab.click("Save claim")
+  expect tab.texts(css(".numbers mark")) == ["9 vs 1", "8 vs 2", "3 vs 7"]
+}
