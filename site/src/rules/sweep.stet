@@ -16,6 +16,43 @@ pub data Sweep {
   better: Better = :higher,
 }
 
+// The names that a sweep's form offers. Its "All" buttons take the whole of a list.
+pub data Choices {
+  methods: List<Text>,
+  metrics: List<Text>,
+  rivals: List<Text>,
+  datasets: List<Text>,
+}
+
+spec fn is_among(name: Text, names: [Text]) -> Bool {
+  any each in names { each.lower_ascii() == name.lower_ascii() }
+}
+
+pub fn Sweep.choices(self, labels: [Label]) -> Choices {
+  // "All" leaves out no dataset and no rival that has a result by this metric.
+  claim every label in labels {
+    if is_among(label.metric, [@metric]) { is_among(label.dataset, result.datasets) }
+  }
+
+  claim every label in labels {
+    if is_among(label.metric, [@metric]) and not is_among(label.method, [@winner]) {
+      is_among(label.method, result.rivals)
+    }
+  }
+
+  claim not is_among(@winner, result.rivals)
+
+  measured = labels.filter(it => it.metric == @metric)
+  Choices {
+    methods: distinct(labels.map(it => it.method)),
+    metrics: distinct(labels.map(it => it.metric)),
+    rivals: distinct(measured.map(it => it.method)).filter(it => it != @winner),
+    datasets: distinct(measured.map(it => it.dataset)),
+  }
+}
+
+fn distinct(names: [Text]) -> List<Text> { Map.of(names, name => (name, true)).keys() }
+
 // Whether a comparison says that the winner beats this rival on this dataset.
 spec fn says_beats(
   comparison: Comparison,

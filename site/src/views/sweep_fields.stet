@@ -5,23 +5,20 @@ import ../notebook
 import ../rules/sweep { Better, Sweep }
 
 pub view SweepFields(edit sweep: Sweep, on.remove) {
-  live labels = notebook.entries.map(it => it.experiment.label)
-  live measured = @labels.filter(it => it.metric == @sweep.metric)
-  live methods = distinct(@labels.map(it => it.method))
-  live rivals = distinct(@measured.map(it => it.method)).filter(it => it != @sweep.winner)
+  live offered = @sweep.choices(notebook.entries.map(it => it.experiment.label))
 
   <div class="sweep">
     <div class="fields">
       <label>
         "This method"
         <select value={edit @sweep.winner}>
-          for method in @methods { <option value={method}>{method}</option> }
+          for method in @offered.methods { <option value={method}>{method}</option> }
         </select>
       </label>
       <label>
         "Measured by"
         <select value={edit @sweep.metric}>
-          for metric in distinct(@labels.map(it => it.metric)) {
+          for metric in @offered.metrics {
             <option value={metric}>{option_for(metric).label}</option>
           }
         </select>
@@ -34,11 +31,11 @@ pub view SweepFields(edit sweep: Sweep, on.remove) {
       </label>
     </div>
     <div class="fields">
-      <Several id="rivals" label="Beats" names={@rivals} chosen={edit @sweep.rivals}/>
+      <Several id="rivals" label="Beats" names={@offered.rivals} chosen={edit @sweep.rivals}/>
       <Several
         id="datasets"
         label="On each of"
-        names={distinct(@measured.map(it => it.dataset))}
+        names={@offered.datasets}
         chosen={edit @sweep.datasets}
       />
     </div>
@@ -75,5 +72,3 @@ view Several(id: HtmlName, label: Str, names: List<Text>, edit chosen: List<Text
 fn option_for(name: Str) -> Option {
   Option { value: name, label: if name.is_empty() { "(unnamed)" } else { name } }
 }
-
-fn distinct(names: [Text]) -> List<Text> { Map.of(names, name => (name, true)).keys() }
