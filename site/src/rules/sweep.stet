@@ -42,16 +42,30 @@ pub fn Sweep.choices(self, labels: [Label]) -> Choices {
 
   claim not is_among(@winner, result.rivals)
 
-  measured = labels.filter(it => it.metric == @metric)
+  measured = labels.filter(it => it.metric.equals_no_case_ascii(@metric))
+  rivals =
+    distinct(measured.map(it => it.method).filter(it => not it.equals_no_case_ascii(@winner)))
+  prove every rival in rivals { rival.lower_ascii() != @winner.lower_ascii() }
   Choices {
     methods: distinct(labels.map(it => it.method)),
     metrics: distinct(labels.map(it => it.metric)),
-    rivals: distinct(measured.map(it => it.method)).filter(it => it != @winner),
+    rivals,
     datasets: distinct(measured.map(it => it.dataset)),
   }
 }
 
-fn distinct(names: [Text]) -> List<Text> { Map.of(names, name => (name, true)).keys() }
+// Each name once, as it's first spelled.
+fn distinct(names: [Text]) -> List<Text> {
+  claim every name in names { is_among(name, result) }
+  claim every name in result { names.has(name) }
+
+  var found = List<Text>()
+  for name in names {
+    if not found.any(it => it.equals_no_case_ascii(name)) { found.push(name) }
+  }
+
+  found
+}
 
 // Whether a comparison says that the winner beats this rival on this dataset.
 spec fn says_beats(
