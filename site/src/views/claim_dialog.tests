@@ -1,4 +1,4 @@
-import test_tabs { css, open_tab, wait }
+import test_tabs { BrowserTab, css, open_tab, wait }
 import ../page_helpers { pick, start_study }
 
 with test_tabs
@@ -139,4 +139,32 @@ test "all of the datasets means all, though two tables capitalize their names di
   tab.click("On each of: all")
   tab.click("Save claim")
   expect tab.texts(css(".numbers mark")) == ["9 vs 1", "8 vs 2", "3 vs 7"]
+}
+
+// Begins a claim that Tern beats full tuning on Reviews.
+fn begin_sweep() -> BrowserTab {
+  tab = open_tab("/?screen=claims")
+  tab.click("Add a claim")
+  tab.type("What the paper claims", "Tern wins on both.")
+  tab.click("One method beats others")
+  pick(tab, "Beats", ["Full tuning"])
+  pick(tab, "On each of", ["Reviews"])
+  tab
+}
+
+test "a dataset that's typed in full counts, though it wasn't picked from the list" {
+  tab = begin_sweep()
+  tab.type("On each of", "Tickets")
+  tab.press(each("tab", "enter"))
+  tab.click("Save claim")
+  expect tab.texts(css("article:last-child .numbers mark")) == ["91.40 vs 90.10", "84.7 vs 83.2"]
+  expect tab.texts(css("article .stamp")).last() == "Open"
+}
+
+test "a name that's typed and fits no result holds up the claim" {
+  (field, missing) = each(("Beats", "Poems on Reviews"), ("On each of", "Tern on Poems"))
+  tab = begin_sweep()
+  tab.type(field, "Poems")
+  tab.click("Save claim")
+  expect tab.is_visible("There's no result for {missing} (accuracy).")
 }
