@@ -58,9 +58,11 @@ view Several(id: HtmlName, label: Str, names: List<Text>, edit chosen: List<Text
         "All"
       </button>
     </div>
+    // A name that she types and leaves counts too. If no result has it, saving says so.
     <MultiSelect
       id={id}
       placeholder="Choose…"
+      allows_custom={true}
       chosen={@chosen.map(option_for)}
       options={@matching.map(option_for)}
       on.search={@search = value}
