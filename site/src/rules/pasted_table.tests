@@ -64,3 +64,19 @@ test "each cell has the table's metric and source" {
   expect read_table("M,Law\nOurs,1", "F1", "Table 2").map(cell => cell.label)
     == [Label { method: "Ours", dataset: "Law", metric: "F1", source: "Table 2" }]
 }
+
+test "a LaTeX row is read though a layout command begins its line" {
+  lines: List<Text> = [
+    `\begin{tabular}{lc} Method & News \\`,
+    `Ours & 91.4 \\`,
+    `\cmidrule(lr){1-2} Strong & 95.0 \\`,
+    `Weak & 80.1 \end{tabular}`,
+  ]
+  expect read_back(lines.join("\n"))
+    == ["Ours on News: 91.4", "Strong on News: 95.0", "Weak on News: 80.1"]
+}
+
+test "a LaTeX comment at the end of a line isn't read" {
+  lines: List<Text> = [`M & News \\ % best first`, `Ours & 91.4 \\% Old & 99.9 \\`, `Base & 80% \\`]
+  expect read_back(lines.join("\n")) == ["Ours on News: 91.4", "Base on News: 80%"]
+}
