@@ -80,3 +80,36 @@ test "a LaTeX comment at the end of a line isn't read" {
   lines: List<Text> = [`M & News \\ % best first`, `Ours & 91.4 \\% Old & 99.9 \\`, `Base & 80% \\`]
   expect read_back(lines.join("\n")) == ["Ours on News: 91.4", "Base on News: 80%"]
 }
+
+// What may come between two rows, and has nothing to do with the numbers.
+table Filler | source: Str {
+  space      | " "
+  new_line   | "\n"
+  comment    | "% Old & 9.9 \\\\ \{\n"
+  opening    | `\begin{table}[t]\centering \begin{tabular}{@{}l|c@{}}`
+  closing    | `\end{tabular}\end{table}`
+  caption    | "\\caption[Short]\{Q \\& A, \\textbf\{best\} of\n 5\\% \\\\ seeds\}"
+  label      | `\label{tab:main}`
+  full_rule  | `\midrule `
+  part_rule  | `\cmidrule(lr){1-2}`
+  part_line  | `\cline{1-2}`
+  gap        | `\addlinespace[2pt]`
+}
+
+data LatexRow { before: List<Filler>, number: Spelling, has_gap: Bool }
+
+test "a LaTeX table's rows are the same however it's laid out" (
+  start: List<Filler>,
+  first: LatexRow,
+  rest: List<LatexRow>,
+  end: List<Filler>,
+) {
+  var text = start.map(it => it.source).join("") + ` Method & News \\`, expected = List<Text>()
+  for i, row in [first] + rest {
+    text += row.before.map(it => it.source).join("")
+    text += Format.latex.line(["M{i}", row.number.text()]) + if row.has_gap { "[2pt]" } else { "" }
+    expected.push("M{i} on News: {row.number.text()}")
+  }
+
+  expect read_back(text + end.map(it => it.source).join("")) == expected
+}
