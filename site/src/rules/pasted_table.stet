@@ -3,6 +3,7 @@
 import csv
 import ./experiment { Label }
 import ./figure { Printed }
+import ./latex
 import ./typed_runs { Mistake }
 import ./wording { title_of }
 
@@ -55,7 +56,7 @@ fn read_row(row: [Text], headings: [Text], metric: Str, source: Str) -> List<Cel
 
 fn split_rows(text: Str) -> List<List<Text>> {
   rows = if text.contains(`\\`) {
-    without_latex(text).split_text(`\\`).list().map(line => cells_of(line, '&'))
+    latex.rows(text).map(line => cells_of(line, '&'))
   } else if text.has('\t') {
     text.lines().map(line => cells_of(line, '\t'))
   } else if text.has('|') {
@@ -80,37 +81,3 @@ fn without_outer_bars(line: Str) -> Str {
 
 // A blank cell counts too, so that blank lines are dropped along with Markdown's rules.
 fn is_rule(cell: Text) -> Bool { cell.bytes.all(byte => byte is '-' | ':') }
-
-const latex_layout: List<Text> = [
-  `\begin`,
-  `\end`,
-  `\caption`,
-  `\label`,
-  `\centering`,
-  `\cmidrule`,
-  "%",
-]
-
-const latex_styling: List<Text> = [
-  `\toprule`,
-  `\midrule`,
-  `\bottomrule`,
-  `\hline`,
-  `\textbf`,
-  `\mathbf`,
-  `\underline`,
-  `\textit`,
-  `\textsc`,
-  `\emph`,
-  `{`,
-  `}`,
-  "$",
-]
-
-fn without_latex(text: Str) -> Text {
-  lines = text.lines().filter(line => not latex_layout.any(it => line.trim().starts_with(it)))
-  var plain = lines.join(" ").replace(`_{\pm`, "±").replace(`\pm`, "±").replace(`\%`, "%")
-  for command in latex_styling { plain = plain.replace(command, "") }
-
-  plain
-}

@@ -10,7 +10,7 @@ const commas = "Method, News, Law\nOurs,91.40+-0.10,\"80.0%\"\nBase,.90,N/A"
 const markdown =
   "| | News | Law |\n|---|:-:|--:|\n| Ours | **91.40 ± 0.10** | 80.0% |\n| Base | .90 | – |"
 
-const latex: List<Text> = [
+const tabular: List<Text> = [
   `\begin{tabular}{l|cc}`,
   `\toprule Method & News & Law \\ \midrule`,
   `% Old & 1 & 2 \\`,
@@ -20,7 +20,7 @@ const latex: List<Text> = [
 ]
 
 test "a table is read from each format, with its digits" {
-  text = each(Text(tabbed), Text(commas), Text(markdown), latex.join("\n"))
+  text = each(Text(tabbed), Text(commas), Text(markdown), tabular.join("\n"))
   expect read_back(text)
     == ["Ours on News: 91.40 ± 0.10", "Ours on Law: 80.0%", "Base on News: .90"]
 }
@@ -113,3 +113,5 @@ test "a LaTeX table's rows are the same however it's laid out" (
 
   expect read_back(text + end.map(it => it.source).join("")) == expected
 }
+
+expect read_back(`M & A \\{[CLS]} token & 1`) == ["[CLS] token on A: 1"]
