@@ -35,3 +35,11 @@ test "a lead that just misses its margin isn't shown as meeting it" {
   expect against_ten("8.004", :lower_by(number("2"))).measured == "8.0 vs 10 (-1.996)"
   expect against_ten("11.996", :higher_by(number("2"))).measured == "12.0 vs 10 (+1.996)"
 }
+
+test "the measured means aren't rounded into the opposite order" {
+  var experiments = Map<Int, Experiment>()
+  experiments[1] = Experiment(Label { method: "Ours" }, evidence_of("91", "90.95 90.97"))
+  experiments[2] = Experiment(Label { method: "Base" }, evidence_of("90.50", "90.97 90.99"))
+  beats = Comparison { left: 1, relation: :higher, right: :experiment(2) }
+  expect account_of(beats, experiments).measured == "90.96 vs 90.980 (-0.02)"
+}
