@@ -43,3 +43,29 @@ test "the measured means aren't rounded into the opposite order" {
   beats = Comparison { left: 1, relation: :higher, right: :experiment(2) }
   expect account_of(beats, experiments).measured == "90.96 vs 90.980 (-0.02)"
 }
+
+type Places = Int where 0 <= it <= 3
+data Sample { places: Places, first: u8, rest: List<u8> }
+
+// The runs are from 9.900 to 10.155, so that two means are often close.
+fn Sample.runs(self) -> Text {
+  ([@first] + @rest).map(it => "{9900 + Int(it)}e-3").join(" ")
+}
+
+fn Sample.experiment(self, method: Str) -> Experiment {
+  Experiment(Label { method }, evidence_of((10.0).to_fixed(@places), @runs()))
+}
+
+test "any two means are shown in their true order" (ours: Sample, theirs: Sample, is_tie: Bool) {
+  rival = if is_tie { Sample { ..ours, places: theirs.places } } else { theirs }
+  var experiments = Map<Int, Experiment>()
+  experiments[1] = ours.experiment("Ours")
+  experiments[2] = rival.experiment("Base")
+  right = each(Side.experiment(2), Side.number(number("{9900 + Int(rival.first)}e-3")))
+
+  for relation in [Relation.higher, :lower] {
+    comparison = Comparison { left: 1, relation, right }
+    shown = account_of(comparison, experiments).measured.words().list().map(it => Text(it))
+    expect relation.holds([number(shown[0])], [number(shown[2])]) == comparison.holds(experiments)
+  }
+}
