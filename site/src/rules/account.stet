@@ -2,7 +2,7 @@
 import ./conclusion { Comparison, Experiments, Side }
 import ./exact { Exact }
 import ./figure { Figure }
-import ./relation { Relation, lead_between }
+import ./relation { Relation, lead_between, mean }
 import ./spread { spread_of }
 import ./wording { name_of }
 
@@ -38,29 +38,43 @@ pub fn account_of(comparison: Comparison, experiments: Experiments) -> Account {
     verb: verb_for(comparison.relation),
     right: right.name,
     printed: "{left.printed} vs {right.printed}",
-    measured: "{left.mean} vs {right.mean}{lead}",
+    measured: "{means_text(left, right)}{lead}",
     outcome: outcome_of(comparison, experiments),
     cautions: cautions_for(comparison, experiments),
   }
 }
 
-data Operand { name: Text, printed: Figure, runs: List<Figure>, mean: Text }
+data Operand { name: Text, printed: Figure, runs: List<Figure>, is_fixed: Bool }
 
 fn operand(side: Side, experiments: Experiments) -> Operand {
   match side {
-    :number(figure) => Operand {
-      name: "{figure}",
-      printed: figure,
-      runs: [figure],
-      mean: "{figure}",
-    }
+    :number(figure) => Operand { name: "{figure}", printed: figure, runs: [figure], is_fixed: true }
     :experiment(id) => {
       experiment = experiments.get(id) else panic("a study has all that its conclusions rest on")
       (printed, runs) = (experiment.evidence.printed.figure, experiment.evidence.runs)
-      mean = spread_of(runs)?.mean_text(printed) else "not run"
-      Operand { name: name_of(experiment.label), printed, runs, mean }
+      Operand { name: name_of(experiment.label), printed, runs, is_fixed: false }
     }
   }
+}
+
+fn Operand.mean_text(self, landmarks: [Exact]) -> Text {
+  if @is_fixed { return "{@printed}" }
+  spread_of(@runs)?.mean_text(@printed, landmarks: landmarks) else "not run"
+}
+
+// Each mean is rounded to suit its own printed number, which could put 90.96 above 90.98. So
+// neither may reach the point halfway between them, and two that are equal are written alike.
+fn means_text(left: Operand, right: Operand) -> Text {
+  var landmarks = List<Exact>()
+  if mean(left.runs) is some(ours) and mean(right.runs) is some(theirs) {
+    if ours.compare(theirs) == 0 and not right.is_fixed {
+      return "{left.mean_text([])} vs {left.mean_text([])}"
+    }
+
+    landmarks.push(ours.halfway_to(theirs))
+  }
+
+  "{left.mean_text(landmarks)} vs {right.mean_text(landmarks)}"
 }
 
 fn verb_for(relation: Relation) -> Text {

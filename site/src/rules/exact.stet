@@ -37,6 +37,11 @@ pub fn Exact.minus(self, other: Exact) -> Exact {
   }
 }
 
+pub fn Exact.halfway_to(self, other: Exact) -> Exact {
+  sum = @plus(other)
+  Exact { ticks: sum.ticks, parts: 2 * sum.parts }
+}
+
 // Returns -1, 0 or 1, as this is less than, equal to or greater than `other`.
 pub fn Exact.compare(self, other: Exact) -> Int {
   @ticks.mul_int(other.parts).compare(other.ticks.mul_int(@parts))

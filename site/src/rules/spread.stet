@@ -25,10 +25,10 @@ fn standard_deviation(runs: [Figure], average: Exact) -> F64? {
 }
 
 // The mean has one more place than the printed number, or as many as it takes to show whether it's
-// in the rounding range.
-pub fn Spread.mean_text(self, printed: Figure) -> Text {
+// in the rounding range, and which side of each landmark it's on.
+pub fn Spread.mean_text(self, printed: Figure, landmarks: [Exact] = []) -> Text {
   range = printed.rounding_range()
-  @average.written_apart_from([range.low, range.high], printed.finer_notation())
+  @average.written_apart_from(landmarks + [range.low, range.high], printed.finer_notation())
 }
 
 pub fn Spread.offset_text(self, printed: Figure) -> Text {
