@@ -115,3 +115,9 @@ test "a LaTeX table's rows are the same however it's laid out" (
 }
 
 expect read_back(`M & A \\{[CLS]} token & 1`) == ["[CLS] token on A: 1"]
+
+test "a web page's spaces are no part of a name or a number" {
+  space = each("\u{a0}", "\u{2009}", "\u{202f}")
+  expect read_back("M\t{space}News\tLaw\nOurs{space}\t76.3{space}±{space}0.2\t{space}")
+    == ["Ours on News: 76.3 ± 0.2"]
+}

@@ -27,3 +27,8 @@ test "a result's form keeps each part of its label" {
   reopened = ResultDraft.from(Experiment(typed.label(), ResultDraft { printed: "1" }.evidence()))
   expect reopened.label() == typed.label()
 }
+
+test "a no-break space at the end of a name doesn't make it another result" {
+  typed = ResultDraft { method: "Ours\u{a0}", dataset: "\u{a0}Law", metric: "F1\u{a0}" }
+  expect typed.label() == Label { method: "Ours", dataset: "Law", metric: "F1" }
+}

@@ -70,3 +70,9 @@ test "a run of another metric isn't taken for the one that she has" {
   log = "method,dataset,metric,value\nTern,Reviews,F1,70"
   expect read_back(log) fails Mistake { message: "Line 2 doesn't fit any of your results." }
 }
+
+test "a no-break space hides neither a column nor a name" {
+  log = "method,dataset\u{a0},value\nUngated Tern\u{a0},"
+  expect read_back(log + "Patents,70\u{a0}") == ["7: 70, skipping 0"]
+  expect read_back("method,dataset\u{a0},value\nUngated Tern,Reviews,70") fails Mistake { .. }
+}

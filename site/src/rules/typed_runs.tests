@@ -17,3 +17,10 @@ test "a comma that could be part of a number is refused" {
 
 expect read_runs(" ").is_empty()
 expect read_runs("1 nan 2") fails Mistake { message: "“nan” isn't a number." }
+
+test "a no-break space that could be part of a number is refused" {
+  expect read_runs(
+    each("1\u{a0}234.5", "12\u{a0}400\n12\u{a0}380", "7,\u{a0}-1\u{a0}200")
+  ) fails Mistake { .. }
+  expect write_runs(read_runs("1.5\u{a0}234.5,\u{a0}100,\u{a0}200\u{a0}")) == "1.5, 234.5, 100, 200"
+}
