@@ -24,3 +24,12 @@ test "a no-break space that could be part of a number is refused" {
   ) fails Mistake { .. }
   expect write_runs(read_runs("1.5\u{a0}234.5,\u{a0}100,\u{a0}200\u{a0}")) == "1.5, 234.5, 100, 200"
 }
+
+test "a number with a mark between its thousands is never split into runs" (
+  extra: u32,
+  fraction: u8?,
+) {
+  mark = each(",", "'", "_", "\u{a0}", "\u{2009}", "\u{202f}")
+  whole = (1000 + Int(extra)).with_commas().replace(",", mark)
+  expect read_runs(whole + (fraction.map(it => ".{it}") else "")) fails Mistake { .. }
+}
