@@ -1,6 +1,7 @@
 // A number together with the way that it was written. 76.3 and 76.30 have the same value, but the
 // second promises ten times the precision, so a figure is only ever shown and saved as its text.
 import big { Integer }
+import unicode
 import ./exact { Exact, Notation, Span, tick_places }
 
 const max_length = 50
@@ -159,6 +160,9 @@ pub Printed is Shown, FromText {
     Printed { figure, plus_minus: reach }
   }
 }
+
+// A paper's web page or PDF often has thin or no-break spaces around the ±.
+pub fn Printed.read_pasted(text: Str) -> Printed? { Printed.read(unicode.words(text).join(" ")) }
 
 // The stretch that the paper's own ± covers.
 pub fn Printed.error_bar(self) -> Span? { Span.around(@figure.value(), (try @plus_minus).value()) }

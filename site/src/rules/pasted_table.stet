@@ -1,6 +1,7 @@
 // Reads a paper's table, with a method on each row and a dataset in each column. It may come from a
 // spreadsheet, a web page, Markdown or the paper's LaTeX source.
 import csv
+import unicode
 import ./experiment { Label }
 import ./figure { Printed }
 import ./latex
@@ -46,7 +47,7 @@ fn read_row(row: [Text], headings: [Text], metric: Str, source: Str) -> List<Cel
   for column in 1..row.size {
     if row[column].lower_ascii() is "" | "-" | "--" | "---" | "–" | "—" | "n/a" { continue }
     label = Label { method, dataset: headings[column], metric, source }
-    printed = Printed.read(row[column])
+    printed = Printed.read_pasted(row[column])
       else fail Mistake { message: "“{row[column]}”, for {title_of(label)}, isn't a number." }
     cells.push(Cell { label, printed })
   }
@@ -60,14 +61,16 @@ fn split_rows(text: Str) -> List<List<Text>> {
   } else if text.has('\t') {
     text.lines().map(line => cells_of(line, '\t'))
   } else if text.has('|') {
-    text.replace("**", "").lines().map(line => cells_of(without_outer_bars(line.trim()), '|'))
+    text.replace("**", "")
+      .lines()
+      .map(line => cells_of(without_outer_bars(unicode.trim(line)), '|'))
   } else {
     csv.rows(text, ',') catch error {
       fail Mistake { message: "Line {error.line} isn't valid CSV." }
     }
   }
 
-  rows.map(row => row.map(cell => Text(cell.trim()))).filter(row => not row.all(is_rule))
+  rows.map(row => row.map(cell => Text(unicode.trim(cell)))).filter(row => not row.all(is_rule))
 }
 
 fn cells_of(line: Str, separator: u8) -> List<Text> {

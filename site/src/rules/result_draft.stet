@@ -1,4 +1,5 @@
 // A result as it's typed into its form.
+import unicode
 import ./experiment { Evidence, Experiment, Label }
 import ./figure { Printed }
 import ./typed_runs { Mistake, read_runs, write_runs }
@@ -19,17 +20,17 @@ pub fn ResultDraft.from(experiment: Experiment) -> ResultDraft {
 }
 
 pub fn ResultDraft.label(self) -> Label {
-  if @method.is_blank() { fail Mistake { message: "Name the method." } }
+  if unicode.trim(@method).is_empty() { fail Mistake { message: "Name the method." } }
   Label {
-    method: @method.trim(),
-    dataset: @dataset.trim(),
-    metric: @metric.trim(),
-    source: @source.trim(),
+    method: unicode.trim(@method),
+    dataset: unicode.trim(@dataset),
+    metric: unicode.trim(@metric),
+    source: unicode.trim(@source),
   }
 }
 
 pub fn ResultDraft.evidence(self) -> Evidence {
-  printed = Printed.read(@printed)
+  printed = Printed.read_pasted(@printed)
     else fail Mistake { message: "Write the printed number as in 76.30, 76.3 ± 0.2 or 3.2e-4." }
   Evidence { printed, runs: read_runs(@runs) }
 }

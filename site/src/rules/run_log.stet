@@ -1,5 +1,6 @@
 // Reads a CSV log with a line for each run, and finds the result that each belongs to.
 import csv
+import unicode
 import ./agenda { Entry, entries }
 import ./experiment { Label }
 import ./figure { Figure }
@@ -52,14 +53,14 @@ fn batch_for(entry: Entry, logged: [Figure], skips_entered: Bool) -> Batch {
 
 fn runs_by_id(text: Str, all: [Entry]) -> Map<Int, List<Figure>> {
   var reader = csv.named_reader(text, csv.guess_separator(text))
-  reader.rename_columns(name => name.trim().lower_ascii())
+  reader.rename_columns(name => unicode.trim(name).lower_ascii())
   if not reader.names.has("method") or not reader.names.has("value") {
     fail Mistake { message: "The first line has to name a “method” column and a “value” column." }
   }
 
   var runs = Map<Int, List<Figure>>()
   while reader.next() {
-    written = (reader.get("value") else "").trim()
+    written = unicode.trim(reader.get("value") else "")
     unreadable = Mistake { message: "“{written}”, on line {reader.line}, isn't a plain number." }
     if written.has(',') { fail unreadable }
     run = Figure.read(written) else fail unreadable
@@ -77,7 +78,7 @@ spec fn is_on_line(label: Label, reader: csv.Reader) -> Bool {
 }
 
 spec fn agrees(cell: Str?, name: Str) -> Bool {
-  if cell is some(text) { text.trim().lower_ascii() == name.lower_ascii() }
+  if cell is some(text) { unicode.trim(text).lower_ascii() == name.lower_ascii() }
 }
 
 fn id_on_line(reader: csv.Reader, all: [Entry]) -> Int {
@@ -116,5 +117,5 @@ fn id_on_line(reader: csv.Reader, all: [Entry]) -> Int {
 fn fits(cell: Str?, name: Str) -> Bool {
   claim result == agrees(cell, name)
 
-  (cell else return true).trim().equals_no_case_ascii(name)
+  unicode.trim(cell else return true).equals_no_case_ascii(name)
 }

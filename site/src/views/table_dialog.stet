@@ -1,4 +1,5 @@
 // The form that takes a whole table of printed results.
+import unicode
 import ./form_dialog { FormDialog }
 import ../notebook
 import ../rules/change { NewExperiment }
@@ -18,7 +19,7 @@ var problem: Text? = none
 pub fn open() { (@is_open, @draft, @problem) = (true, TableDraft {}, none) }
 
 fn read_cells() -> List<Cell> {
-  read_table(@draft.text, @draft.metric.trim(), @draft.source.trim())
+  read_table(@draft.text, unicode.trim(@draft.metric), unicode.trim(@draft.source))
 }
 
 fn is_new(cell: Cell) -> Bool { notebook.current.id_of(cell.label) is none }
