@@ -65,3 +65,21 @@ test "she's told if what was saved can't be read" {
   tab.reload()
   expect tab.has_text(css(".toasts"), "couldn't be read")
 }
+
+test "a form that was left open can't erase details that another tab has entered" {
+  (first, second) = (open_tab("/?screen=report"), open_tab("/?screen=report"))
+  for tab in [first, second] {
+    tab.click("Study")
+    tab.click("Paper details")
+  }
+
+  first.type("Authors and year", "Wren, 2025")
+  second.type("Your name", "Ada")
+  second.click("Save details")
+  wait(1s)
+  first.click("Save details")
+  wait(1s)
+  expect second.is_visible("A made-up paper, 2026 · Rerun by Ada")
+  expect first.has_text(css(".toasts"), "changed in another tab")
+  expect first.value("Authors and year") == "Wren, 2025"
+}

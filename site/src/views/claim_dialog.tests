@@ -168,3 +168,16 @@ test "a name that's typed and fits no result holds up the claim" {
   tab.click("Save claim")
   expect tab.is_visible("There's no result for {missing} (accuracy).")
 }
+
+test "a form that was left open can't delete a claim that another tab has rewritten" {
+  (first, second) = (open_tab("/?screen=claims"), open_tab("/?screen=claims"))
+  first.click("Edit claim 2")
+  second.click("Edit claim 2")
+  second.type("What the paper claims", "Tern does well.")
+  second.click("Save claim")
+  wait(1s)
+  first.click("Delete")
+  wait(1s)
+  expect second.texts(css("article h3"))[1] == "Tern does well."
+  expect first.has_text(css(".toasts"), "changed in another tab")
+}

@@ -81,3 +81,32 @@ test "the verdict keys do nothing away from the queue" {
   tab.press("m")
   expect tab.is_disabled("Undo")
 }
+
+test "a form that was left open can't delete runs that another tab has added" {
+  first = open_tab("/?screen=results")
+  add_result(first, "Wren", "1", "")
+  first.click("Edit Wren")
+
+  second = open_tab("/?screen=results")
+  second.click("Wren")
+  add_runs(second, "12 13")
+  wait(1s)
+  first.click("Delete")
+  wait(1s)
+  expect second.texts(css(".runs li")) == ["12", "13"]
+  expect first.has_text(css(".toasts"), "changed in another tab")
+}
+
+test "a form that was left open can't put back a name that another tab has corrected" {
+  (first, second) = (open_tab("/?result=1"), open_tab("/?result=1"))
+  first.click("Edit this result")
+  first.type("Where it's printed", "Table 9")
+  second.click("Edit this result")
+  second.type("Method", "Tern-L")
+  second.click("Save result")
+  wait(1s)
+  first.click("Save result")
+  wait(1s)
+  expect second.texts(css("h1")) == ["Tern-L on Reviews"]
+  expect first.has_text(css(".toasts"), "changed in another tab")
+}
