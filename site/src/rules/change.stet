@@ -8,32 +8,43 @@ import ./study { Paper, Study, gives_no_verdict, keeps_runs_and_verdicts }
 pub data NewExperiment { label: Label, evidence: Evidence }
 pub data NewRuns { id: Int, runs: List<Figure> }
 
+// `seen` is what she had in front of her, which another tab may have changed since.
 pub type Change =
-  | set_paper(Paper)
+  | set_paper(paper: Paper, seen: Paper)
   | add_experiments(List<NewExperiment>)
   | add_runs(List<NewRuns>)
   | judge(id: Int, verdict: Verdict, seen: Evidence)
   | set_note(id: Int, note: Text)
-  | correct_experiment(id: Int, label: Label, evidence: Evidence, seen: Evidence)
-  | remove_experiment(id: Int)
+  | correct_experiment(id: Int, label: Label, evidence: Evidence, seen: Experiment)
+  | remove_experiment(id: Int, seen: Experiment)
   | save_conclusion(id: Int?, conclusion: Conclusion, seen: Conclusion?)
-  | remove_conclusion(id: Int)
+  | remove_conclusion(id: Int, seen: Conclusion)
 
 // If one item of a list is refused, those before it stay applied. The notebook then saves nothing.
 pub fn Change.apply(self, edit study: Study) {
   claim if self is not :judge(..) { gives_no_verdict(old study.experiments, study.experiments) }
-  claim if self is not :add_runs(_) | :judge(..) | :correct_experiment(..) | :remove_experiment(_) {
+  claim if self is not :add_runs(_)
+      | :judge(..)
+      | :correct_experiment(..)
+      | :remove_experiment(..) {
     keeps_runs_and_verdicts(old study.experiments, study.experiments)
   }
 
-  claim if self is not :save_conclusion(..) | :remove_conclusion(_) {
+  claim if self is not :save_conclusion(..) | :remove_conclusion(..) {
     identical(study.conclusions, old study.conclusions)
   }
 
-  // No printed number is altered, and no run is lost, unless she corrects or deletes that result.
+  // No name or printed number is altered, and no run is lost, unless she corrects or deletes that
+  // result as it now stands. The same goes for a conclusion, and for the paper's details.
   claim every id, was in old study.experiments {
-    rewrites(self, id) or is_kept(id, was, study.experiments)
+    rewrites(self, id, was) or is_kept(id, was, study.experiments)
   }
+
+  claim every id, was in old study.conclusions {
+    rewrites_conclusion(self, id, was) or study.conclusions.get(id) == was
+  }
+
+  claim study.paper == old study.paper or (self is :set_paper(_, seen) and seen == old study.paper)
 
   // All of a log's runs arrive, and reopen their results and every conclusion that rests on one.
   claim if succeeds and self is :add_runs(batches) {
@@ -51,16 +62,16 @@ pub fn Change.apply(self, edit study: Study) {
   }
 
   match self {
-    :set_paper(paper) => study.paper = paper
+    :set_paper(paper, _) => study.paper = paper
     :add_experiments(all) => for each in all { study.add_experiment(each.label, each.evidence) }
     :add_runs(batches) => add_batches(edit study, batches)
     :judge(id, verdict, seen) => study.judge(id, verdict, seen)
     :set_note(id, note) => study.set_note(id, note)
     :correct_experiment(id, label, evidence, seen) =>
-      study.correct_experiment(id, label, evidence, seen)
-    :remove_experiment(id) => study.remove_experiment(id)
+      study.correct_experiment(id, label, evidence, seen.evidence)
+    :remove_experiment(id, _) => study.remove_experiment(id)
     :save_conclusion(id, conclusion, seen) => study.save_conclusion(id, conclusion, seen: seen)
-    :remove_conclusion(id) => study.remove_conclusion(id)
+    :remove_conclusion(id, _) => study.remove_conclusion(id)
   }
 }
 
@@ -101,13 +112,24 @@ spec fn is_reopened(batch: NewRuns, experiments: Experiments) -> Bool {
 
 spec fn is_kept(id: Int, was: Experiment, experiments: Experiments) -> Bool {
   experiments.get(id) is some(now)
+    and now.label == was.label
     and now.evidence.printed == was.evidence.printed
     and was.evidence.runs.is_prefix_of(now.evidence.runs)
 }
 
-spec fn rewrites(change: Change, id: Int) -> Bool {
+spec fn rewrites(change: Change, id: Int, was: Experiment) -> Bool {
   match change {
-    :correct_experiment(chosen, _, _, _) | :remove_experiment(chosen) => chosen == id
+    :correct_experiment(chosen, _, _, seen) =>
+      chosen == id and seen.label == was.label and seen.evidence == was.evidence
+    :remove_experiment(chosen, seen) => chosen == id and seen == was
+    else => false
+  }
+}
+
+spec fn rewrites_conclusion(change: Change, id: Int, was: Conclusion) -> Bool {
+  match change {
+    :save_conclusion(chosen, _, seen) => chosen == id and seen == was
+    :remove_conclusion(chosen, seen) => chosen == id and seen == was
     else => false
   }
 }

@@ -97,6 +97,10 @@ fn PlainClaim.conclusion(self) -> Conclusion {
   Conclusion { statement: "C{@id}", comparisons: @rows.map(it => it.comparison()) }
 }
 
+fn stored(study: Study, id: Int) -> Experiment {
+  study.experiments.get(id) else panic("the study has lost a result")
+}
+
 fn is_accepted(change: Change, edit study: Study) -> Bool {
   change.apply(edit study) catch _ { return false }
   true
@@ -132,7 +136,7 @@ fn take_step(step: Step, edit model: Model, edit study: Study) {
     }
     :correct(place, printed, drops_a_run) => {
       edit plain = model.at(place)
-      seen = plain.evidence()
+      seen = stored(study, plain.id)
       if printed != plain.printed { plain.verdict = none }
       plain.printed = printed
       if drops_a_run and plain.runs.pop() is not none { plain.verdict = none }
@@ -144,7 +148,7 @@ fn take_step(step: Step, edit model: Model, edit study: Study) {
     :remove(place) => if model.results.size > 1 {
       id = model.at(place).id
       is_free = not model.claims.any(it => it.ids().has(id))
-      expect is_accepted(:remove_experiment(id), edit study) == is_free
+      expect is_accepted(:remove_experiment(id, stored(study, id)), edit study) == is_free
       if is_free { model.results.retain(it => it.id != id) }
     }
     :write_claim(replaced, first, second) => {
@@ -162,7 +166,8 @@ fn take_step(step: Step, edit model: Model, edit study: Study) {
       }
     }
     :remove_claim(place) => if place < model.claims.size {
-      expect is_accepted(:remove_conclusion(model.claims.remove(place).id), edit study)
+      removed = model.claims.remove(place)
+      expect is_accepted(:remove_conclusion(removed.id, removed.conclusion()), edit study)
     }
     :reload => study = json.decode<Study>(json.encode(study))
   }

@@ -36,8 +36,8 @@ fn save() {
   if notebook.change("Saved the claim.", wanted) { @is_open = false }
 }
 
-fn delete(id: Int) {
-  notebook.change("Deleted the claim.", :remove_conclusion(id))
+fn delete(was: Standing) {
+  notebook.change("Deleted the claim.", :remove_conclusion(was.id, was.conclusion))
   @is_open = false
 }
 
@@ -52,7 +52,7 @@ pub view ClaimDialog() {
     >
       view extra() {
         if @original is some(was) {
-          <button type="button" class="ghost danger" on.click={delete(was.id)}>"Delete"</button>
+          <button type="button" class="ghost danger" on.click={delete(was)}>"Delete"</button>
         }
       }
       <Fields/>

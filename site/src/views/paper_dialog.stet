@@ -9,9 +9,14 @@ type Purpose = new_study | details
 var purpose: Purpose? = none
 var draft = Paper {}
 
+// The details as they were when the form opened.
+var original = Paper {}
+
 pub fn open_new() { (@purpose, @draft) = (:new_study, Paper {}) }
 
-pub fn open_details() { (@purpose, @draft) = (:details, notebook.current.paper) }
+pub fn open_details() {
+  (@purpose, @draft, @original) = (:details, notebook.current.paper, notebook.current.paper)
+}
 
 fn save() {
   paper = Paper {
@@ -23,7 +28,7 @@ fn save() {
   if @purpose == :new_study {
     study_files.start_new(paper)
   } else {
-    notebook.change("Saved the details.", :set_paper(paper))
+    notebook.change("Saved the details.", :set_paper(paper, @original))
   }
 
   @purpose = none

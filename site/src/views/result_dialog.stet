@@ -26,7 +26,7 @@ fn save() {
   label = @draft.label()
   evidence = @draft.evidence()
   wanted: Change = match @original {
-    some(was) => :correct_experiment(was.id, label, evidence, was.experiment.evidence)
+    some(was) => :correct_experiment(was.id, label, evidence, was.experiment)
     none => :add_experiments([NewExperiment { label, evidence }])
   }
 
@@ -35,7 +35,7 @@ fn save() {
 
 fn delete(entry: Entry) {
   done = "Deleted {title_of(entry.experiment.label)}."
-  if notebook.change(done, :remove_experiment(entry.id)) { @is_open = false }
+  if notebook.change(done, :remove_experiment(entry.id, entry.experiment)) { @is_open = false }
 }
 
 pub view ResultDialog() {
