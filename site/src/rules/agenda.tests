@@ -25,7 +25,8 @@ test "reruns that hold up more conclusions come first" {
 
 test "conclusions are numbered by their place" {
   var study = example_study()
-  study.remove_conclusion(standings(study)[0].id)
+  first = standings(study)[0]
+  study.remove_conclusion(first.id, first.conclusion)
   expect standings(study).map(it => it.number) == [1, 2, 3, 4]
   expect standings(study).map(it => it.status) == [:supported, :open, :open, :open]
 }

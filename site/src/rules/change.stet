@@ -62,16 +62,16 @@ pub fn Change.apply(self, edit study: Study) {
   }
 
   match self {
-    :set_paper(paper, _) => study.paper = paper
+    :set_paper(paper, seen) => study.set_paper(paper, seen)
     :add_experiments(all) => for each in all { study.add_experiment(each.label, each.evidence) }
     :add_runs(batches) => add_batches(edit study, batches)
     :judge(id, verdict, seen) => study.judge(id, verdict, seen)
     :set_note(id, note) => study.set_note(id, note)
     :correct_experiment(id, label, evidence, seen) =>
-      study.correct_experiment(id, label, evidence, seen.evidence)
-    :remove_experiment(id, _) => study.remove_experiment(id)
+      study.correct_experiment(id, label, evidence, seen)
+    :remove_experiment(id, seen) => study.remove_experiment(id, seen)
     :save_conclusion(id, conclusion, seen) => study.save_conclusion(id, conclusion, seen: seen)
-    :remove_conclusion(id, _) => study.remove_conclusion(id)
+    :remove_conclusion(id, seen) => study.remove_conclusion(id, seen)
   }
 }
 

@@ -89,6 +89,14 @@ fn has_both_sides(comparison: Comparison, experiments: Experiments) -> Bool {
 
 pub fn Study.new() -> Study { Study { next_id: 1 } }
 
+pub fn Study.set_paper(edit self, paper: Paper, seen: Paper) {
+  claim succeeds == (seen == old @paper)
+  claim @paper == if succeeds { paper } else { old @paper }
+
+  if @paper != seen { fail Refusal.changed }
+  @paper = paper
+}
+
 // Whether the experiment with this id is the one that `label` names.
 pub spec fn is_named(study: Study, id: Int, label: Label) -> Bool {
   study.experiments.get(id) is some(found) and name_one_result(found.label, label)
@@ -180,15 +188,17 @@ pub fn Study.set_note(edit self, id: Int, note: Str) {
   experiment.note = note
 }
 
-// `seen` is the evidence that she began from, so that runs from another tab aren't overwritten.
+// `seen` is what she began from, so that runs or a name from another tab aren't overwritten.
 pub fn Study.correct_experiment(
   edit self,
   id: Int,
   label: Label,
   evidence: Evidence,
-  seen: Evidence,
+  seen: Experiment,
 ) {
-  spec is_current = (old @experiments).get(id) is some(was) and was.evidence == seen
+  spec is_current = (old @experiments).get(id) is some(was)
+    and was.label == seen.label
+    and was.evidence == seen.evidence
   spec is_name_free = every other, each in old @experiments {
     other == id or not name_one_result(each.label, label)
   }
@@ -198,25 +208,27 @@ pub fn Study.correct_experiment(
   claim if succeeds and (old @experiments).get(id) is some(was) {
     @experiments.get(id) is some(now)
       and (now.label, now.evidence, now.note) == (label, evidence, was.note)
-      and if evidence == seen { now.verdict == was.verdict } else { now.verdict is none }
+      and if evidence == seen.evidence { now.verdict == was.verdict } else { now.verdict is none }
   }
 
   claim changes_only(id, old @experiments, @experiments)
 
   if @id_of(label) is some(other) and other != id { fail Refusal.duplicate }
   edit experiment = @experiments.get(id) else fail Refusal.gone
-  if experiment.evidence != seen { fail Refusal.changed }
+  if experiment.label != seen.label or experiment.evidence != seen.evidence { fail Refusal.changed }
   experiment.label = label
   experiment.correct(evidence)
 }
 
 // Dropping the comparisons along with it could turn a failed conclusion into a supported one.
-pub fn Study.remove_experiment(edit self, id: Int) {
-  claim fails == any _, conclusion in old @conclusions { conclusion.rests_on(id) }
+pub fn Study.remove_experiment(edit self, id: Int, seen: Experiment) {
+  spec is_in_use = any _, conclusion in old @conclusions { conclusion.rests_on(id) }
+  claim fails == (is_in_use or ((old @experiments).get(id) is some(was) and was != seen))
   claim if succeeds { not @experiments.has(id) }
   claim changes_only(id, old @experiments, @experiments)
 
   if @conclusions.any((_, conclusion) => conclusion.rests_on(id)) { fail Refusal.in_use }
+  if @experiments.get(id) is some(now) and now != seen { fail Refusal.changed }
   @experiments.retain((other, _) => other != id)
 }
 
@@ -257,9 +269,12 @@ pub fn Study.save_conclusion(
   }
 }
 
-pub fn Study.remove_conclusion(edit self, id: Int) {
-  claim not @conclusions.has(id) and changes_only(id, old @conclusions, @conclusions)
+pub fn Study.remove_conclusion(edit self, id: Int, seen: Conclusion) {
+  claim fails == ((old @conclusions).get(id) is some(was) and was != seen)
+  claim if succeeds { not @conclusions.has(id) }
+  claim changes_only(id, old @conclusions, @conclusions)
   claim identical(@experiments, old @experiments)
 
+  if @conclusions.get(id) is some(now) and now != seen { fail Refusal.changed }
   @conclusions.retain((other, _) => other != id)
 }

@@ -60,9 +60,10 @@ test "every run of a long list arrives, in order and with its digits" {
 
 test "an experiment can only be removed once no conclusion rests on it" {
   var study = ladder()
-  expect study.remove_experiment(3) fails Refusal.in_use
-  study.remove_conclusion(5)
-  study.remove_experiment(3)
+  third = Experiment(Label { method: "C" }, evidence_of("5.0", "5"))
+  expect study.remove_experiment(3, third) fails Refusal.in_use
+  study.remove_conclusion(5, beats(2, 3))
+  study.remove_experiment(3, third)
   expect study.experiments.keys() == [1, 2]
   expect study.save_conclusion(none, beats(2, 3)) fails Refusal.gone
   expect study.save_conclusion(5, beats(2, 1)) fails Refusal.gone
@@ -71,8 +72,13 @@ test "an experiment can only be removed once no conclusion rests on it" {
 test "a correction doesn't overwrite runs that it hadn't seen" {
   var study = ladder()
   study.add_runs(1, numbers("6"))
-  (seen, corrected) = (evidence_of("5.0", "5"), evidence_of("5.00", "5"))
-  expect study.correct_experiment(1, Label { method: "A" }, corrected, seen) fails Refusal.changed
+  seen = Experiment(Label { method: "A" }, evidence_of("5.0", "5"))
+  expect study.correct_experiment(
+    1,
+    seen.label,
+    evidence_of("5.00", "5"),
+    seen,
+  ) fails Refusal.changed
 }
 
 test "a result is told from another by its method, its dataset and its metric" {
@@ -91,7 +97,8 @@ test "a result is told from another by its method, its dataset and its metric" {
 
   again = Label { method: "OURS", dataset: "news", metric: "Accuracy", source: "Figure 3" }
   expect study.add_experiment(again, evidence) fails Refusal.duplicate
-  expect study.correct_experiment(2, again, evidence, evidence) fails Refusal.duplicate
+  seen = Experiment(other, evidence)
+  expect study.correct_experiment(2, again, evidence, seen) fails Refusal.duplicate
 }
 
 test "a file that isn't a whole study is refused" {

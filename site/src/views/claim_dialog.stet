@@ -37,8 +37,8 @@ fn save() {
 }
 
 fn delete(was: Standing) {
-  notebook.change("Deleted the claim.", :remove_conclusion(was.id, was.conclusion))
-  @is_open = false
+  wanted = Change.remove_conclusion(was.id, was.conclusion)
+  if notebook.change("Deleted the claim.", wanted) { @is_open = false }
 }
 
 pub view ClaimDialog() {

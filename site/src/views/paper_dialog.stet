@@ -27,8 +27,8 @@ fn save() {
 
   if @purpose == :new_study {
     study_files.start_new(paper)
-  } else {
-    notebook.change("Saved the details.", :set_paper(paper, @original))
+  } else if not notebook.change("Saved the details.", :set_paper(paper, @original)) {
+    return
   }
 
   @purpose = none
