@@ -31,3 +31,12 @@ pub fn start_study(tab: BrowserTab) {
   tab.type("The paper's title", "Shortcuts")
   tab.click("Start")
 }
+
+// Adds a result from the results' screen, and turns to it at the queue.
+pub fn add_and_turn_to(tab: BrowserTab, method: Str) {
+  tab.click("Results")
+  tab.click("Paste a table")
+  tab.type("The table", "Method,Poems\n{method},50")
+  tab.click("Add these results")
+  tab.click("{method} on Poems")
+}

@@ -1,5 +1,5 @@
 import test_tabs { BrowserTab, css, open_tab, wait }
-import ./page_helpers { heading, start_study, statuses }
+import ./page_helpers { add_and_turn_to, heading, start_study, statuses }
 
 with test_tabs
 
@@ -82,4 +82,51 @@ test "a form that was left open can't erase details that another tab has entered
   expect second.is_visible("A made-up paper, 2026 · Rerun by Ada")
   expect first.has_text(css(".toasts"), "changed in another tab")
   expect first.value("Authors and year") == "Wren, 2025"
+}
+
+test "runs that were typed for a new study don't turn up in the one that Undo brings back" {
+  tab = open_tab("/")
+  start_study(tab)
+  add_and_turn_to(tab, "Wren")
+  tab.type("New runs", "49")
+  for _ in 0..2 { tab.click("Undo") }
+
+  tab.click("Tern on Reviews (accuracy)")
+  expect tab.value("New runs") == ""
+}
+
+test "runs that were typed for a result that's undone don't turn up in the next" {
+  tab = open_tab("/")
+  add_and_turn_to(tab, "Wren")
+  tab.type("New runs", "49")
+  tab.click("Undo")
+  add_and_turn_to(tab, "Finch")
+  expect tab.value("New runs") == ""
+}
+
+test "runs that were typed don't turn up in a study that another tab starts" {
+  (first, second) = (open_tab("/?result=1"), open_tab("/"))
+  first.type("New runs", "91.5")
+  start_study(second)
+  add_and_turn_to(second, "Wren")
+  wait(1s)
+  expect heading(first) == "Wren on Poems" and first.value("New runs") == ""
+}
+
+test "a claim that was begun for one study isn't saved in one that another tab starts" {
+  (first, second) = (open_tab("/?screen=claims"), open_tab("/"))
+  first.click("Add a claim")
+  first.type("What the paper claims", "Tern passes 40.")
+  first.click("A single comparison")
+  first.type("Result 1", "Tern on Reviews (accuracy)")
+  first.type("Compared with 1", "A fixed number")
+  first.type("Number 1", "40")
+
+  start_study(second)
+  add_and_turn_to(second, "Wren")
+  wait(1s)
+  first.click("Save claim")
+  wait(1s)
+  expect statuses(second).is_empty()
+  expect first.has_text(css("dialog .alert"), "Another tab has opened a different study.")
 }
