@@ -14,11 +14,18 @@ pub live shown =
 pub var runs_wanted = "3"
 pub live request = RunCount.of(@runs_wanted.to_int() else 0).map(count => Verdict.needs_runs(count))
 
-// Runs that she has typed but not added, by their experiment's id.
-var unadded = Map<Int, Text>()
+// Runs that she has typed but not added, by their study's identity and their experiment's id.
+var unadded = Map<(Text, Int), Text>()
 
-pub live new_runs: Text = if @shown is some(entry) { @unadded.get(entry.id) else "" } else { "" }
+pub live new_runs: Text = if @shown is some(entry) {
+  @unadded.get(key_for(entry.id)) else ""
+} else {
+  ""
+}
+
 pub live is_adding_runs = not @new_runs.is_blank()
+
+fn key_for(id: Int) -> (Text, Int) { (notebook.current.identity, id) }
 
 pub fn want_runs(typed: Str) { @runs_wanted = typed }
 
@@ -48,7 +55,7 @@ fn move_on(next: Int?) {
 
 pub fn type_runs(text: Str) {
   id = (@shown else return).id
-  @unadded[id] = text
+  @unadded[key_for(id)] = text
 
   // The front of the queue can change, and she has to stay with the result that she's typing for.
   navigation.turn_to(id)
@@ -58,10 +65,8 @@ pub fn add_typed_runs() {
   id = (@shown else return).id
   runs = read_runs(@new_runs)
   done = "Added {runs.size.with_noun("run", "runs")}."
-  if notebook.change(done, :add_runs([NewRuns { id, runs }])) { @unadded[id] = "" }
+  if notebook.change(done, :add_runs([NewRuns { id, runs }])) { @unadded[key_for(id)] = "" }
 }
-
-pub fn forget_typed_runs() { @unadded = Map() }
 
 pub fn write_note(note: Str) {
   id = (@shown else return).id

@@ -1,4 +1,5 @@
 // The study, which is saved in the browser. Other files can only change it by the functions here.
+import page
 import storage
 import extra/undo
 import widgets/toasts
@@ -47,7 +48,11 @@ pub fn change(done: Str, wanted: Change) -> ignorable Bool {
 
 // No rule relates the two studies, so app.stet limits who may call this.
 pub fn replace_study(next: Study, done: Str) {
-  before = save(newest => newest = copy next) else return
+  var opened = copy next
+
+  // The time tells two studies apart even if their tabs draw the same random numbers.
+  opened.set_identity("{Clock.now().ms()}-{page.uuid()}")
+  before = save(newest => newest = copy opened) else return
   finish_step(done, before)
 }
 
@@ -73,6 +78,7 @@ fn restore(restored: Study, done: Str) {
   outcome = save(newest => {
     if newest != before { fail Refusal.changed }
     newest = copy restored
+    newest.skip_ids_of(before)
   })
 
   if outcome is none { return forget_history() }
@@ -87,7 +93,9 @@ fn apply(wanted: Change) -> Study? { save(newest => wanted.apply(edit newest)) }
 
 // Returns the study as it was, or none if the change was refused.
 fn save(make_change: pure fn(edit Study) fails Refusal) -> Study? {
+  identity = copy @current.identity
   @saved.change(newest => {
+    if newest.identity != identity { fail Refusal.changed }
     before = copy newest
     make_change(edit newest)
     before

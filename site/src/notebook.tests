@@ -78,3 +78,13 @@ test "a table that's refused partway adds nothing" {
   tab.reload()
   expect tab.count(css("tbody a")) == 10
 }
+
+test "runs aren't added to a study that this tab has yet to hear of" {
+  tab = open_tab("/")
+  tab.click("Matches")
+  text = tab.stored(:unsent, "study") else panic("nothing is saved")
+  tab.store(:unsent, "study", text.replace(`"identity":""`, `"identity":"x"`), is_heard: false)
+  add_runs(tab, "60")
+  expect tab.has_text(css(".toasts"), "changed in another tab")
+  expect tab.texts(css(".runs li")).last() == "76.86"
+}

@@ -2,7 +2,6 @@
 import browser
 import json
 import widgets/toasts
-import ./judging
 import ./navigation
 import ./notebook
 import ./rules/example { example_study }
@@ -40,7 +39,6 @@ pub fn start_new(paper: Paper) {
 
 fn switch_to(next: Study, done: Str) {
   notebook.replace_study(next, done)
-  judging.forget_typed_runs()
   navigation.start_over()
   @offered = none
 }

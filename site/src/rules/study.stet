@@ -14,6 +14,8 @@ pub table Refusal | message: Str {
 }
 
 pub type Study {
+  // Every study counts its ids from 1, so this tells it from the others that have been open here.
+  pub readonly identity: Text = "",
   pub paper: Paper = Paper {},
   pub readonly experiments: Experiments = Map(),
   pub readonly conclusions: Map<Int, Conclusion> = Map(),
@@ -25,6 +27,8 @@ pub type Study {
   claim every _, conclusion in @conclusions {
     every each in conclusion.comparisons { has_both_sides(each, @experiments) }
   }
+  claim every pub method { @next_id >= old @next_id }
+  claim every pub method except [set_identity] { @identity == old @identity }
   // Only a correction that she makes herself changes a printed number.
   claim every pub method except [correct_experiment, remove_experiment] {
     every id, before in old @experiments {
@@ -88,6 +92,16 @@ fn has_both_sides(comparison: Comparison, experiments: Experiments) -> Bool {
 }
 
 pub fn Study.new() -> Study { Study { next_id: 1 } }
+
+pub fn Study.set_identity(edit self, identity: Str) { @identity = identity }
+
+// Going back to an earlier version mustn't free the ids that a later one has given out.
+pub fn Study.skip_ids_of(edit self, later: Study) {
+  claim every id, _ in later.experiments { id < @next_id }
+  claim every id, _ in later.conclusions { id < @next_id }
+
+  @next_id = max(@next_id, later.next_id)
+}
 
 pub fn Study.set_paper(edit self, paper: Paper, seen: Paper) {
   claim succeeds == (seen == old @paper)

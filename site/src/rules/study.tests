@@ -101,6 +101,12 @@ test "a result is told from another by its method, its dataset and its metric" {
   expect study.correct_experiment(2, again, evidence, seen) fails Refusal.duplicate
 }
 
+test "a study that was saved with no identity is read" {
+  saved = json.encode(ladder())
+  expect saved.contains(`"identity":"",`)
+  expect json.try_decode<Study>(saved.replace(`"identity":"",`, "")) == ladder()
+}
+
 test "a file that isn't a whole study is refused" {
   saved = json.encode(ladder())
   expect json.try_decode<Study>(saved) == ladder()

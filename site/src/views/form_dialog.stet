@@ -1,4 +1,7 @@
 import widgets/dialog
+import ../notebook
+
+const other_study = "Another tab has opened a different study. This form was for the one before."
 
 // A form in a dialog. A stray click outside doesn't close it, so what she has typed isn't lost.
 pub view FormDialog(
@@ -10,13 +13,22 @@ pub view FormDialog(
   children: view(),
   extra: view(),
 ) {
+  var opened_in = notebook.current.identity
+  live is_stale = notebook.current.identity != @opened_in
+
   <dialog.AlertDialog class="form-dialog" aria-label={title} on.close={on.close()}>
-    <form on.submit={on.submit()}>
+    <form on.submit={if not @is_stale { on.submit() }}>
       <h2>{title}</h2>
       children()
-      if problem is some(message) { <p class="alert danger" role="alert">{message}</p> }
+      if @is_stale {
+        <p class="alert danger" role="alert">{other_study}</p>
+      } else if problem is some(message) {
+        <p class="alert danger" role="alert">{message}</p>
+      }
       <footer>
-        <div class="extra">extra()</div>
+        <div class="extra">
+          if not @is_stale { extra() }
+        </div>
         <button type="button" on.click={on.close()}>"Cancel"</button>
         <button class="primary">{submit}</button>
       </footer>
