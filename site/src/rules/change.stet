@@ -3,7 +3,7 @@
 import ./conclusion { Conclusion, Experiments }
 import ./experiment { Evidence, Experiment, Label, Verdict }
 import ./figure { Figure }
-import ./study { Paper, Study, gives_no_verdict, keeps_runs_and_verdicts }
+import ./study { Paper, Study, changes_only, gives_no_verdict, keeps_runs_and_verdicts }
 
 pub data NewExperiment { label: Label, evidence: Evidence }
 pub data NewRuns { id: Int, runs: List<Figure> }
@@ -61,9 +61,42 @@ pub fn Change.apply(self, edit study: Study) {
     }
   }
 
+  // What's stored is what she asked for, and a verdict is on the numbers that she saw.
+  claim if succeeds and self is :judge(id, verdict, seen) {
+    study.experiments.get(id) is some(now) and now.verdict == verdict and now.evidence == seen
+  }
+
+  claim if self is :judge(id, verdict, seen) {
+    succeeds
+      == ((old study.experiments).get(id) is some(was)
+        and was.evidence == seen
+        and (verdict is :needs_runs(_) or seen.runs.size > 0))
+  }
+
+  claim if self is :judge(id, _, _) { changes_only(id, old study.experiments, study.experiments) }
+
+  claim if succeeds and self is :correct_experiment(id, label, evidence, _) {
+    study.experiments.get(id) is some(now) and now.label == label and now.evidence == evidence
+  }
+
+  claim if succeeds and self is :save_conclusion(id, conclusion, _) {
+    any place, saved in study.conclusions {
+      saved == conclusion
+        and if id is some(known) { place == known } else { not (old study.conclusions).has(place) }
+    }
+  }
+
+  claim if succeeds and self is :add_experiments(all) {
+    every each in all { is_entered(each, study.experiments) }
+  }
+
   match self {
     :set_paper(paper, seen) => study.set_paper(paper, seen)
-    :add_experiments(all) => for each in all { study.add_experiment(each.label, each.evidence) }
+    :add_experiments(all) => for at, each in all {
+      invariant every done in all[..at] { is_entered(done, study.experiments) }
+
+      study.add_experiment(each.label, each.evidence)
+    }
     :add_runs(batches) => add_batches(edit study, batches)
     :judge(id, verdict, seen) => study.judge(id, verdict, seen)
     :set_note(id, note) => study.set_note(id, note)
@@ -104,6 +137,10 @@ spec fn have_arrived(batches: [NewRuns], before: Experiments, after: Experiments
       and now.evidence.runs == was.evidence.runs + gained
       and if gained.is_empty() { now == was }
   }
+}
+
+spec fn is_entered(added: NewExperiment, experiments: Experiments) -> Bool {
+  any _, now in experiments { now.label == added.label and now.evidence == added.evidence }
 }
 
 spec fn is_reopened(batch: NewRuns, experiments: Experiments) -> Bool {

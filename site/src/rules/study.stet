@@ -72,7 +72,7 @@ pub spec fn keeps_runs_and_verdicts(before: Experiments, after: Experiments) -> 
 }
 
 // Every key but `id` has the value that it had, or still has none.
-spec fn changes_only<T: Equal>(id: Int, before: Map<Int, T>, after: Map<Int, T>) -> Bool {
+pub spec fn changes_only<T: Equal>(id: Int, before: Map<Int, T>, after: Map<Int, T>) -> Bool {
   every other: Int { other == id or after.get(other) == before.get(other) }
 }
 
