@@ -1,9 +1,22 @@
-import test_tabs { BrowserTab, css }
+import json
+import test_tabs { BrowserTab, css, open_tab }
+import ./rules/study { Study }
+
+// Opens the page in a browser that has this study saved.
+pub fn open_study(study: Study, address: Str) -> BrowserTab {
+  tab = open_tab(address)
+  tab.store(:unsent, "study", json.encode(study))
+  tab.reload()
+  tab
+}
 
 pub fn heading(tab: BrowserTab) -> Text { tab.texts(css("h1")).join("") }
 
 // The claims' statuses, as they're shown beside the queue.
 pub fn statuses(tab: BrowserTab) -> List<Text> { tab.texts(css(".tile .stamp")) }
+
+// The runs of the result that's in front of her.
+pub fn runs_shown(tab: BrowserTab) -> Text { tab.texts(css(".runs li")).join(" ") }
 
 pub fn add_runs(tab: BrowserTab, runs: Str) {
   tab.type("New runs", runs)

@@ -1,5 +1,7 @@
-import ./experiment { Evidence }
+import ./conclusion { Comparison, Conclusion }
+import ./experiment { Evidence, Label, Verdict }
 import ./figure { Figure, Printed }
+import ./study { Study }
 
 pub fn number(text: Str) -> Figure { Figure.read(text) else panic("that isn't a figure") }
 
@@ -9,6 +11,17 @@ pub fn numbers(text: Str) -> List<Figure> {
 
 pub fn evidence_of(printed: Str, runs: Str) -> Evidence {
   Evidence { printed: Printed.read(printed) else panic("that isn't a figure"), runs: numbers(runs) }
+}
+
+// One result, Ours on RTE, which is printed 71.2, and one claim, that it's at least 71.
+pub fn rte_study(runs: Str, verdict: Verdict? = none) -> Study {
+  var study = Study()
+  evidence = evidence_of("71.2", runs)
+  id = study.add_experiment(Label { method: "Ours", dataset: "RTE", metric: "accuracy" }, evidence)
+  if verdict is some(given) { study.judge(id, given, evidence) }
+  comparison = Comparison { left: id, relation: :at_least, right: :number(number("71")) }
+  study.save_conclusion(none, Conclusion { statement: "It gets 71.", comparisons: [comparison] })
+  study
 }
 
 type Choice = Int where 0 <= it <= 3

@@ -1,7 +1,11 @@
-import test_tabs { css, open_tab }
-import ../page_helpers { result_row }
+import test_tabs { BrowserTab, css, open_tab, role }
+import ../page_helpers { open_study, result_row, runs_shown, statuses }
+import ../rules/helpers { rte_study }
 
 with test_tabs
+
+const whole_log = "The whole log so far: skip the values that are already entered"
+const only_new = "Only new runs: skip nothing"
 
 test "a log reopens just the results that it has new runs for, and only counts once" {
   pasted = "method,dataset,value\nTern,Reviews,91.32\nTern,Reviews,92\nTern,Patents,77.12"
@@ -33,4 +37,59 @@ test "every run in a log reaches its result, and repeats are added if she asks" 
   tab.click("Add these runs")
   expect result_row(tab, 1) == "Tern | Reviews | accuracy | 91.40 | 91.347 | 0.069 | 15 | Reopened"
   expect result_row(tab, 5) == "Tern | Patents | accuracy | 78.0 | 77.15 | 0.12 | 15 | Reopened"
+}
+
+// Pastes these lines for a result whose runs are 70.0 and 72.2, and were judged to match.
+fn paste_for_two_runs(lines: Str) -> BrowserTab {
+  tab = open_study(rte_study("70.0 72.2", verdict: :matches), "/?screen=results")
+  tab.click("Paste runs")
+  tab.type("The log", "method,dataset,seed,value\n{lines}")
+  tab
+}
+
+test "a log that repeats a value adds nothing until she says what it holds" {
+  tab = paste_for_two_runs(each("Ours,RTE,3,70.0\nOurs,RTE,4,71.1", "Ours,RTE,3,70.00"))
+  tab.click("Add these runs")
+  expect tab.texts(css("dialog .alert"))
+    == ["Say whether this is the whole log so far, or only new runs."]
+  expect not tab.is_checked(whole_log) and not tab.is_checked(only_new)
+  tab.click("Cancel")
+  tab.click("Queue")
+  expect statuses(tab) == ["Supported"]
+}
+
+test "a new seed that scores the same as an old run counts, in either kind of log" {
+  (lines, answer) = each(
+    ("Ours,RTE,3,70.0\nOurs,RTE,4,71.1", only_new),
+    ("Ours,RTE,1,70.0\nOurs,RTE,2,72.2\nOurs,RTE,3,70.0\nOurs,RTE,4,71.1", whole_log),
+  )
+  tab = paste_for_two_runs(lines)
+  tab.click(answer)
+  tab.click("Add these runs")
+  tab.click("Queue")
+  expect runs_shown(tab) == "70.0 72.2 70.0 71.1" and statuses(tab) == ["Open"]
+  tab.click("Matches")
+  expect statuses(tab) == ["Not supported"]
+}
+
+test "a log with no value that's already entered is added with no question" {
+  tab = paste_for_two_runs("Ours,RTE,3,71.1")
+  expect tab.count(role(:radio)) == 0
+  tab.click("Add these runs")
+  tab.click("Queue")
+  expect runs_shown(tab) == "70.0 72.2 71.1"
+}
+
+test "her answer about one log isn't taken for the next" {
+  tab = paste_for_two_runs("Ours,RTE,1,70.0")
+  tab.click(whole_log)
+  if each(false, true) {
+    tab.click("Cancel")
+    tab.click("Paste runs")
+  }
+
+  tab.type("The log", "method,dataset,seed,value\nOurs,RTE,3,70.0\nOurs,RTE,4,71.1")
+  expect tab.count(role(:radio)) == 2 and not tab.is_checked(whole_log)
+  tab.click("Add these runs")
+  expect tab.has_text(css("dialog .alert"), "Say whether")
 }
