@@ -11,7 +11,35 @@ import ./wording { name_of }
 // One result's runs in the log. `skipped` counts those that were left out as already entered.
 pub data Batch { key id: Int, name: Text, runs: List<Figure> = [], skipped: Int = 0 }
 
-pub fn read_log(text: Str, study: Study, skips_entered: Bool) -> List<Batch> {
+// Seeds aren't saved, so only she can tell an old run from a new one that scored the same.
+pub type Extent = whole_log | only_new
+
+// A log as it's pasted into its form, with what she has said about it.
+pub data LogDraft { text: Text = "", extent: Extent? = none }
+
+// What would be added as the form stands.
+pub fn LogDraft.preview(self, study: Study) -> List<Batch> {
+  read_log(@text, study, @extent != :only_new)
+}
+
+pub fn LogDraft.batches(self, study: Study) -> List<Batch> {
+  // No line is left out, unless she has said that this is the whole log so far.
+  claim if succeeds and @extent != :whole_log {
+    runs_by_id(@text, entries(study)) returns logged and has_every_line(result, logged, study)
+  }
+
+  @preview(study)
+}
+
+spec fn has_every_line(batches: [Batch], logged: Map<Int, List<Figure>>, study: Study) -> Bool {
+  every id, _ in study.experiments {
+    if logged.get(id) is some(runs) {
+      any batch in batches { batch.id == id and batch.runs == runs }
+    }
+  }
+}
+
+fn read_log(text: Str, study: Study, skips_entered: Bool) -> List<Batch> {
   all = entries(study)
   logged = runs_by_id(text, all) catch csv.ParseError(error) {
     fail Mistake { message: "Line {error.line} isn't valid CSV." }

@@ -2,24 +2,19 @@
 import ./form_dialog { FormDialog }
 import ../notebook
 import ../rules/change { NewRuns }
-import ../rules/run_log { Batch, read_log }
+import ../rules/run_log { LogDraft }
 import ../rules/typed_runs { Mistake, write_runs }
 
 const sample = "method,dataset,seed,value\nOurs,Reviews,1,91.32\nOurs,Reviews,2,91.55"
 
 var is_open = false
-var log = ""
-var skips_entered = true
+var draft = LogDraft {}
 var problem: Text? = none
 
-pub fn open() {
-  (@is_open, @log, @skips_entered, @problem) = (true, "", true, none)
-}
-
-fn read_batches() -> List<Batch> { read_log(@log, notebook.current, @skips_entered) }
+pub fn open() { (@is_open, @draft, @problem) = (true, LogDraft {}, none) }
 
 fn save() {
-  batches = read_batches()
+  batches = @draft.batches(notebook.current)
   count = batches.sum(it => it.runs.size)
   if count == 0 {
     fail Mistake { message: "There are no new runs in that log." }
@@ -47,11 +42,16 @@ pub view LogDialog() {
         class="pasted"
         aria-label="The log"
         placeholder={sample}
-        value={edit @log}
+        value={edit @draft.text}
         on.input={@problem = none}
       ></textarea>
       <label>
-        <input type="checkbox" checked={edit @skips_entered}/>"Skip values that are already entered"
+        <input
+          type="checkbox"
+          checked={@draft.extent != :only_new}
+          on.change={@draft.extent = if checked { :whole_log } else { :only_new }}
+        />
+        "Skip values that are already entered"
       </label>
       <Preview/>
     </FormDialog>
@@ -59,7 +59,7 @@ pub view LogDialog() {
 }
 
 view Preview() {
-  live batches = read_batches() catch _ { [] }
+  live batches = @draft.preview(notebook.current) catch _ { [] }
 
   <ul class="preview">
     for batch in @batches {
