@@ -8,8 +8,9 @@ import ./study { Study }
 import ./typed_runs { Mistake }
 import ./wording { name_of }
 
-// One result's runs in the log. `skipped` counts those that were left out as already entered.
-pub data Batch { key id: Int, name: Text, runs: List<Figure> = [], skipped: Int = 0 }
+// One result's runs in the log. `skipped` counts those that were left out as already entered, and
+// `has_repeat` says whether any could be.
+pub data Batch { key id: Int, name: Text, runs: List<Figure>, skipped: Int, has_repeat: Bool }
 
 // Seeds aren't saved, so only she can tell an old run from a new one that scored the same.
 pub type Extent = whole_log | only_new
@@ -19,7 +20,7 @@ pub data LogDraft { text: Text = "", extent: Extent? = none }
 
 // What would be added as the form stands.
 pub fn LogDraft.preview(self, study: Study) -> List<Batch> {
-  read_log(@text, study, @extent != :only_new)
+  read_log(@text, study, @extent == :whole_log)
 }
 
 pub fn LogDraft.batches(self, study: Study) -> List<Batch> {
@@ -28,7 +29,17 @@ pub fn LogDraft.batches(self, study: Study) -> List<Batch> {
     runs_by_id(@text, entries(study)) returns logged and has_every_line(result, logged, study)
   }
 
-  @preview(study)
+  // She's asked whenever the log has a value that its result already has, and at no other time.
+  claim if @preview(study) returns found {
+    succeeds == (@extent is not none or not found.any(it => it.has_repeat))
+  }
+
+  batches = @preview(study)
+  if @extent is none and batches.any(it => it.has_repeat) {
+    fail Mistake { message: "Say whether this is the whole log so far, or only new runs." }
+  }
+
+  batches
 }
 
 spec fn has_every_line(batches: [Batch], logged: Map<Int, List<Figure>>, study: Study) -> Bool {
@@ -53,6 +64,9 @@ fn batch_for(entry: Entry, logged: [Figure], skips_entered: Bool) -> Batch {
   claim result.id == entry.id and result.runs.size + result.skipped == logged.size
   claim if not skips_entered { result.runs == logged }
   claim every run in result.runs { logged.has(run) }
+  claim result.has_repeat == any run in logged {
+    any entered in entry.experiment.evidence.runs { entered.ticks == run.ticks }
+  }
 
   // A value that she hasn't entered is never left out, so it always reopens the verdict.
   claim every run in logged {
@@ -76,6 +90,7 @@ fn batch_for(entry: Entry, logged: [Figure], skips_entered: Bool) -> Batch {
     name: name_of(entry.experiment.label),
     runs,
     skipped: logged.size - runs.size,
+    has_repeat: logged.any(run => entry.experiment.evidence.runs.any(it => it.ticks == run.ticks)),
   }
 }
 

@@ -43,7 +43,7 @@ fn eight_results() -> Study {
   study
 }
 
-test "each line of a log reaches its own result" (lines: List<Line>, skips_entered: Bool) {
+test "each line of a log reaches its own result" (lines: List<Line>, extent: Extent?) {
   var log = "Metric,value,seed,dataset,method"
   for line in lines {
     log += "\nf{line.metric},{line.value}.0,7, D{line.dataset},M{line.method}"
@@ -54,7 +54,7 @@ test "each line of a log reaches its own result" (lines: List<Line>, skips_enter
     values = lines.filter(it => it.id() == id).map(it => it.value)
     var kept = List<Text>()
     for i, value in values {
-      entered = if skips_entered { [0, 2, 1, 0][value] } else { 0 }
+      entered = if extent == :whole_log { [0, 2, 1, 0][value] } else { 0 }
       if values[..i].count(it => it == value) >= entered { kept.push("{value}.0") }
     }
 
@@ -63,7 +63,12 @@ test "each line of a log reaches its own result" (lines: List<Line>, skips_enter
     }
   }
 
-  expect in_words(read_log(log, eight_results(), skips_entered)) == expected
+  draft = LogDraft { text: log, extent }
+  if extent is none and lines.any(it => it.value is 1 | 2) {
+    expect draft.batches(eight_results()) fails Mistake { .. }
+  } else {
+    expect in_words(draft.batches(eight_results())) == expected
+  }
 }
 
 test "a run of another metric isn't taken for the one that she has" {

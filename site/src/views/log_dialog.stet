@@ -2,7 +2,7 @@
 import ./form_dialog { FormDialog }
 import ../notebook
 import ../rules/change { NewRuns }
-import ../rules/run_log { LogDraft }
+import ../rules/run_log { Batch, Extent, LogDraft }
 import ../rules/typed_runs { Mistake, write_runs }
 
 const sample = "method,dataset,seed,value\nOurs,Reviews,1,91.32\nOurs,Reviews,2,91.55"
@@ -26,6 +26,8 @@ fn save() {
 }
 
 pub view LogDialog() {
+  live batches = @draft.preview(notebook.current) catch _ { [] }
+
   if @is_open {
     <FormDialog
       title="Runs from your log"
@@ -43,26 +45,42 @@ pub view LogDialog() {
         aria-label="The log"
         placeholder={sample}
         value={edit @draft.text}
-        on.input={@problem = none}
+        on.input={
+          // What she said of one log may not be true of the next.
+          (@draft.extent, @problem) = (none, none)
+        }
       ></textarea>
-      <label>
-        <input
-          type="checkbox"
-          checked={@draft.extent != :only_new}
-          on.change={@draft.extent = if checked { :whole_log } else { :only_new }}
-        />
-        "Skip values that are already entered"
-      </label>
-      <Preview/>
+      if @batches.any(it => it.has_repeat) { <ExtentQuestion/> }
+      <Preview batches={@batches}/>
     </FormDialog>
   }
 }
 
-view Preview() {
-  live batches = @draft.preview(notebook.current) catch _ { [] }
+view ExtentQuestion() {
+  <fieldset>
+    <legend>"This log has values that are already entered. What does it hold?"</legend>
+    <ExtentChoice extent={:whole_log}>
+      "The whole log so far: skip the values that are already entered"
+    </ExtentChoice>
+    <ExtentChoice extent={:only_new}>"Only new runs: skip nothing"</ExtentChoice>
+  </fieldset>
+}
 
+view ExtentChoice(extent: Extent, children: view()) {
+  <label>
+    <input
+      type="radio"
+      name="extent"
+      checked={@draft.extent == extent}
+      on.change={(@draft.extent, @problem) = (extent, none)}
+    />
+    children()
+  </label>
+}
+
+view Preview(batches: [Batch]) {
   <ul class="preview">
-    for batch in @batches {
+    for batch in batches {
       <li>
         "{batch.name} "
         <span class="measured">{write_runs(batch.runs)}</span>

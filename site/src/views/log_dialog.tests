@@ -12,6 +12,7 @@ test "a log reopens just the results that it has new runs for, and only counts o
   tab = open_tab("/?screen=results")
   tab.click("Paste runs")
   tab.type("The log", pasted)
+  tab.click(whole_log)
   expect tab.texts(css(".preview li"))[0]
     == "Tern on Reviews (accuracy) 92 skipping 1 already entered"
   tab.click("Add these runs")
@@ -21,6 +22,7 @@ test "a log reopens just the results that it has new runs for, and only counts o
 
   tab.click("Paste runs")
   tab.type("The log", pasted)
+  tab.click(whole_log)
   tab.click("Add these runs")
   expect tab.is_visible("There are no new runs in that log.")
 }
@@ -33,7 +35,7 @@ test "every run in a log reaches its result, and repeats are added if she asks" 
   tab = open_tab("/?screen=results")
   tab.click("Paste runs")
   tab.type("The log", pasted)
-  tab.click("Skip values that are already entered")
+  tab.click(only_new)
   tab.click("Add these runs")
   expect result_row(tab, 1) == "Tern | Reviews | accuracy | 91.40 | 91.347 | 0.069 | 15 | Reopened"
   expect result_row(tab, 5) == "Tern | Patents | accuracy | 78.0 | 77.15 | 0.12 | 15 | Reopened"
