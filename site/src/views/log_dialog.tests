@@ -6,6 +6,7 @@ with test_tabs
 
 const whole_log = "The whole log so far: skip the values that are already entered"
 const only_new = "Only new runs: skip nothing"
+const ignore = "Ignore these columns"
 
 test "a log reopens just the results that it has new runs for, and only counts once" {
   pasted = "method,dataset,value\nTern,Reviews,91.32\nTern,Reviews,92\nTern,Patents,77.12"
@@ -94,4 +95,55 @@ test "her answer about one log isn't taken for the next" {
   expect tab.count(role(:radio)) == 2 and not tab.is_checked(whole_log)
   tab.click("Add these runs")
   expect tab.has_text(css("dialog .alert"), "Say whether")
+}
+
+// Pastes a log for a result that has no runs.
+fn paste_first_runs(log: Str) -> BrowserTab {
+  tab = open_study(rte_study(""), "/?screen=results")
+  tab.click("Paste runs")
+  tab.type("The log", log)
+  tab
+}
+
+test "runs on another dataset aren't mixed in when their column has another heading" {
+  lines = "Ours,RTE,1,69.0\nOurs,SST-2,1,94.0"
+  tab = paste_first_runs("method,task,seed,value\n{lines}")
+  tab.click("Add these runs")
+  expect result_row(tab, 1).ends_with("| 0 | Not run yet")
+  expect tab.texts(css(".others li")) == ["“task”: RTE, SST-2"]
+  expect tab.has_text(css(".others"), "head it “dataset” or “metric”")
+  expect tab.has_text(css("dialog .alert"), "agree to ignore")
+
+  tab.type("The log", "method,dataset,seed,value\n{lines}")
+  tab.click("Add these runs")
+  expect tab.texts(css("dialog .alert")) == ["Line 3 doesn't fit any of your results."]
+  expect not tab.is_visible(ignore)
+}
+
+test "a column is ignored once she agrees, and she isn't asked again for another line" {
+  tab = paste_first_runs("method,dataset,epoch,value\nOurs,RTE,3,69.0")
+  tab.click(ignore)
+  more = each("", " 70.0")
+  if more != "" {
+    tab.type("The log", "method,dataset,epoch,value\nOurs,RTE,3,69.0\nOurs,RTE,4,70.0")
+  }
+
+  tab.click("Add these runs")
+  tab.click("Queue")
+  expect runs_shown(tab) == "69.0{more}"
+}
+
+test "she's asked again if the columns change, or if she takes back her answer" {
+  tab = paste_first_runs("method,dataset,epoch,value\nOurs,RTE,3,69.0")
+  tab.click(ignore)
+  match each("renamed", "swapped", "unticked") {
+    "renamed" => tab.type("The log", "method,dataset,split,value\nOurs,RTE,3,69.0")
+    "swapped" => tab.type("The log", "method,dataset,value,epoch\nOurs,RTE,3,69.0")
+    else => tab.click(ignore)
+  }
+
+  expect not tab.is_checked(ignore)
+  tab.click("Add these runs")
+  expect tab.has_text(css("dialog .alert"), "agree to ignore")
+  expect result_row(tab, 1).ends_with("| 0 | Not run yet")
 }
