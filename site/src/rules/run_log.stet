@@ -4,6 +4,7 @@ import unicode
 import ./agenda { Entry, entries }
 import ./experiment { Label }
 import ./figure { Figure }
+import ./log_columns { headings_of, reader_for }
 import ./study { Study }
 import ./typed_runs { Mistake }
 import ./wording { name_of }
@@ -15,8 +16,9 @@ pub data Batch { key id: Int, name: Text, runs: List<Figure>, skipped: Int, has_
 // Seeds aren't saved, so only she can tell an old run from a new one that scored the same.
 pub type Extent = whole_log | only_new
 
-// A log as it's pasted into its form, with what she has said about it.
-pub data LogDraft { text: Text = "", extent: Extent? = none }
+// A log as it's pasted into its form, with what she has said about it. `agreed_headings` are
+// all of those that it had when she agreed to ignore some.
+pub data LogDraft { text: Text = "", extent: Extent? = none, agreed_headings: List<Text>? = none }
 
 // What would be added as the form stands.
 pub fn LogDraft.preview(self, study: Study) -> List<Batch> {
@@ -27,6 +29,13 @@ pub fn LogDraft.batches(self, study: Study) -> List<Batch> {
   // No line is left out, unless she has said that this is the whole log so far.
   claim if succeeds and @extent != :whole_log {
     runs_by_id(@text, entries(study)) returns logged and has_every_line(result, logged, study)
+  }
+
+  // No column but seed is ignored, unless she has agreed to that with these very headings.
+  claim if succeeds and headings_of(@text) returns headings {
+    @agreed_headings == headings or every heading in headings {
+      heading.lower_ascii() is "method" | "dataset" | "metric" | "seed" | "value"
+    }
   }
 
   // She's asked whenever the log has a value that its result already has, and at no other time.
@@ -95,12 +104,7 @@ fn batch_for(entry: Entry, logged: [Figure], skips_entered: Bool) -> Batch {
 }
 
 fn runs_by_id(text: Str, all: [Entry]) -> Map<Int, List<Figure>> {
-  var reader = csv.named_reader(text, csv.guess_separator(text))
-  reader.rename_columns(name => unicode.trim(name).lower_ascii())
-  if not reader.names.has("method") or not reader.names.has("value") {
-    fail Mistake { message: "The first line has to name a “method” column and a “value” column." }
-  }
-
+  var reader = reader_for(text)
   var runs = Map<Int, List<Figure>>()
   while reader.next() {
     written = unicode.trim(reader.get("value") else "")
