@@ -4,7 +4,7 @@ import unicode
 import ./agenda { Entry, entries }
 import ./experiment { Label }
 import ./figure { Figure }
-import ./log_columns { headings_of, reader_for }
+import ./log_columns { headings_of, not_csv, other_columns, reader_for }
 import ./study { Study }
 import ./typed_runs { Mistake }
 import ./wording { name_of }
@@ -19,6 +19,17 @@ pub type Extent = whole_log | only_new
 // A log as it's pasted into its form, with what she has said about it. `agreed_headings` are
 // all of those that it had when she agreed to ignore some.
 pub data LogDraft { text: Text = "", extent: Extent? = none, agreed_headings: List<Text>? = none }
+
+pub fn LogDraft.is_agreed(self) -> Bool {
+  @agreed_headings == (headings_of(@text) catch _ { return false })
+}
+
+pub fn LogDraft.set_agreed(edit self, agrees: Bool) {
+  @agreed_headings = none
+  if agrees {
+    @agreed_headings = headings_of(@text) catch _ { return }
+  }
+}
 
 // What would be added as the form stands.
 pub fn LogDraft.preview(self, study: Study) -> List<Batch> {
@@ -39,8 +50,16 @@ pub fn LogDraft.batches(self, study: Study) -> List<Batch> {
   }
 
   // She's asked whenever the log has a value that its result already has, and at no other time.
-  claim if @preview(study) returns found {
-    succeeds == (@extent is not none or not found.any(it => it.has_repeat))
+  claim if @preview(study) returns found and other_columns(@text) returns ignored {
+    succeeds
+      == ((ignored.is_empty() or @is_agreed())
+        and (@extent is not none or not found.any(it => it.has_repeat)))
+  }
+
+  // This comes first, since a wrong heading may be why a line fits several results.
+  others = other_columns(@text) catch csv.ParseError(error) { fail not_csv(error) }
+  if not others.is_empty() and not @is_agreed() {
+    fail Mistake { message: "Rename the other columns, or agree to ignore them." }
   }
 
   batches = @preview(study)
@@ -61,9 +80,7 @@ spec fn has_every_line(batches: [Batch], logged: Map<Int, List<Figure>>, study: 
 
 fn read_log(text: Str, study: Study, skips_entered: Bool) -> List<Batch> {
   all = entries(study)
-  logged = runs_by_id(text, all) catch csv.ParseError(error) {
-    fail Mistake { message: "Line {error.line} isn't valid CSV." }
-  }
+  logged = runs_by_id(text, all) catch csv.ParseError(error) { fail not_csv(error) }
 
   all.filter_map(entry => batch_for(entry, try logged.get(entry.id), skips_entered))
 }

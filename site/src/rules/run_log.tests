@@ -81,3 +81,23 @@ test "a no-break space hides neither a column nor a name" {
   expect read_back(log + "Patents,70\u{a0}") == ["7: 70, skipping 0"]
   expect read_back("method,dataset\u{a0},value\nUngated Tern,Reviews,70") fails Mistake { .. }
 }
+
+test "a column that could tell results apart is asked about before a line is refused" {
+  var draft = LogDraft { text: "method,task,value\nTern,Reviews,90" }
+  expect draft.batches(example_study()) fails Mistake {
+    message: "Rename the other columns, or agree to ignore them.",
+  }
+
+  draft.set_agreed(true)
+  expect draft.batches(example_study()) fails Mistake {
+    message: "Line 2 fits several results. Add a dataset or a metric column.",
+  }
+}
+
+test "a log with a short line is refused by that line, whatever its columns" {
+  draft = LogDraft {
+    text: "method,value,{each("seed", "task")}\nUngated Tern,70,1\nUngated Tern,71",
+  }
+
+  expect draft.batches(example_study()) fails Mistake { message: "Line 3 isn't valid CSV." }
+}

@@ -2,6 +2,7 @@
 import ./form_dialog { FormDialog }
 import ../notebook
 import ../rules/change { NewRuns }
+import ../rules/log_columns { Column, other_columns }
 import ../rules/run_log { Batch, Extent, LogDraft }
 import ../rules/typed_runs { Mistake, write_runs }
 
@@ -26,6 +27,7 @@ fn save() {
 }
 
 pub view LogDialog() {
+  live others = other_columns(@draft.text) catch _ { [] }
   live batches = @draft.preview(notebook.current) catch _ { [] }
 
   if @is_open {
@@ -50,10 +52,32 @@ pub view LogDialog() {
           (@draft.extent, @problem) = (none, none)
         }
       ></textarea>
+      if not @others.is_empty() { <ColumnsQuestion others={@others}/> }
       if @batches.any(it => it.has_repeat) { <ExtentQuestion/> }
       <Preview batches={@batches}/>
     </FormDialog>
   }
+}
+
+view ColumnsQuestion(others: [Column]) {
+  <fieldset class="others">
+    <legend>"This log has other columns"</legend>
+    <ul>
+      for column in others { <li>{column.description()}</li> }
+    </ul>
+    <p class="muted">"If one tells your results apart, head it “dataset” or “metric”."</p>
+    <label>
+      <input
+        type="checkbox"
+        checked={@draft.is_agreed()}
+        on.change={
+          @draft.set_agreed(checked)
+          @problem = none
+        }
+      />
+      "Ignore these columns"
+    </label>
+  </fieldset>
 }
 
 view ExtentQuestion() {
