@@ -1,5 +1,6 @@
-import test_tabs { css, open_tab }
-import ../page_helpers { add_runs, result_row }
+import test_tabs { BrowserTab, css, open_tab }
+import ../page_helpers { add_runs, open_study, result_row, statuses }
+import ../rules/helpers { rte_study }
 
 with test_tabs
 
@@ -74,4 +75,61 @@ test "the rerun that holds up the most claims is listed first, with each of them
   tab.click("Report")
   expect tab.texts(css(".reruns li"))[0]
     == "Tern on Patents (accuracy): needs 3 more runs, with 5 done. Holds up claims 1, 3."
+}
+
+// She has one run, asks for 3 more, and adds the first of them.
+fn add_first_of_three() -> BrowserTab {
+  tab = open_study(rte_study("70.0"), "/?result=1")
+  tab.click("Needs more runs")
+  add_from_report(tab, "70.5")
+  tab
+}
+
+fn add_from_report(tab: BrowserTab, run: Str) {
+  tab.visit("/?result=1")
+  add_runs(tab, run)
+  tab.click("Report")
+}
+
+test "a rerun stays on the list until all of the runs that she asked for are in" {
+  tab = add_first_of_three()
+  if each(false, true) { tab.reload() }
+  told = "has 2 runs and 2 to come. Holds up claim 1."
+  expect tab.texts(css(".reruns li")) == ["Ours on RTE (accuracy): {told}"]
+  expect tab.count(css(".unjudged li")) == 0
+  expect tab.texts(css(".reason")) == ["Waiting for runs of 1 result."]
+  tab.click("Download Markdown")
+  expect tab.downloads()[0]
+    .text()
+    .contains("## Reruns still needed\n\n- **Ours on RTE (accuracy):** {told}\n\n## Every result")
+
+  add_from_report(tab, "70.1")
+  expect tab.has_text(css(".reruns"), "has 3 runs and 1 to come.")
+  add_from_report(tab, "70.2")
+  expect tab.is_visible("None.") and tab.texts(css(".reason")) == ["Waiting for 1 verdict."]
+  expect tab.texts(css(".unjudged li"))
+    == ["Ours on RTE (accuracy): has 4 runs and no verdict. Holds up claim 1."]
+}
+
+test "a rerun that's partly in is back in the queue, with the number still to come" {
+  tab = add_first_of_three()
+  tab.click("Queue")
+  expect tab.texts(css(".rail h2")) == ["Reopened · 1"] and statuses(tab) == ["Open"]
+  expect tab.texts(css(".rail a small")) == ["accuracy · 71.2 · 2 to come"]
+  expect tab.texts(css(".withdrawn"))
+    == ["You said “needs 3 more runs” on 1 run. It has 2 to come, unless you judge it again."]
+
+  add_runs(tab, "70.1 70.2")
+  expect tab.texts(css(".rail a small")) == ["accuracy · 71.2"]
+  expect tab.has_text(css(".withdrawn"), "The numbers have changed since, so judge it again.")
+}
+
+test "another verdict ends a rerun for good" {
+  tab = add_first_of_three()
+  tab.click("Queue")
+  tab.click("Differs")
+  tab.click("Report")
+  expect tab.is_visible("None.")
+  add_from_report(tab, "70.1")
+  expect tab.is_visible("None.") and tab.count(css(".unjudged li")) == 1
 }
