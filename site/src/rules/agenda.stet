@@ -71,7 +71,8 @@ pub fn numbers_resting_on(study: Study, id: Int) -> List<Int> {
 // most conclusions come first.
 pub fn reruns(study: Study) -> List<Entry> {
   claim is_permutation(result, entries(study).filter(it => {
-    it.experiment.evidence.runs.is_empty() or it.experiment.verdict is some(:needs_runs(_))
+    done = it.experiment.evidence.runs.size
+    done == 0 or done < it.experiment.runs_wanted()
   }))
 
   needed = entries(study).filter(it => it.experiment.stage() is :not_run | :needs_runs)

@@ -3,7 +3,9 @@
 import ./conclusion { Conclusion, Experiments }
 import ./experiment { Evidence, Experiment, Label, Verdict }
 import ./figure { Figure }
-import ./study { Paper, Study, changes_only, gives_no_verdict, keeps_runs_and_verdicts }
+import ./study {
+  Paper, Study, changes_only, gives_no_verdict, keeps_runs_and_verdicts, keeps_runs_wanted,
+}
 
 pub data NewExperiment { label: Label, evidence: Evidence }
 pub data NewRuns { id: Int, runs: List<Figure> }
@@ -73,6 +75,14 @@ pub fn Change.apply(self, edit study: Study) {
         and (verdict is :needs_runs(_) or seen.runs.size > 0))
   }
 
+  // A verdict sets how many runs she wants, and nothing else changes that.
+  claim if self is not :judge(..) { keeps_runs_wanted(old study.experiments, study.experiments) }
+  claim if succeeds and self is :judge(id, verdict, seen) {
+    study.experiments.get(id) is some(now)
+      and now.runs_wanted()
+        == if verdict is :needs_runs(count) { seen.runs.size + count } else { 0 }
+  }
+
   claim if self is :judge(id, _, _) { changes_only(id, old study.experiments, study.experiments) }
 
   claim if succeeds and self is :correct_experiment(id, label, evidence, _) {
@@ -110,6 +120,7 @@ pub fn Change.apply(self, edit study: Study) {
 
 fn add_batches(edit study: Study, batches: [NewRuns]) {
   claim gives_no_verdict(old study.experiments, study.experiments)
+  claim keeps_runs_wanted(old study.experiments, study.experiments)
   claim identical(study.conclusions, old study.conclusions)
   claim every id, was in old study.experiments { is_kept(id, was, study.experiments) }
   claim if succeeds {

@@ -26,7 +26,14 @@ type Step =
   | reload
 
 // The brief, in plain lists and small whole numbers. It shares no code with the rules.
-data PlainResult { id: Int, printed: Int, runs: List<Int>, verdict: Verdict? = none }
+data PlainResult {
+  id: Int,
+  printed: Int,
+  runs: List<Int>,
+  verdict: Verdict? = none,
+  wanted: Int = 0,
+}
+
 data PlainRow { left: Int, kind: Test, right: Int?, fixed: Int = 0 }
 data PlainClaim { id: Int, rows: List<PlainRow> }
 data Model { results: List<PlainResult> = [], claims: List<PlainClaim> = [], next_id: Int = 1 }
@@ -176,7 +183,9 @@ fn take_step(step: Step, edit model: Model, edit study: Study) {
 fn judge_both(edit plain: PlainResult, verdict: Verdict, edit study: Study) {
   is_allowed = plain.runs.size > 0 or verdict is :needs_runs(_)
   expect is_accepted(:judge(plain.id, verdict, plain.evidence()), edit study) == is_allowed
-  if is_allowed { plain.verdict = verdict }
+  if not is_allowed { return }
+  plain.verdict = verdict
+  plain.wanted = if verdict is :needs_runs(count) { plain.runs.size + count } else { 0 }
 }
 
 fn expect_agreement(model: Model, study: Study) {
@@ -186,12 +195,12 @@ fn expect_agreement(model: Model, study: Study) {
     == model.claims.map(it => (it.conclusion(), model.status(it)))
 
   unjudged = model.results.filter(it => it.verdict is none)
-  to_run = model.results.filter(it => it.runs.is_empty() or it.verdict is some(:needs_runs(_)))
+  to_run = model.results.filter(it => it.runs.is_empty() or it.runs.size < it.wanted)
   told = report_of(study)
   expect queue(study).map(it => it.id).sorted() == unjudged.map(it => it.id)
   expect told.reruns.map(it => it.id).sorted() == to_run.map(it => it.id)
   expect told.unjudged.map(it => it.id).sorted()
-    == unjudged.filter(it => it.runs.size > 0).map(it => it.id)
+    == unjudged.filter(it => not to_run.has(it)).map(it => it.id)
 
   counts = Status.all.map(status => model.claims.count(it => model.status(it) == status))
   expect model.claims.is_empty()

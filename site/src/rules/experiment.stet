@@ -55,6 +55,16 @@ pub fn Experiment.new(take label: Label, take evidence: Evidence) -> Experiment 
 // "Needs more runs" puts off the judgement, so it doesn't settle anything.
 pub fn Experiment.is_settled(self) -> Bool { @verdict is some(:matches | :differs) }
 
+// The number of runs that it should have in all, if her latest verdict asked for more, or else 0.
+// That outlasts the verdict's being withdrawn.
+pub fn Experiment.runs_wanted(self) -> Int {
+  match (@verdict, @withdrawn) {
+    (some(:needs_runs(count)), _) => @evidence.runs.size + count
+    (none, some(Withdrawn { verdict: :needs_runs(count), run_count })) => run_count + count
+    else => 0
+  }
+}
+
 pub fn Experiment.can_be_given(self, verdict: Verdict) -> Bool {
   verdict is :needs_runs(_) or not @evidence.runs.is_empty()
 }

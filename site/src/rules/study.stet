@@ -37,6 +37,8 @@ pub type Study {
   }
   // Only judging gives a verdict, and no verdict outlasts the evidence that it was given on.
   claim every pub method except [judge] { gives_no_verdict(old @experiments, @experiments) }
+  // Only another verdict calls off the runs that she asked for.
+  claim every pub method except [judge] { keeps_runs_wanted(old @experiments, @experiments) }
   // A note, a new experiment or a change to the conclusions leaves all runs and verdicts alone.
   claim every pub method except [add_runs, judge, correct_experiment, remove_experiment] {
     keeps_runs_and_verdicts(old @experiments, @experiments)
@@ -68,6 +70,12 @@ pub spec fn gives_no_verdict(before: Experiments, after: Experiments) -> Bool {
 pub spec fn keeps_runs_and_verdicts(before: Experiments, after: Experiments) -> Bool {
   every id, was in before {
     after.get(id) is some(now) and now.evidence == was.evidence and now.verdict == was.verdict
+  }
+}
+
+pub spec fn keeps_runs_wanted(before: Experiments, after: Experiments) -> Bool {
+  every id, now in after {
+    now.runs_wanted() == if before.get(id) is some(was) { was.runs_wanted() } else { 0 }
   }
 }
 
