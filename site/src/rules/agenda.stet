@@ -67,14 +67,14 @@ pub fn numbers_resting_on(study: Study, id: Int) -> List<Int> {
   numbers
 }
 
-// The experiments that she has yet to run, or has asked for more runs of. Those that hold up the
-// most conclusions come first.
+// The experiments that she has yet to run, or that have fewer runs than she asked for. Those that
+// hold up the most conclusions come first.
 pub fn reruns(study: Study) -> List<Entry> {
   claim is_permutation(result, entries(study).filter(it => {
     done = it.experiment.evidence.runs.size
     done == 0 or done < it.experiment.runs_wanted()
   }))
 
-  needed = entries(study).filter(it => it.experiment.stage() is :not_run | :needs_runs)
+  needed = entries(study).filter(it => it.experiment.is_waiting_for_runs())
   needed.sorted_by(it => -numbers_resting_on(study, it.id).size)
 }

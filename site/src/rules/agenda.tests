@@ -1,5 +1,6 @@
 import ./example { example_study }
-import ./helpers { numbers }
+import ./helpers { evidence_of, numbers }
+import ./report { report_of }
 
 test "the queue takes what was reopened first, and what hasn't been run last" {
   var study = example_study()
@@ -29,4 +30,12 @@ test "conclusions are numbered by their place" {
   study.remove_conclusion(first.id, first.conclusion)
   expect standings(study).map(it => it.number) == [1, 2, 3, 4]
   expect standings(study).map(it => it.status) == [:supported, :open, :open, :open]
+}
+
+test "deleting runs adds to the number that are still to come" {
+  var study = example_study()
+  seen = copy (study.experiments.get(9) else panic("it's in the example"))
+  study.correct_experiment(9, seen.label, evidence_of("12", ""), seen)
+  expect report_of(study).reruns.map(it => it.text)[1]
+    == "not run yet, and needs 5 runs. Holds up claim 4."
 }

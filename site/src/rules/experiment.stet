@@ -65,6 +65,14 @@ pub fn Experiment.runs_wanted(self) -> Int {
   }
 }
 
+pub fn Experiment.runs_to_come(self) -> Int {
+  claim result >= 0 and @evidence.runs.size + result == max(@evidence.runs.size, @runs_wanted())
+
+  max(0, @runs_wanted() - @evidence.runs.size)
+}
+
+pub fn Experiment.is_waiting_for_runs(self) -> Bool { @evidence.runs.is_empty() or @runs_to_come() > 0 }
+
 pub fn Experiment.can_be_given(self, verdict: Verdict) -> Bool {
   verdict is :needs_runs(_) or not @evidence.runs.is_empty()
 }

@@ -1,12 +1,12 @@
 // Why a conclusion has its status, in words.
 import ./agenda { Standing }
 import ./conclusion { Conclusion, Experiments }
-import ./experiment { Stage }
+import ./experiment { Experiment }
 
 pub fn reason_for(standing: Standing, experiments: Experiments) -> Text {
   comparisons = standing.conclusion.comparisons
-  stages = stages_under(standing.conclusion, experiments)
-  if standing.status == :open { return "Waiting for {what_is_missing(stages)}." }
+  under = experiments_under(standing.conclusion, experiments)
+  if standing.status == :open { return "Waiting for {what_is_missing(under)}." }
 
   var reason = outcome_text(comparisons.count(it => not it.holds(experiments)), comparisons.size)
   close_calls = comparisons.count(it => it.is_close_call(experiments))
@@ -16,7 +16,7 @@ pub fn reason_for(standing: Standing, experiments: Experiments) -> Text {
     reason += " {close_calls.with_noun("is a close call", "are close calls")}."
   }
 
-  differing = stages.count(it => it == :differs)
+  differing = under.count(it => it.verdict == :differs)
   if differing > 0 {
     reason += " {differing.with_noun("result differs", "results differ")} from the paper."
   }
@@ -24,13 +24,13 @@ pub fn reason_for(standing: Standing, experiments: Experiments) -> Text {
   reason
 }
 
-fn stages_under(conclusion: Conclusion, experiments: Experiments) -> List<Stage> {
-  conclusion.experiment_ids().filter_map(id => experiments.get(id)?.stage())
+fn experiments_under(conclusion: Conclusion, experiments: Experiments) -> List<Experiment> {
+  conclusion.experiment_ids().filter_map(id => experiments.get(id))
 }
 
-fn what_is_missing(stages: [Stage]) -> Text {
-  verdicts = stages.count(it => it is :to_judge | :reopened)
-  reruns = stages.count(it => it is :not_run | :needs_runs)
+fn what_is_missing(under: [Experiment]) -> Text {
+  verdicts = under.count(it => it.verdict is none and not it.is_waiting_for_runs())
+  reruns = under.count(it => it.is_waiting_for_runs())
   var missing = List<Text>()
   if verdicts > 0 { missing.push(verdicts.with_noun("verdict", "verdicts")) }
   if reruns > 0 {

@@ -23,7 +23,7 @@ pub data Report {
 pub fn report_of(study: Study) -> Report {
   claim result.reruns.map(it => it.id) == reruns(study).map(it => it.id)
 
-  unjudged = queue(study).filter(it => it.experiment.stage() != :not_run)
+  unjudged = queue(study).filter(it => not it.experiment.is_waiting_for_runs())
   noted = entries(study).filter(it => not it.experiment.note.is_blank())
   Report {
     title: if study.paper.title.is_empty() { "An untitled paper" } else { study.paper.title },
@@ -53,16 +53,18 @@ fn remark(entry: Entry, text: Str) -> Remark {
 }
 
 fn what_it_needs(entry: Entry) -> Text {
-  done = entry.experiment.evidence.runs.size
-  if entry.experiment.verdict is some(:needs_runs(count)) and done == 0 {
-    return "not run yet, and needs {count.with_noun("run", "runs")}."
+  (done, to_come) = (entry.experiment.evidence.runs.size, entry.experiment.runs_to_come())
+  if done == 0 and to_come > 0 {
+    return "not run yet, and needs {to_come.with_noun("run", "runs")}."
   }
 
   if entry.experiment.verdict is some(verdict) {
     return "{verdict_text(verdict)}, with {done} done."
   }
 
-  if done == 0 { "not run yet." } else { "has {done.with_noun("run", "runs")} and no verdict." }
+  if done == 0 { return "not run yet." }
+  lacking = if to_come > 0 { "{to_come} to come" } else { "no verdict" }
+  "has {done.with_noun("run", "runs")} and {lacking}."
 }
 
 fn what_it_holds_up(entry: Entry, study: Study) -> Text {

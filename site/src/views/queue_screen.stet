@@ -33,6 +33,7 @@ view RailGroup(stage: Stage) {
 
 view RailLink(entry: Entry) {
   live label = entry.experiment.label
+  live to_come = entry.experiment.runs_to_come()
 
   <a
     href="?result={entry.id}"
@@ -42,7 +43,10 @@ view RailLink(entry: Entry) {
     <StageIcon stage={entry.experiment.stage()}/>
     <span>
       <b>{title_of(@label)}</b>
-      <small>{dotted([@label.metric, "{entry.experiment.evidence.printed}"])}</small>
+      <small>
+        {dotted([@label.metric, "{entry.experiment.evidence.printed}"])}
+        if @to_come > 0 { " · {@to_come} to come" }
+      </small>
     </span>
   </a>
 }

@@ -15,6 +15,7 @@ import ../rules/wording { dotted, title_of, verdict_text }
 pub view ResultCard(entry: Entry) {
   live label = entry.experiment.label
   live evidence = entry.experiment.evidence
+  live to_come = entry.experiment.runs_to_come()
 
   <article class="card result">
     <header>
@@ -35,7 +36,11 @@ pub view ResultCard(entry: Entry) {
     if entry.experiment.withdrawn is some(earlier) {
       <p class="withdrawn">
         "You said “{verdict_text(earlier.verdict)}” on {earlier.run_count.with_noun("run", "runs")}. "
-        "The numbers have changed since, so judge it again."
+        if @to_come > 0 {
+          "It has {@to_come} to come, unless you judge it again."
+        } else {
+          "The numbers have changed since, so judge it again."
+        }
       </p>
     }
     <dl class="versus">
