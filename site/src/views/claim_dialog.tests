@@ -1,5 +1,8 @@
 import test_tabs { BrowserTab, css, open_tab, wait }
-import ../page_helpers { pick, start_study }
+import ../page_helpers { open_study, pick, start_study }
+import ../rules/experiment { Label }
+import ../rules/helpers { evidence_of }
+import ../rules/study { Study }
 
 with test_tabs
 
@@ -180,4 +183,53 @@ test "a form that was left open can't delete a claim that another tab has rewrit
   wait(1s)
   expect second.texts(css("article h3"))[1] == "Tern does well."
   expect first.has_text(css(".toasts"), "changed in another tab")
+}
+
+// Tries to claim that an error, whose one run was judged to differ, is lower than 5%.
+fn claim_under_five_percent(printed: Str, run: Str) -> BrowserTab {
+  var study = Study()
+  evidence = evidence_of(printed, run)
+  id = study.add_experiment(Label { method: "Ours", dataset: "RTE", metric: "error" }, evidence)
+  study.judge(id, :differs, evidence)
+
+  tab = open_study(study, "/?screen=claims")
+  tab.click("Add a claim")
+  tab.type("What the paper claims", "It seldom errs.")
+  tab.click("A single comparison")
+  tab.type("Result 1", "Ours on RTE (error)")
+  tab.type("Relation 1", "is lower than")
+  tab.type("Compared with 1", "A fixed number")
+  tab.type("Number 1", "5%")
+  tab.click("Save claim")
+  tab
+}
+
+test "a fixed number can't have a % if its result is printed without one" {
+  tab = claim_under_five_percent("0.045", "0.085")
+  expect tab.texts(css("article .stamp")).is_empty()
+  expect tab.texts(css("dialog .alert"))
+    == ["Comparison 1 needs a number in the result's own units, since that's printed with no %."]
+  tab.type("Number 1", "0.05")
+  tab.click("Save claim")
+  expect tab.texts(css("article .stamp")) == ["Not supported"]
+}
+
+test "a % is warned about once the printed number is corrected to have none" {
+  warning = "The fixed number has a % and the printed result doesn't."
+  tab = claim_under_five_percent("4.5%", "4.4")
+  expect tab.texts(css("article .stamp")) == ["Supported"]
+  expect not tab.has_text(css("article"), warning)
+
+  tab.click("Results")
+  tab.click("Edit Ours on RTE (error)")
+  tab.type("Printed number", "0.045")
+  tab.click("Save result")
+  tab.reload()
+  for screen in ["Claims", "Report"] {
+    tab.click(screen)
+    expect tab.texts(css("article .stamp")) == ["Open"] and tab.has_text(css("article"), warning)
+  }
+
+  tab.click("Download Markdown")
+  expect tab.downloads()[0].text().contains("Measured 4.4000 vs 5% (-0.6000).\n  {warning}")
 }
