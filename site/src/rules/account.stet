@@ -6,6 +6,9 @@ import ./relation { Relation, lead_between, mean }
 import ./spread { spread_of }
 import ./wording { name_of }
 
+const percent_caution = "The fixed number has a % and the printed result doesn't. "
+  + "A % scales nothing, so write it in the result's own units."
+
 // "So far" means that the runs are in, and a verdict isn't.
 pub table Outcome | title: Str {
   holds           | "Holds"
@@ -29,6 +32,7 @@ pub fn account_of(comparison: Comparison, experiments: Experiments) -> Account {
   claim (result.outcome == :holds)
     == (comparison.is_settled(experiments) and comparison.holds(experiments))
   claim (result.outcome is :holds | :holds_so_far) == comparison.holds(experiments)
+  claim result.cautions.has(percent_caution) == comparison.has_stray_percent(experiments)
 
   left = operand(:experiment(comparison.left), experiments)
   right = operand(comparison.right, experiments)

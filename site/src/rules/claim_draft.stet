@@ -94,6 +94,9 @@ pub fn ClaimDraft.conclusion(self, study: Study) -> Conclusion {
   }
 
   claim if succeeds { result.statement == @statement.trim() }
+  claim if succeeds {
+    every each in result.comparisons { not each.has_stray_percent(study.experiments) }
+  }
 
   if @statement.is_blank() {
     fail Mistake { message: "Write down what the paper claims." }

@@ -1,5 +1,6 @@
 import ./example { example_study }
-import ./helpers { number }
+import ./experiment { Label }
+import ./helpers { Spelling, evidence_of, number }
 
 test "opening a claim's form and saving it changes nothing" {
   margin = number("0.50")
@@ -73,4 +74,22 @@ test "each choice in the form means what its words say" {
     "is at least … below 10: 7 8",
     "is within … of 10: 8 9 10 11 12",
   ]
+}
+
+test "a fixed number is refused just when it has a % and its result has none" (
+  printed: Spelling,
+  reach: Spelling?,
+  fixed: Spelling,
+  kind: Kind,
+) {
+  written = printed.text() + (reach.map(it => " ± {it.unsigned()}") else "")
+  var study = Study()
+  left = study.add_experiment(Label { method: "Ours" }, evidence_of(written, ""))
+  row = ComparisonDraft { left, kind, margin: "1", right: fixed_number, number: " {fixed.text()} " }
+  draft = ClaimDraft { statement: "It's low.", rows: [row] }
+  if row.number.has('%') and not written.has('%') {
+    expect draft.conclusion(study) fails Mistake { .. }
+  } else {
+    expect draft.conclusion(study).comparisons[0].right == :number(number(fixed.text()))
+  }
 }

@@ -65,6 +65,13 @@ pub fn Comparison.holds_as_printed(self, experiments: Experiments) -> Bool {
   @relation.holds([left], [right])
 }
 
+// A % never scales a number, so 5% would be set against an error of 0.085 as 5.
+pub fn Comparison.has_stray_percent(self, experiments: Experiments) -> Bool {
+  :number(figure) = @right else return false
+  experiment = experiments.get(@left) else return false
+  figure.has_percent() and not experiment.evidence.printed.has_percent()
+}
+
 pub fn Conclusion.rests_on(self, id: Int) -> Bool {
   claim result == any each in @comparisons { each.left == id or each.right == :experiment(id) }
 

@@ -46,6 +46,8 @@ spec fn digits_in(text: Str) -> Int {
 
 pub fn Figure.value(self) -> Exact { Exact { ticks: @ticks } }
 
+pub fn Figure.has_percent(self) -> Bool { @written.ends_with("%") }
+
 // What a 1 in a figure's last written place is worth, in ticks.
 pub spec fn last_digit_of(figure: Figure) -> Int {
   big.power(10, tick_places - figure.notation.places + figure.notation.exponent)
@@ -163,6 +165,11 @@ pub Printed is Shown, FromText {
 
 // A paper's web page or PDF often has thin or no-break spaces around the ±.
 pub fn Printed.read_pasted(text: Str) -> Printed? { Printed.read(unicode.words(text).join(" ")) }
+
+// In 4.5 ± 0.2%, the sign is written once for both.
+pub fn Printed.has_percent(self) -> Bool {
+  @figure.has_percent() or (@plus_minus is some(reach) and reach.has_percent())
+}
 
 // The stretch that the paper's own ± covers.
 pub fn Printed.error_bar(self) -> Span? { Span.around(@figure.value(), (try @plus_minus).value()) }
