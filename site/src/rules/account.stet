@@ -113,6 +113,7 @@ fn outcome_of(comparison: Comparison, experiments: Experiments) -> Outcome {
 
 fn cautions_for(comparison: Comparison, experiments: Experiments) -> List<Text> {
   var cautions = List<Text>()
+  if comparison.has_stray_percent(experiments) { cautions.push(percent_caution) }
   if comparison.is_close_call(experiments) {
     cautions.push("A close call: within the runs' spread, it could go either way.")
   }

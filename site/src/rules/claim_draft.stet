@@ -104,7 +104,7 @@ pub fn ClaimDraft.conclusion(self, study: Study) -> Conclusion {
 
   var comparisons = List<Comparison>()
   for i, row in @rows {
-    comparisons.push(row.comparison() catch mistake {
+    comparisons.push(row.comparison(study) catch mistake {
       fail Mistake { message: "Comparison {i + 1} {mistake.message}" }
     })
   }
@@ -114,8 +114,9 @@ pub fn ClaimDraft.conclusion(self, study: Study) -> Conclusion {
   Conclusion { statement: @statement.trim(), comparisons }
 }
 
-fn ComparisonDraft.comparison(self) -> Comparison {
+fn ComparisonDraft.comparison(self, study: Study) -> Comparison {
   claim if succeeds { says_the_same(result, self) }
+  claim if succeeds { not result.has_stray_percent(study.experiments) }
 
   // "At least as high as itself", or "-2 above", would be supported without her method doing well.
   claim if succeeds { result.right != :experiment(result.left) }
@@ -124,7 +125,14 @@ fn ComparisonDraft.comparison(self) -> Comparison {
   left = @left else fail Mistake { message: "needs a result to compare." }
   right = @right_side()
   if right == :experiment(left) { fail Mistake { message: "compares a result with itself." } }
-  Comparison { left, relation: @relation(), right }
+  comparison = Comparison { left, relation: @relation(), right }
+  if comparison.has_stray_percent(study.experiments) {
+    fail Mistake {
+      message: "needs a number in the result's own units, since that's printed with no %.",
+    }
+  }
+
+  comparison
 }
 
 fn ComparisonDraft.right_side(self) -> Side {

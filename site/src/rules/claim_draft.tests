@@ -24,7 +24,7 @@ test "opening a claim's form and saving it changes nothing" {
 
 test "a margin has to be a plain number above zero" {
   row = ComparisonDraft { left: 1, kind: :within, margin: each("", "0", "-1", "10%"), right: "2" }
-  expect row.comparison() fails Mistake { .. }
+  expect row.comparison(Study()) fails Mistake { .. }
 }
 
 test "single comparisons and a sweep's all have to hold" {
@@ -59,7 +59,7 @@ test "each choice in the form means what its words say" {
   choices = Kind.all.map(kind => {
     row = ComparisonDraft { left: 1, kind, margin: "2", right: "2" }
     passing = [7, 8, 9, 10, 11, 12, 13].filter(it => {
-      row.comparison().relation.holds([number("{it}")], [number("10")])
+      row.comparison(Study()).relation.holds([number("{it}")], [number("10")])
     })
 
     "{kind.words} 10: {passing.map(it => "{it}").join(" ")}"
