@@ -1,5 +1,6 @@
 import test_tabs { BrowserTab, css, open_tab, wait }
-import ./page_helpers { add_and_turn_to, heading, start_study, statuses }
+import ./page_helpers { add_and_turn_to, heading, open_study, runs_shown, start_study, statuses }
+import ./rules/helpers { rte_study }
 
 with test_tabs
 
@@ -129,4 +130,46 @@ test "a claim that was begun for one study isn't saved in one that another tab s
   wait(1s)
   expect statuses(second).is_empty()
   expect first.has_text(css("dialog .alert"), "Another tab has opened a different study.")
+}
+
+// Saves a file whose one result was judged to match on 70.0 and 70.4, edits it, and chooses it.
+fn choose_edited(from: Str, to: Str) -> BrowserTab {
+  tab = open_study(rte_study("70.0 70.4", verdict: :matches), "/")
+  tab.click("Study")
+  tab.click("Save to a file")
+  saved = tab.downloads()[0].text()
+  expect saved.contains(from)
+  choose_file(tab, saved.replace(from, to))
+  tab
+}
+
+test "a file whose numbers were edited opens with that verdict reopened" {
+  (from, to, runs) = each(
+    (`"70.4"`, `"70.4","75.0"`, "70.0 70.4 75.0"),
+    ("71.2", "71.20", "70.0 70.4"),
+    ("70.4", "79.4", "70.0 79.4"),
+  )
+  tab = choose_edited(from, to)
+  tab.click("Open")
+  expect statuses(tab) == ["Open"] and tab.texts(css(".rail h2")) == ["Reopened · 1"]
+  expect runs_shown(tab) == runs and tab.has_text(css(".withdrawn"), "“matches” on 2 runs")
+}
+
+test "a file whose numbers are as they were keeps its verdict" {
+  note = each("", "Slow.")
+  tab = choose_edited(`"note":""`, "\"note\":\"{note}\"")
+  tab.click("Open")
+  tab.click("Ours on RTE (accuracy)")
+  expect statuses(tab) == ["Not supported"] and tab.texts(css(".rail h2")) == ["Matches · 1"]
+  expect runs_shown(tab) == "70.0 70.4" and tab.value("Note for the report") == note
+}
+
+test "a file that has one result twice is refused, by that result's name" {
+  label = `{"method":"ours","dataset":"RTE","metric":"accuracy"}`
+  copied =
+    `{"label":` + label + `,"evidence":{"printed":"71.2","runs":["70.0"]},"verdict":"matches"}`
+  tab = choose_edited(`}]],"conclusions"`, "}],[{each(2, 3)},{copied}]],\"conclusions\"")
+  expect tab.texts(css("dialog")).is_empty()
+  expect tab.has_text(css(".toasts"), "That file has Ours on RTE (accuracy) twice.")
+  expect tab.is_disabled("Undo") and tab.texts(css(".rail h2")) == ["Matches · 1"]
 }
