@@ -1,27 +1,26 @@
 // Saving the study to a file, and putting another in its place.
 import browser
-import json
 import widgets/toasts
 import ./navigation
 import ./notebook
 import ./rules/example { example_study }
 import ./rules/study { Paper, Study }
+import ./rules/study_file { read_study, write_study }
 
 // A study that's ready to open, once she has agreed to give up the present one.
 pub var offered: Study? = none
 
 pub fn download() {
-  Files.download(File([json.encode(notebook.current)], "study.json"))
+  Files.download(File([write_study(notebook.current)], "study.json"))
 }
 
 pub action open_file(file: File) {
   skip if running
 
   text = await Files.read_text(file) else ""
-  if json.try_decode<Study>(text) is some(opened) {
-    @offered = opened
-  } else {
-    toasts.show("That file isn't a study that this page saved.", kind: :warning)
+  @offered = read_study(text) catch mistake {
+    toasts.show(mistake.message, kind: :warning)
+    return
   }
 }
 
