@@ -46,10 +46,14 @@ pub type Experiment {
 
 pub Experiment is Json
 
-pub fn Experiment.new(take label: Label, take evidence: Evidence) -> Experiment {
+pub fn Experiment.new(
+  take label: Label,
+  take evidence: Evidence,
+  withdrawn: Withdrawn? = none,
+) -> Experiment {
   claim result.evidence == evidence and result.verdict is none
 
-  Experiment { label, evidence }
+  Experiment { label, evidence, withdrawn }
 }
 
 // "Needs more runs" puts off the judgement, so it doesn't settle anything.
@@ -71,7 +75,9 @@ pub fn Experiment.runs_to_come(self) -> Int {
   max(0, @runs_wanted() - @evidence.runs.size)
 }
 
-pub fn Experiment.is_waiting_for_runs(self) -> Bool { @evidence.runs.is_empty() or @runs_to_come() > 0 }
+pub fn Experiment.is_waiting_for_runs(self) -> Bool {
+  @evidence.runs.is_empty() or @runs_to_come() > 0
+}
 
 pub fn Experiment.can_be_given(self, verdict: Verdict) -> Bool {
   verdict is :needs_runs(_) or not @evidence.runs.is_empty()

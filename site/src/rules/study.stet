@@ -19,7 +19,7 @@ pub type Study {
   pub paper: Paper = Paper {},
   pub readonly experiments: Experiments = Map(),
   pub readonly conclusions: Map<Int, Conclusion> = Map(),
-  next_id: Int,
+  pub readonly next_id: Int,
 }
   // An id is never used twice, so a new experiment can't take an old one's place in a conclusion.
   claim every id, _ in @experiments { id < @next_id }
@@ -84,7 +84,7 @@ pub spec fn changes_only<T: Equal>(id: Int, before: Map<Int, T>, after: Map<Int,
   every other: Int { other == id or after.get(other) == before.get(other) }
 }
 
-spec fn are_distinct(experiments: Experiments) -> Bool {
+pub spec fn are_distinct(experiments: Experiments) -> Bool {
   every i, a in experiments {
     every j, b in experiments { i == j or not name_one_result(a.label, b.label) }
   }
@@ -100,6 +100,23 @@ fn has_both_sides(comparison: Comparison, experiments: Experiments) -> Bool {
 }
 
 pub fn Study.new() -> Study { Study { next_id: 1 } }
+
+// Returns none if an id is yet to be given out, or a conclusion rests on an experiment that's
+// missing.
+pub fn Study.from_parts(
+  paper: Paper,
+  experiments: Experiments,
+  conclusions: Map<Int, Conclusion>,
+  next_id: Int,
+) -> Study? {
+  if experiments.any((id, _) => id >= next_id) { return none }
+  for id, conclusion in conclusions {
+    if id >= next_id { return none }
+    if not conclusion.comparisons.all(it => has_both_sides(it, experiments)) { return none }
+  }
+
+  Study { paper, experiments, conclusions, next_id }
+}
 
 pub fn Study.set_identity(edit self, identity: Str) { @identity = identity }
 

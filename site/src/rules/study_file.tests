@@ -56,6 +56,18 @@ test "an older file keeps its verdicts" {
   expect read_study(older_file) == rte_study("70.0 70.4", verdict: :matches)
 }
 
+test "a file's digest is written as it has been, so that saved verdicts go on standing" {
+  digest = "d2b4a515d1cffc428a61a0062b2e4dc1ecc8dc5582b2510713ec80d3b53c3c35"
+  judged = "\"judged\":[[1,\{\"run_count\":2,\"digest\":\"{digest}\"\}]]"
+  expect write_study(read_study(older_file))
+    == older_file.replace(`"next_id":3`, "\"next_id\":3,{judged}")
+}
+
+test "a verdict that's typed into a file doesn't stand" {
+  file = write_study(rte_study("75")).replace(`["75"]}`, `["75"]},"verdict":"matches"`)
+  expect read_study(file).experiments.get(1)?.stage() == :reopened
+}
+
 test "a file that isn't a whole study is refused" {
   (from, to) = each(
     (`"left":1`, `"left":9`),
