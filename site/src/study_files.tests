@@ -1,4 +1,4 @@
-import test_tabs { BrowserTab, css, open_tab, wait }
+import test_tabs { BrowserTab, css, open_tab, role, wait }
 import ./page_helpers { add_and_turn_to, heading, open_study, runs_shown, start_study, statuses }
 import ./rules/helpers { rte_study }
 
@@ -172,4 +172,29 @@ test "a file that has one result twice is refused, by that result's name" {
   expect tab.texts(css("dialog")).is_empty()
   expect tab.has_text(css(".toasts"), "That file has Ours on RTE (accuracy) twice.")
   expect tab.is_disabled("Undo") and tab.texts(css(".rail h2")) == ["Matches · 1"]
+}
+
+// Saves each unreadable study that the menu offers, and returns what the files hold.
+fn save_unreadable(tab: BrowserTab) -> List<Text> {
+  before = tab.downloads().size
+  tab.click("Study")
+  for item in tab.texts(role(:menuitem)).filter(it => it.contains("unreadable")) {
+    tab.click(role(:menuitem, item))
+    tab.click("Study")
+  }
+
+  tab.press("escape")
+  tab.downloads()[before..].map(it => it.text())
+}
+
+test "a saved study that can't be read can be saved to a file, even after other work" {
+  tab = open_tab("/")
+  expect save_unreadable(tab).is_empty()
+  tab.store(:unsent, "study", "damaged")
+  tab.reload()
+  expect heading(tab) == "Tern on Tickets" and save_unreadable(tab) == ["damaged"]
+  tab.click("Matches")
+  expect save_unreadable(tab) == ["damaged"]
+  tab.reload()
+  expect statuses(tab)[0] == "Supported" and save_unreadable(tab) == ["damaged"]
 }
