@@ -198,3 +198,37 @@ test "a saved study that can't be read can be saved to a file, even after other 
   tab.reload()
   expect statuses(tab)[0] == "Supported" and save_unreadable(tab) == ["damaged"]
 }
+
+type Event = damage | damage_again | judge | judge_elsewhere | reload
+
+// A study that was cut short, with characters that a careless save would alter.
+const cut_short = " \{\"paper\":\{\"title\":\"Élan\\u00e9 ± 𝛿\r\n"
+
+test "every unreadable text that the browser holds is within reach, unchanged" {
+  set_time_limit(120s)
+  events = [Event.all[each(0..Event.all.size)], Event.all[each(0..Event.all.size)]]
+  (tab, other) = (open_tab("/"), open_tab("/"))
+  tab.store(:unsent, "study", "first")
+  wait(1s)
+
+  // The page's next save moves the text that's in the study's place aside.
+  var set_aside = List<Text>(), in_place: Text? = "first"
+  for event in events {
+    match event {
+      :damage | :damage_again => {
+        in_place = if event == :damage { cut_short } else { "first" }
+        tab.store(:unsent, "study", in_place)
+      }
+      :judge | :judge_elsewhere => {
+        (if event == :judge { tab } else { other }).press("d")
+        if in_place.take() is some(text) { set_aside.push(text) }
+      }
+      :reload => tab.reload()
+    }
+
+    wait(1s)
+    var held = copy set_aside
+    if in_place is some(text) and not held.has(text) { held.push(text) }
+    expect save_unreadable(tab) == held
+  }
+}
