@@ -10,6 +10,8 @@ import ./rules/example { example_study, example_title }
 import ./rules/reasons { news }
 import ./rules/study { Refusal, Study }
 
+const study_key = "study"
+
 var history = undo.History<Study>.new(max_steps: 100)
 
 // The experiment whose note was the last thing to change. Typing a note is one step to undo.
@@ -18,7 +20,7 @@ var noted_id: Int? = none
 // Weeks of runs are at stake, and `:unsent` is the area that outlasts a browser's crash. Undo would
 // erase another tab's work, so that ends the history.
 live saved =
-  storage.slot("study", example_study(), area: :unsent, on.outside_change: forget_history())
+  storage.slot(study_key, example_study(), area: :unsent, on.outside_change: forget_history())
 
 pub live current = @saved.value
 pub live entries = agenda.entries(@current)
@@ -28,11 +30,35 @@ pub live is_example = @current.paper.title == example_title
 pub live can_undo = @history.can_undo()
 pub live can_redo = @history.can_redo()
 
+// Each saved text that the browser holds and that couldn't be read.
+pub var unreadable: List<Text> = []
+
+live other_tabs = storage.watch(study_key, on.outside_change: find_unreadable())
+
+task keep_up_with_unreadable {
+  restart on @saved.is_unreadable
+
+  find_unreadable()
+}
+
+// The slot's next save moves such a text to "study.unread", and any later one to "study.unread.2"
+// and so on.
+fn find_unreadable() {
+  var keys = Storage.keys(:unsent).filter(key => key.starts_with("{study_key}.unread"))
+  if @saved.is_unreadable { keys.push(study_key) }
+  @unreadable = []
+  for key in keys {
+    if Storage.get(:unsent, key) is some(text) and not @unreadable.has(text) {
+      @unreadable.push(text)
+    }
+  }
+}
+
 task warn_if_unreadable {
   run while @saved.is_unreadable
 
   toasts.show(
-    "The saved study couldn't be read, so this is the example.",
+    "The saved study couldn't be read, so this is the example. The Study menu can save it to a file.",
     kind: :error,
     duration: 0s,
   )

@@ -14,6 +14,8 @@ pub fn download() {
   Files.download(File([write_study(notebook.current)], "study.json"))
 }
 
+pub fn download_unreadable(text: Str) { Files.download(File([text], "unreadable-study.json")) }
+
 pub action open_file(file: File) {
   skip if running
 

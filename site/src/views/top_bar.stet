@@ -76,6 +76,15 @@ view StudyButtons() {
     }
     <MenuItem on.click={paper_dialog.open_details()}>"Paper details"</MenuItem>
     <MenuItem on.click={study_files.download()}>"Save to a file"</MenuItem>
+    for i, text in notebook.unreadable key i {
+      <MenuItem on.click={study_files.download_unreadable(text)}>
+        if notebook.unreadable.size == 1 {
+          "Save the unreadable study"
+        } else {
+          "Save unreadable study {i + 1}"
+        }
+      </MenuItem>
+    }
     <MenuItem on.click={paper_dialog.open_new()}>"New study"</MenuItem>
     <MenuItem on.click={study_files.open_example()}>"Open the example"</MenuItem>
   </Menu>
