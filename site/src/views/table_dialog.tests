@@ -1,5 +1,6 @@
 import test_tabs { css, open_tab }
-import ../page_helpers { result_row }
+import ../page_helpers { open_study, result_row }
+import ../rules/helpers { rte_study }
 
 with test_tabs
 
@@ -27,4 +28,20 @@ test "a pasted number keeps its ± and its source" {
   tab.click("Wren on Poems")
   expect tab.texts(css(".theirs dd")) == ["60.00 ± 0.10", "Rounded from 59.995 to 60.005"]
   expect tab.texts(css(".result hgroup p")) == ["Table 4"]
+}
+
+test "spaces around a name don't get a result entered twice" {
+  (pasted, metric) = each(
+    ("M,RTE\nOurs,71.2", "accuracy "),
+    ("M,RTE\nOurs,71.2", "\u{a0}Accuracy"),
+    ("M, RTE \n Ours\u{a0},71.2", "accuracy"),
+  )
+  tab = open_study(rte_study(""), "/?screen=results")
+  tab.click("Paste a table")
+  tab.type("The table", pasted)
+  tab.type("What it measures", metric)
+  tab.click("Add these results")
+  expect tab.texts(css("dialog .alert")) == ["There are no new results in that table."]
+  tab.click("Cancel")
+  expect tab.count(css("tbody a")) == 1
 }
