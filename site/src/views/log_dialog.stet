@@ -27,9 +27,6 @@ fn save() {
 }
 
 pub view LogDialog() {
-  live others = other_columns(@draft.text) catch _ { [] }
-  live batches = @draft.preview(notebook.current) catch _ { [] }
-
   if @is_open {
     <FormDialog
       title="Runs from your log"
@@ -52,11 +49,19 @@ pub view LogDialog() {
           (@draft.extent, @problem) = (none, none)
         }
       ></textarea>
-      if not @others.is_empty() { <ColumnsQuestion others={@others}/> }
-      if @batches.any(it => it.has_repeat) { <ExtentQuestion/> }
-      <Preview batches={@batches}/>
+      <Findings/>
     </FormDialog>
   }
+}
+
+// A log that's half typed shows nothing here. Its mistake is shown when she tries to add it.
+view Findings() {
+  live others = other_columns(@draft.text) catch _ { [] }
+  live batches = @draft.preview(notebook.current) catch _ { [] }
+
+  if not @others.is_empty() { <ColumnsQuestion others={@others}/> }
+  if @batches.any(it => it.has_repeat) { <ExtentQuestion/> }
+  <Preview batches={@batches}/>
 }
 
 view ColumnsQuestion(others: [Column]) {
