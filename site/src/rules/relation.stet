@@ -1,4 +1,4 @@
-// How one set of runs may stand to another. The means decide.
+// How one set of runs may stand to another, going by their means.
 import big { Integer }
 import ./exact { Exact }
 import ./figure { Figure }
@@ -60,6 +60,17 @@ pub fn Relation.holds(self, left: [Figure], right: [Figure]) -> Bool {
     :lower_by(margin) => lead.negated().compare(margin.value()) >= 0
     :within(margin) =>
       lead.compare(margin.value()) <= 0 and lead.negated().compare(margin.value()) <= 0
+  }
+}
+
+// How far a lead is from the nearest threshold. It's positive on the side where the relation holds.
+pub fn Relation.room_at(self, lead: Exact) -> Exact {
+  match self {
+    :higher | :at_least => lead
+    :lower | :at_most => lead.negated()
+    :higher_by(margin) => lead.minus(margin.value())
+    :lower_by(margin) => lead.negated().minus(margin.value())
+    :within(margin) => margin.value().minus(if lead.ticks.negative { lead.negated() } else { lead })
   }
 }
 
