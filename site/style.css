@@ -33,7 +33,7 @@ mark {
   background: linear-gradient(transparent 50%, var(--paper-wash) 50% 92%, transparent 92%);
 }
 
-.measured { color: var(--run-ink); font-weight: 600 }
+.measured, .interval { color: var(--run-ink); font-weight: 600 }
 
 .fields {
   display: grid;

@@ -33,7 +33,7 @@ test "a whole study, from the paper's table to the report" {
   expect tab.texts(css(".numbers .measured"))
     == ["91.00 vs 90.05 (+0.95)", "79.100 vs 79.100 (0.000)"]
   expect tab.texts(css(".outcome")) == ["Holds", "Fails"] and tab.is_visible("None.")
-  expect tab.texts(css(".reason")) == ["1 of 2 comparisons fails in the runs. 1 is a close call."]
+  expect tab.texts(css(".reason")) == ["1 of 2 comparisons fails in the runs. 2 are close calls."]
 }
 
 test "every screen fits a phone, and a verdict brings the next heading into view" {

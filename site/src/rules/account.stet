@@ -24,6 +24,7 @@ pub data Account {
   right: Text,
   printed: Text,
   measured: Text,
+  interval: Text?,
   outcome: Outcome,
   cautions: List<Text>,
 }
@@ -36,13 +37,15 @@ pub fn account_of(comparison: Comparison, experiments: Experiments) -> Account {
 
   left = operand(:experiment(comparison.left), experiments)
   right = operand(comparison.right, experiments)
-  lead = lead_text(comparison.relation, left, right)
+  (thresholds, notation) = (thresholds_of(comparison.relation), left.printed.finer_notation())
+  lead = lead_between(left.runs, right.runs)?.written_with_sign(thresholds, notation)
   Account {
     left: left.name,
     verb: verb_for(comparison.relation),
     right: right.name,
     printed: "{left.printed} vs {right.printed}",
-    measured: "{means_text(left, right)}{lead}",
+    measured: "{means_text(left, right)}{lead.map(it => " ({it})") else ""}",
+    interval: comparison.interval(experiments)?.written(thresholds, notation),
     outcome: outcome_of(comparison, experiments),
     cautions: cautions_for(comparison, experiments),
   }
@@ -93,11 +96,10 @@ fn verb_for(relation: Relation) -> Text {
   }
 }
 
-// The difference between the means, with enough digits to show which side of a margin it's on.
-fn lead_text(relation: Relation, left: Operand, right: Operand) -> Text {
-  lead = lead_between(left.runs, right.runs) else return ""
+// A difference between the means has enough digits to show which side of each of these it's on.
+fn thresholds_of(relation: Relation) -> List<Exact> {
   margin = relation.margin()?.value() else Exact.zero()
-  " ({lead.written_with_sign([margin, margin.negated()], left.printed.finer_notation())})"
+  [margin, margin.negated(), Exact.zero()]
 }
 
 fn outcome_of(comparison: Comparison, experiments: Experiments) -> Outcome {
@@ -115,7 +117,7 @@ fn cautions_for(comparison: Comparison, experiments: Experiments) -> List<Text> 
   var cautions = List<Text>()
   if comparison.has_stray_percent(experiments) { cautions.push(percent_caution) }
   if comparison.is_close_call(experiments) {
-    cautions.push("A close call: within the runs' spread, it could go either way.")
+    cautions.push("A close call: within its interval, it could go either way.")
   }
 
   if experiments.any((id, it) => comparison.rests_on(id) and it.evidence.runs.size == 1) {

@@ -69,3 +69,21 @@ test "any two means are shown in their true order" (ours: Sample, theirs: Sample
     expect relation.holds([number(shown[0])], [number(shown[2])]) == comparison.holds(experiments)
   }
 }
+
+test "an interval's ends are shown on their own sides of a margin" {
+  expect against_ten("11.99 12.01", :higher_by(number("1.873"))).interval == "1.87 to 2.1"
+  expect against_ten("7.99 8.01", :within(number("2.1"))).interval == "-2.13 to -1.9"
+  expect against_ten(each("", "8"), :higher).interval is none
+}
+
+test "it's a close call just when an interval reaches across the line" {
+  (runs, is_close) = each(
+    ("11 13", true),
+    ("7 9", true),
+    ("11.9 12.1", false),
+    ("9 12 12 12 12 12", false),
+    ("10 10", false),
+    ("10.001", false),
+  )
+  expect against_ten(runs, :higher).cautions.any(it => it.contains("close call")) == is_close
+}

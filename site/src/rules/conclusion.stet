@@ -2,6 +2,7 @@
 // is one of Stet's own words.
 import ./experiment { Experiment }
 import ./figure { Figure }
+import ./interval { Interval, Sample, interval_between, sample_of }
 import ./relation { Relation, is_true_of_means }
 
 // Each experiment, by its id.
@@ -32,6 +33,11 @@ pub fn Side.runs(self, experiments: Experiments) -> List<Figure> {
   }
 }
 
+// A fixed number adds nothing to an interval's width, just as two equal runs wouldn't.
+pub fn Side.sample(self, experiments: Experiments) -> Sample? {
+  sample_of(if self is :number(figure) { [figure, figure] } else { @runs(experiments) })
+}
+
 pub fn Side.printed(self, experiments: Experiments) -> Figure? {
   match self {
     :experiment(id) => (try experiments.get(id)).evidence.printed.figure
@@ -54,8 +60,14 @@ pub fn Comparison.holds(self, experiments: Experiments) -> Bool {
   @relation.holds(Side.experiment(@left).runs(experiments), @right.runs(experiments))
 }
 
+// It's none unless each of its results has several runs.
+pub fn Comparison.interval(self, experiments: Experiments) -> Interval? {
+  left = try Side.experiment(@left).sample(experiments)
+  interval_between(left, try @right.sample(experiments))
+}
+
 pub fn Comparison.is_close_call(self, experiments: Experiments) -> Bool {
-  @relation.is_close_call(Side.experiment(@left).runs(experiments), @right.runs(experiments))
+  @interval(experiments)?.finding(@relation) == :unclear
 }
 
 // If this is false, the comparison was probably entered the wrong way round.

@@ -35,10 +35,11 @@ fn claim_blocks(standing: Standing, study: Study) -> List<Text> {
 }
 
 fn comparison_item(told: Account) -> Text {
-  lines: List<Text> = [
+  var lines: List<Text> = [
     "- **{told.outcome.title}:** {plain(told.left)} {told.verb} {plain(told.right)}.",
     "Printed {told.printed}. Measured {told.measured}.",
   ]
+  if told.interval is some(ends) { lines.push("95% interval {ends}.") }
   (lines + told.cautions).join("\n  ")
 }
 

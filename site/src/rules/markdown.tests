@@ -28,7 +28,6 @@ test "a whole report" {
 
     - **Holds so far:** A\\* on Mazes is higher than Greedy.
       Printed 9.50 vs 7.0. Measured 9.000 vs 8.50 (+0.500).
-      A close call: within the runs' spread, it could go either way.
       It rests on a single run, whose spread isn't known.
 
     ## Reruns still needed

@@ -99,21 +99,6 @@ pub fn extremes(runs: [Figure]) -> (Figure, Figure)? {
   (low, high)
 }
 
-// Whether the answer changes somewhere between the left side's worst showing and its best.
-pub fn Relation.is_close_call(self, left: [Figure], right: [Figure]) -> Bool {
-  (left_low, left_high) = extremes(left) else return false
-  (right_low, right_high) = extremes(right) else return false
-  at_worst = @holds([left_low], [right_high])
-  at_best = @holds([left_high], [right_low])
-
-  // "Within" can fail at both ends and hold between them.
-  if self is :within(_) and not at_worst and not at_best {
-    return Relation.higher.is_close_call(left, right)
-  }
-
-  at_worst != at_best
-}
-
 // Nothing beats itself, and two methods can't each beat the other.
 pub proof fn only_one_side_wins(a: [Figure], b: [Figure]) {
   claim not Relation.higher.holds(a, a) and not Relation.lower.holds(a, a)

@@ -27,15 +27,6 @@ test "nothing holds of no runs" {
   expect not holds("", :at_least, "") and not holds("1", :higher, "")
 }
 
-test "it's a close call when the spread of the runs reaches across the line" {
-  expect Relation.within(number("1")).is_close_call(numbers("2 18"), numbers("5"))
-  expect not Relation.within(number("1")).is_close_call(numbers("7 18"), numbers("5"))
-  expect Relation.higher.is_close_call(numbers("4 8"), numbers("3 5"))
-  expect Relation.lower.is_close_call(numbers("4 8"), numbers("3 5"))
-  expect not Relation.higher.is_close_call(numbers("6 8"), numbers("3 5"))
-  expect not Relation.lower.is_close_call(numbers("6 8"), numbers("3 5"))
-}
-
 test "the extremes go by value, and not by text" {
   expect extremes(numbers("9 -20 10 -3")) == (number("-20"), number("10"))
 }

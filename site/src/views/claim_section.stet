@@ -41,6 +41,9 @@ view ComparisonLine(comparison: Comparison) {
       <p class="numbers">
         <span>"Printed " <mark>{@told.printed}</mark></span>
         <span>"Measured " <span class="measured">{@told.measured}</span></span>
+        if @told.interval is some(ends) {
+          <span>"95% interval " <span class="interval">{ends}</span></span>
+        }
       </p>
       for caution in @told.cautions {
         <p class="caution"><Icon name={icons.triangle_alert}/>" {caution}"</p>
