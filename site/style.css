@@ -10,6 +10,8 @@
   --paper-wash: light-dark(#fbe9ad, #54451a);
   --paper-ink: light-dark(#7a5600, #f3cf6b);
   --run-ink: light-dark(#2f4da8, #9db4ff);
+
+  --unclear-ink: light-dark(#77429f, #d0a8f2);
 }
 
 body { background: var(--sidebar) }
@@ -73,6 +75,10 @@ mark {
 
 [data-state=differs], [data-state=not_supported] {
   --tone: var(--destructive); --mark: var(--destructive); --wash: var(--destructive-soft);
+}
+
+[data-state=inconclusive] {
+  --tone: var(--unclear-ink); --mark: var(--unclear-ink); --wash: light-dark(#f3eafa, #33243f);
 }
 
 /* On the right, toasts would cover the claims that they're about. */

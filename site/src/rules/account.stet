@@ -1,7 +1,8 @@
 // One comparison in words and numbers, as the claims' screen and the report both give it.
-import ./conclusion { Comparison, Experiments, Side }
+import ./conclusion { Basis, Comparison, Experiments, Side }
 import ./exact { Exact }
 import ./figure { Figure }
+import ./interval { Finding }
 import ./relation { Relation, lead_between, mean }
 import ./spread { spread_of }
 import ./wording { name_of }
@@ -13,8 +14,10 @@ const percent_caution = "The fixed number has a % and the printed result doesn't
 pub table Outcome | title: Str {
   holds           | "Holds"
   does_not_hold   | "Fails"
+  unclear         | "Unclear"
   holds_so_far    | "Holds so far"
   fails_so_far    | "Fails so far"
+  unclear_so_far  | "Unclear so far"
   no_runs         | "No runs yet"
 }
 
@@ -29,10 +32,10 @@ pub data Account {
   cautions: List<Text>,
 }
 
-pub fn account_of(comparison: Comparison, experiments: Experiments) -> Account {
-  claim (result.outcome == :holds)
-    == (comparison.is_settled(experiments) and comparison.holds(experiments))
-  claim (result.outcome is :holds | :holds_so_far) == comparison.holds(experiments)
+pub fn account_of(comparison: Comparison, basis: Basis, experiments: Experiments) -> Account {
+  spec finding = comparison.finding(basis, experiments)
+  claim (result.outcome == :holds) == (comparison.is_settled(experiments) and finding == :holds)
+  claim (result.outcome is :holds | :holds_so_far) == (finding == :holds)
   claim result.cautions.has(percent_caution) == comparison.has_stray_percent(experiments)
 
   left = operand(:experiment(comparison.left), experiments)
@@ -46,8 +49,8 @@ pub fn account_of(comparison: Comparison, experiments: Experiments) -> Account {
     printed: "{left.printed} vs {right.printed}",
     measured: "{means_text(left, right)}{lead.map(it => " ({it})") else ""}",
     interval: comparison.interval(experiments)?.written(thresholds, notation),
-    outcome: outcome_of(comparison, experiments),
-    cautions: cautions_for(comparison, experiments),
+    outcome: outcome_of(comparison.finding(basis, experiments), comparison.is_settled(experiments)),
+    cautions: cautions_for(comparison, basis, experiments),
   }
 }
 
@@ -102,21 +105,20 @@ fn thresholds_of(relation: Relation) -> List<Exact> {
   [margin, margin.negated(), Exact.zero()]
 }
 
-fn outcome_of(comparison: Comparison, experiments: Experiments) -> Outcome {
-  sides = [Side.experiment(comparison.left), comparison.right]
-  if sides.any(side => side.runs(experiments).is_empty()) { return :no_runs }
-  match (comparison.is_settled(experiments), comparison.holds(experiments)) {
-    (true, true) => :holds
-    (true, false) => :does_not_hold
-    (false, true) => :holds_so_far
-    (false, false) => :fails_so_far
-  }
+table outcome_of(finding: Finding?, is_settled: Bool) -> Outcome {
+  none                 | _     => :no_runs
+  some(:holds)         | true  => :holds
+  some(:holds)         | false => :holds_so_far
+  some(:does_not_hold) | true  => :does_not_hold
+  some(:does_not_hold) | false => :fails_so_far
+  some(:unclear)       | true  => :unclear
+  some(:unclear)       | false => :unclear_so_far
 }
 
-fn cautions_for(comparison: Comparison, experiments: Experiments) -> List<Text> {
+fn cautions_for(comparison: Comparison, basis: Basis, experiments: Experiments) -> List<Text> {
   var cautions = List<Text>()
   if comparison.has_stray_percent(experiments) { cautions.push(percent_caution) }
-  if comparison.is_close_call(experiments) {
+  if comparison.is_close_call(basis, experiments) {
     cautions.push("A close call: within its interval, it could go either way.")
   }
 

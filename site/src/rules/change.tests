@@ -1,6 +1,6 @@
 import json
 import ./agenda { entries, queue, standings }
-import ./conclusion { Comparison, Status }
+import ./conclusion { Basis, Comparison, Status }
 import ./figure { Printed }
 import ./helpers { number }
 import ./relation { Relation }
@@ -21,7 +21,7 @@ type Step =
   | note(Place)
   | correct(Place, printed: Digit, drops_a_run: Bool)
   | remove(Place)
-  | write_claim(replaced: Place?, first: Row, second: Row?)
+  | write_claim(replaced: Place?, first: Row, second: Row?, basis: Basis)
   | remove_claim(Place)
   | reload
 
@@ -35,7 +35,7 @@ data PlainResult {
 }
 
 data PlainRow { left: Int, kind: Test, right: Int?, fixed: Int = 0 }
-data PlainClaim { id: Int, rows: List<PlainRow> }
+data PlainClaim { id: Int, rows: List<PlainRow>, basis: Basis }
 data Model { results: List<PlainResult> = [], claims: List<PlainClaim> = [], next_id: Int = 1 }
 
 fn Model.result_of(self, id: Int) -> PlainResult {
@@ -57,11 +57,75 @@ fn Model.holds(self, row: PlainRow) -> Bool {
   }
 }
 
+const student_t = [
+  12.706, 4.303, 3.182, 2.776, 2.571, 2.447, 2.365, 2.306, 2.262, 2.228, 2.201, 2.179, 2.160, 2.145,
+  2.131, 2.120, 2.110, 2.101, 2.093, 2.086, 2.080, 2.074, 2.069, 2.064, 2.060, 2.056, 2.052, 2.048,
+  2.045, 2.042,
+]
+
+// Floats will do for numbers this small, if what's within this of a whole number is taken as one.
+fn snapped(x: F64) -> F64 {
+  if (x - x.round()).abs() < 1e-9 { x.round() } else { x }
+}
+
+fn average(runs: [Int]) -> F64 { F64(runs.sum()) / F64(runs.size) }
+
+fn variance(runs: [Int]) -> F64 {
+  F64(runs.size * runs.sum(it => it * it) - runs.sum() * runs.sum())
+    / F64(runs.size * (runs.size - 1))
+}
+
+fn Model.ends(self, row: PlainRow) -> (F64, F64) {
+  left = @result_of(row.left).runs
+  n = F64(left.size)
+  a = variance(left) / n
+  var lead = average(left) - F64(row.fixed), b = 0.0, divisor = a * a / (n - 1.0)
+  if row.right is some(id) {
+    right = @result_of(id).runs
+    m = F64(right.size)
+    (lead, b) = (average(left) - average(right), variance(right) / m)
+    divisor += b * b / (m - 1.0)
+  }
+
+  if a + b == 0.0 { return (lead, lead) }
+  freedom = snapped((a + b) * (a + b) / divisor).floor().to_int_clamped(0, 30)
+  reach = student_t[freedom - 1] * (a + b).sqrt()
+  (snapped(lead - reach), snapped(lead + reach))
+}
+
+// Whether it's true throughout its interval or nowhere in it, or none if neither.
+fn Model.is_clearly(self, row: PlainRow) -> Bool? {
+  if row.ids().any(id => @result_of(id).runs.size == 1) { return none }
+  (low, high) = @ends(row)
+
+  // The answer can only change at a threshold.
+  answers = [low, high, -1.0, 0.0, 1.0].filter(x => low <= x <= high).map(x => match row.kind {
+    :higher => x > 0.0
+    :lower => x < 0.0
+    :at_least => x >= 0.0
+    :at_most => x <= 0.0
+    :higher_by_1 => x >= 1.0
+    :lower_by_1 => x <= -1.0
+    :within_1 => x.abs() <= 1.0
+  })
+
+  if answers.has(true) and answers.has(false) { none } else { answers[0] }
+}
+
+fn PlainRow.ids(self) -> List<Int> {
+  if @right is some(id) { [@left, id] } else { [@left] }
+}
+
 fn PlainClaim.ids(self) -> List<Int> { @rows.map(it => it.left) + @rows.filter_map(it => it.right) }
 
 fn Model.status(self, plain: PlainClaim) -> Status {
   if plain.ids().any(id => @result_of(id).verdict is none | some(:needs_runs(_))) { return :open }
-  if plain.rows.all(row => @holds(row)) { :supported } else { :not_supported }
+  if plain.basis == :means {
+    return if plain.rows.all(row => @holds(row)) { :supported } else { :not_supported }
+  }
+
+  if plain.rows.any(row => @is_clearly(row) == false) { return :not_supported }
+  if plain.rows.any(row => @is_clearly(row) is none) { :inconclusive } else { :supported }
 }
 
 fn Model.at(self, place: Place) -> edit PlainResult { @results[place % @results.size] }
@@ -101,7 +165,7 @@ fn PlainRow.comparison(self) -> Comparison {
 }
 
 fn PlainClaim.conclusion(self) -> Conclusion {
-  Conclusion { statement: "C{@id}", comparisons: @rows.map(it => it.comparison()) }
+  Conclusion { statement: "C{@id}", comparisons: @rows.map(it => it.comparison()), basis: @basis }
 }
 
 fn stored(study: Study, id: Int) -> Experiment {
@@ -158,15 +222,15 @@ fn take_step(step: Step, edit model: Model, edit study: Study) {
       expect is_accepted(:remove_experiment(id, stored(study, id)), edit study) == is_free
       if is_free { model.results.retain(it => it.id != id) }
     }
-    :write_claim(replaced, first, second) => {
+    :write_claim(replaced, first, second, basis) => {
       var rows: List<PlainRow> = [model.row_for(first)]
       if second is some(row) { rows.push(model.row_for(row)) }
       if replaced is some(place) and edit model.claims.get(place) is some(plain) {
         seen = plain.conclusion()
-        plain.rows = rows
+        (plain.rows, plain.basis) = (rows, basis)
         expect is_accepted(:save_conclusion(plain.id, plain.conclusion(), seen), edit study)
       } else {
-        added = PlainClaim { id: model.next_id, rows }
+        added = PlainClaim { id: model.next_id, rows, basis }
         expect is_accepted(:save_conclusion(none, added.conclusion(), none), edit study)
         model.claims.push(added)
         model.next_id += 1
@@ -205,19 +269,20 @@ fn expect_agreement(model: Model, study: Study) {
   counts = Status.all.map(status => model.claims.count(it => model.status(it) == status))
   expect model.claims.is_empty()
     or told.summary.ends_with(
-      ": {counts[0]} supported, {counts[1]} not supported, {counts[2]} open."
+      ": {counts[0]} supported, {counts[1]} not supported, {counts[2]} inconclusive, {counts[3]} open."
     )
 }
 
 test "any changes give the results, statuses and reruns of a plain model" (
   row: Row,
+  basis: Basis,
   steps: List<Step>,
 ) {
   opening: List<Step> = [
     :add(1, [1, 2]),
     :add(2, [2]),
     :add(3, [0, 4, 2]),
-    :write_claim(none, row, none),
+    :write_claim(none, row, none, basis),
     :judge_all(:matches),
   ]
   var model = Model {}, study = Study()

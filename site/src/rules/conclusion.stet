@@ -2,7 +2,7 @@
 // is one of Stet's own words.
 import ./experiment { Experiment }
 import ./figure { Figure }
-import ./interval { Interval, Sample, interval_between, sample_of }
+import ./interval { Finding, Interval, Sample, interval_between, sample_of }
 import ./relation { Relation, is_true_of_means }
 
 // Each experiment, by its id.
@@ -11,12 +11,21 @@ pub type Experiments = Map<Int, Experiment>
 pub type Side = experiment(Int) | number(Figure)
 pub data Comparison { left: Int, relation: Relation, right: Side }
 
-// With no comparisons, a conclusion would be supported by nothing at all.
-pub data Conclusion { statement: Text, comparisons: List<Comparison> } where comparisons.size >= 1
+// How a conclusion's comparisons are decided.
+pub table Basis | title: Str {
+  noise         | "Allow for noise"
+  means         | "Means alone"
+}
+
+// With no comparisons, a conclusion would be supported by nothing at all. One that was saved before
+// there was a choice has no `basis`, and goes by the means.
+pub data Conclusion { statement: Text, comparisons: List<Comparison>, basis: Basis = :means }
+  where comparisons.size >= 1
 
 pub table Status | title: Str {
   supported      | "Supported"
   not_supported  | "Not supported"
+  inconclusive   | "Inconclusive"
   open           | "Open"
 }
 
@@ -66,8 +75,18 @@ pub fn Comparison.interval(self, experiments: Experiments) -> Interval? {
   interval_between(left, try @right.sample(experiments))
 }
 
-pub fn Comparison.is_close_call(self, experiments: Experiments) -> Bool {
-  @interval(experiments)?.finding(@relation) == :unclear
+// It's none until both sides have been run.
+pub fn Comparison.finding(self, basis: Basis, experiments: Experiments) -> Finding? {
+  if Side.experiment(@left).runs(experiments).is_empty() { return none }
+  if @right.runs(experiments).is_empty() { return none }
+  match basis {
+    :means => if @holds(experiments) { :holds } else { :does_not_hold }
+    :noise => @interval(experiments)?.finding(@relation) else :unclear
+  }
+}
+
+pub fn Comparison.is_close_call(self, basis: Basis, experiments: Experiments) -> Bool {
+  basis == :means and @interval(experiments)?.finding(@relation) == :unclear
 }
 
 // If this is false, the comparison was probably entered the wrong way round.
@@ -103,6 +122,11 @@ pub fn Conclusion.experiment_ids(self) -> List<Int> {
   ids
 }
 
+// How many of its comparisons have this finding, even if only so far.
+pub fn Conclusion.count_of(self, finding: Finding, experiments: Experiments) -> Int {
+  @comparisons.count(it => it.finding(@basis, experiments) == finding)
+}
+
 spec fn is_judged(id: Int, experiments: Experiments) -> Bool {
   experiments.get(id) is some(found) and found.verdict is some(:matches | :differs)
 }
@@ -123,9 +147,11 @@ pub fn Conclusion.status(self, experiments: Experiments) -> Status {
     )
   }
 
-  claim (result == :supported) == (are_all_judged and do_all_hold)
+  claim if @basis == :means { (result == :supported) == (are_all_judged and do_all_hold) }
   claim (result == :open) == not are_all_judged
 
   if not @comparisons.all(it => it.is_settled(experiments)) { return :open }
-  if @comparisons.all(it => it.holds(experiments)) { :supported } else { :not_supported }
+  findings = @comparisons.map(it => it.finding(@basis, experiments))
+  if findings.has(:does_not_hold) { return :not_supported }
+  if findings.has(:unclear) { :inconclusive } else { :supported }
 }

@@ -1,6 +1,7 @@
-import ./conclusion { Comparison, Conclusion }
+import ./conclusion { Basis, Comparison, Conclusion }
 import ./experiment { Evidence, Label, Verdict }
 import ./figure { Figure, Printed }
+import ./relation { Relation }
 import ./study { Study }
 
 pub fn number(text: Str) -> Figure { Figure.read(text) else panic("that isn't a figure") }
@@ -21,6 +22,36 @@ pub fn rte_study(runs: Str, verdict: Verdict? = none) -> Study {
   if verdict is some(given) { study.judge(id, given, evidence) }
   comparison = Comparison { left: id, relation: :at_least, right: :number(number("71")) }
   study.save_conclusion(none, Conclusion { statement: "It gets 71.", comparisons: [comparison] })
+  study
+}
+
+// The results have ids from 1, in this order, and each that has runs is judged to match.
+pub fn judged_study(results: [(Str, Str)]) -> Study {
+  var study = Study()
+  for (method, runs) in results {
+    evidence = evidence_of(if method == "Ours" { "72.0" } else { "71.0" }, runs)
+    id = study.add_experiment(Label { method }, evidence)
+    if not runs.is_empty() { study.judge(id, :matches, evidence) }
+  }
+
+  study
+}
+
+// The claim that result 1 stands in this relation to each of these others.
+pub fn against(others: [Int], relation: Relation = :higher, basis: Basis = :noise) -> Conclusion {
+  comparisons = others.map(id => Comparison { left: 1, relation, right: :experiment(id) })
+  Conclusion { statement: "Ours wins.", comparisons, basis }
+}
+
+// Ours and Base, and one claim about them.
+pub fn lead_study(
+  ours: Str = "71 72 73",
+  base: Str = "70 71 72",
+  relation: Relation = :higher,
+  basis: Basis = :noise,
+) -> Study {
+  var study = judged_study([("Ours", ours), ("Base", base)])
+  study.save_conclusion(none, against([2], relation: relation, basis: basis))
   study
 }
 

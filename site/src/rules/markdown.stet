@@ -26,9 +26,10 @@ pub fn markdown_of(study: Study) -> Text {
 }
 
 fn claim_blocks(standing: Standing, study: Study) -> List<Text> {
-  accounts = standing.conclusion.comparisons.map(it => account_of(it, study.experiments))
+  conclusion = standing.conclusion
+  accounts = conclusion.comparisons.map(it => account_of(it, conclusion.basis, study.experiments))
   [
-    "## Claim {standing.number}: {plain(standing.conclusion.statement)}",
+    "## Claim {standing.number}: {plain(conclusion.statement)}",
     "**{standing.status.title}.** {reason_for(standing, study.experiments)}",
     accounts.map(comparison_item).join("\n"),
   ]

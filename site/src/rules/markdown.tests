@@ -20,7 +20,7 @@ test "a whole report" {
 
     Rerun by Ada
 
-    1 claim: 0 supported, 0 not supported, 1 open.
+    1 claim: 0 supported, 0 not supported, 0 inconclusive, 1 open.
 
     ## Claim 1: Search wins.
 

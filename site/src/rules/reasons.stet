@@ -4,12 +4,19 @@ import ./conclusion { Conclusion, Experiments }
 import ./experiment { Experiment }
 
 pub fn reason_for(standing: Standing, experiments: Experiments) -> Text {
-  comparisons = standing.conclusion.comparisons
-  under = experiments_under(standing.conclusion, experiments)
+  conclusion = standing.conclusion
+  comparisons = conclusion.comparisons
+  under = experiments_under(conclusion, experiments)
   if standing.status == :open { return "Waiting for {what_is_missing(under)}." }
 
-  var reason = outcome_text(comparisons.count(it => not it.holds(experiments)), comparisons.size)
-  close_calls = comparisons.count(it => it.is_close_call(experiments))
+  failing = conclusion.count_of(:does_not_hold, experiments)
+  unclear = conclusion.count_of(:unclear, experiments)
+  var reason = outcome_text(failing, unclear, comparisons.size)
+  if failing > 0 and unclear > 0 {
+    reason += " {unclear.with_noun("is unclear", "are unclear")}."
+  }
+
+  close_calls = comparisons.count(it => it.is_close_call(conclusion.basis, experiments))
   if close_calls > 0 and comparisons.size == 1 {
     reason += " It's a close call."
   } else if close_calls > 0 {
@@ -40,13 +47,16 @@ fn what_is_missing(under: [Experiment]) -> Text {
   missing.join(" and ")
 }
 
-fn outcome_text(failing: Int, all: Int) -> Text {
-  match (failing, all) {
-    (0, 1) => "Its comparison holds in the runs."
-    (0, 2) => "Both comparisons hold in the runs."
-    (0, _) => "All {all} comparisons hold in the runs."
-    (_, 1) => "Its comparison fails in the runs."
-    (1, _) => "1 of {all} comparisons fails in the runs."
+fn outcome_text(failing: Int, unclear: Int, all: Int) -> Text {
+  match (failing, unclear, all) {
+    (0, 0, 1) => "Its comparison holds in the runs."
+    (0, 0, 2) => "Both comparisons hold in the runs."
+    (0, 0, _) => "All {all} comparisons hold in the runs."
+    (0, _, 1) => "Its comparison is unclear in the runs."
+    (0, 1, _) => "1 of {all} comparisons is unclear in the runs."
+    (0, _, _) => "{unclear} of {all} comparisons are unclear in the runs."
+    (_, _, 1) => "Its comparison fails in the runs."
+    (1, _, _) => "1 of {all} comparisons fails in the runs."
     else => "{failing} of {all} comparisons fail in the runs."
   }
 }
@@ -57,6 +67,7 @@ pub fn news(before: [Standing], after: [Standing]) -> List<Text> {
   changed.map(it => match it.status {
     :supported => "Claim {it.number} is supported."
     :not_supported => "Claim {it.number} is not supported."
+    :inconclusive => "Claim {it.number} is inconclusive."
     :open => "Claim {it.number} is open again."
   })
 }

@@ -39,7 +39,7 @@ fn byline(paper: Paper) -> Text {
   dotted([paper.citation, if paper.rerun_by.is_empty() { "" } else { "Rerun by {paper.rerun_by}" }])
 }
 
-// As in "5 claims: 2 supported, 1 not supported, 2 open."
+// As in "5 claims: 2 supported, 1 not supported, 0 inconclusive, 2 open."
 pub fn summary_of(study: Study) -> Text {
   all = standings(study)
   if all.is_empty() { return "No claims have been entered." }

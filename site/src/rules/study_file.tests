@@ -60,7 +60,7 @@ test "a file's digest is written as it has been, so that saved verdicts go on st
   digest = "d2b4a515d1cffc428a61a0062b2e4dc1ecc8dc5582b2510713ec80d3b53c3c35"
   judged = "\"judged\":[[1,\{\"run_count\":2,\"digest\":\"{digest}\"\}]]"
   expect write_study(read_study(older_file))
-    == older_file.replace(`"next_id":3`, "\"next_id\":3,{judged}")
+    == older_file.replace(`}]],"next_id":3`, ",\"basis\":\"means\"\}]],\"next_id\":3,{judged}")
 }
 
 test "a verdict that's typed into a file doesn't stand" {

@@ -25,6 +25,7 @@ pub view StatusBadge(status: Status) {
     match status {
       :supported => <Icon name={icons.check}/>
       :not_supported => <Icon name={icons.x}/>
+      :inconclusive => <Icon name={icons.equal_approximately}/>
       :open => <Icon name={icons.hourglass}/>
     }
     {status.title}

@@ -4,7 +4,7 @@ import ./badges { StageIcon, StatusBadge }
 import ../notebook
 import ../rules/account { account_of }
 import ../rules/agenda { Standing }
-import ../rules/conclusion { Comparison, Side }
+import ../rules/conclusion { Basis, Comparison, Side }
 import ../rules/reasons { reason_for }
 
 // Any children go at the end of the heading.
@@ -21,14 +21,14 @@ pub view ClaimSection(standing: Standing, children: view(), ...article) {
     </header>
     <ul>
       for i, comparison in standing.conclusion.comparisons key i {
-        <ComparisonLine comparison={comparison}/>
+        <ComparisonLine comparison={comparison} basis={standing.conclusion.basis}/>
       }
     </ul>
   </article>
 }
 
-view ComparisonLine(comparison: Comparison) {
-  live told = account_of(comparison, notebook.current.experiments)
+view ComparisonLine(comparison: Comparison, basis: Basis) {
+  live told = account_of(comparison, basis, notebook.current.experiments)
 
   <li>
     <b class="outcome" data-outcome={@told.outcome}>{@told.outcome.title}</b>

@@ -10,7 +10,7 @@ pub view ClaimsScreen() {
       <hgroup>
         <h1>"Claims"</h1>
         <p>
-          "A claim is supported once its results are all judged, and its comparisons hold in your means."
+          "A claim is supported once its results are all judged, and its comparisons hold in your runs."
         </p>
       </hgroup>
       <button

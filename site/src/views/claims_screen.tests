@@ -1,5 +1,7 @@
 import test_tabs { css, open_tab }
-import ../page_helpers { add_runs }
+import ../page_helpers { add_runs, open_study }
+import ../rules/conclusion { Basis }
+import ../rules/helpers { lead_study }
 
 with test_tabs
 
@@ -37,4 +39,51 @@ test "a close call is pointed out, and so is a comparison that the paper's numbe
     "A close call: within its interval, it could go either way.",
     "It doesn't hold in the paper's own numbers.",
   ]
+}
+
+test "a lead that's inside the noise is inconclusive, wherever its status appears" {
+  tab = open_study(lead_study(), "/?screen=claims")
+  expect tab.texts(css(".outcome")) == ["Unclear"] and tab.count(css(".caution")) == 0
+  expect tab.texts(css(".interval")) == ["-1.27 to 3.27"]
+  expect tab.texts(css(".reason")) == ["Its comparison is unclear in the runs."]
+  expect tab.texts(css(".stamp[data-state=inconclusive]")) == ["Inconclusive", "Inconclusive"]
+  for screen in ["Queue", "Report"] {
+    tab.click(screen)
+    expect tab.texts(css(".stamp[data-state=inconclusive]")) == ["Inconclusive"]
+    expect tab.texts(css(".scoreboard [data-state=inconclusive]")) == ["1"]
+    expect tab.is_visible("1 claim: 0 supported, 0 not supported, 1 inconclusive, 0 open.")
+  }
+}
+
+test "by the means alone, the same lead is supported, and a close call" {
+  tab = open_study(lead_study(basis: :means), "/?screen=claims")
+  expect tab.texts(css("article .stamp")) == ["Supported"]
+  expect tab.texts(css(".interval")) == ["-1.27 to 3.27"]
+  expect tab.texts(css(".caution"))
+    == ["A close call: within its interval, it could go either way."]
+  expect tab.texts(css(".reason")) == ["Its comparison holds in the runs. It's a close call."]
+}
+
+test "runs that overlap aren't a close call if their interval is clear" {
+  study = lead_study(ours: "71 72 73 ".repeat(3), base: "70 71 72 ".repeat(3), basis: :means)
+  tab = open_study(study, "/?screen=claims")
+  expect tab.texts(css(".interval")) == ["0.13 to 1.87"] and tab.count(css(".caution")) == 0
+}
+
+test "a single run has no interval, and so is never a close call" {
+  (basis, status) = each((Basis.noise, "Inconclusive"), (Basis.means, "Supported"))
+  tab = open_study(lead_study(ours: "72", basis: basis), "/?screen=claims")
+  expect tab.texts(css("article .stamp")) == [status] and tab.count(css(".interval")) == 0
+  expect tab.texts(css(".caution")) == ["It rests on a single run, whose spread isn't known."]
+}
+
+test "a new run reopens an inconclusive claim, and a verdict closes it again" {
+  tab = open_study(lead_study(), "/?result=1")
+  add_runs(tab, "72")
+  expect tab.has_text(css(".toasts"), "Claim 1 is open again.")
+  tab.click("Claims")
+  expect tab.texts(css(".outcome")) == ["Unclear so far"]
+  tab.click("Queue")
+  tab.click("Matches")
+  expect tab.has_text(css(".toasts"), "Claim 1 is inconclusive.")
 }

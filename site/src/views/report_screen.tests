@@ -11,7 +11,8 @@ test "the report gives each claim's status, and the reruns that are still needed
   tab.type("How many more", "1")
   tab.click("Needs more runs")
   tab.click("Report")
-  expect tab.texts(css(".summary")) == ["5 claims: 2 supported, 1 not supported, 2 open."]
+  expect tab.texts(css(".summary"))
+    == ["5 claims: 2 supported, 1 not supported, 0 inconclusive, 2 open."]
   expect tab.texts(css(".stamp")) == ["Supported", "Supported", "Not supported", "Open", "Open"]
   expect tab.texts(css(".scoreboard [data-state=not_supported]")) == ["3"]
   expect tab.texts(css(".reruns li")) == [
@@ -38,7 +39,7 @@ test "the report is copied and downloaded as it stands" {
   tab.click("Copy")
   tab.click("Download Markdown")
   copied = tab.copied() else panic("nothing was copied")
-  expect copied.contains("5 claims: 2 supported, 0 not supported, 3 open.")
+  expect copied.contains("5 claims: 2 supported, 0 not supported, 0 inconclusive, 3 open.")
   expect tab.downloads().map(it => it.text()) == [copied]
 }
 
