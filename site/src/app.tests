@@ -17,6 +17,7 @@ test "a whole study, from the paper's table to the report" {
   tab.click("One method beats others")
   pick(tab, "Beats", ["Base"])
   tab.click("On each of: all")
+  tab.click("Means alone")
   tab.click("Save claim")
 
   // On Law, both means are 79.1, and a tie isn't a win.

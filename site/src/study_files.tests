@@ -1,5 +1,7 @@
 import test_tabs { BrowserTab, css, open_tab, role, wait }
-import ./page_helpers { add_and_turn_to, heading, open_study, runs_shown, start_study, statuses }
+import ./page_helpers {
+  add_and_turn_to, add_runs, heading, open_study, runs_shown, start_study, statuses,
+}
 import ./rules/helpers { rte_study }
 
 with test_tabs
@@ -231,4 +233,55 @@ test "every unreadable text that the browser holds is within reach, unchanged" {
     if in_place is some(text) and not held.has(text) { held.push(text) }
     expect save_unreadable(tab) == held
   }
+}
+
+// Ours and Base, as the browser held them before a claim could allow for noise.
+const earlier_study = `{"identity":"1","paper":{"title":"","citation":"","rerun_by":""},`
+  + `"experiments":[[1,{"label":{"method":"Ours","dataset":"","metric":"","source":""},"note":"",`
+  + `"evidence":{"printed":"72.0","runs":["71","72","73"]},"verdict":"matches"}],`
+  + `[2,{"label":{"method":"Base","dataset":"","metric":"","source":""},"note":"",`
+  + `"evidence":{"printed":"71.0","runs":["70","71","72"]},"verdict":"matches"}]],`
+  + `"conclusions":[[3,{"statement":"Ours wins.","comparisons":[{"left":1,"relation":"higher",`
+  + `"right":{"experiment":2}}]}]],"next_id":4}`
+
+// A file had the digests of "72.0: 71 72 73" and "71.0: 70 71 72".
+const earlier_digests = `"judged":[[1,{"run_count":3,"digest":`
+  + `"51f3f99a8acb52bc3eb79facf3121b47ef672fb61131ffd6a89aa35201b4cd2f"}],[2,{"run_count":3,"digest":`
+  + `"d0e1b1288f31a3432ee7a887d5f19bc30716a9e8834e93daf2918c4338256672"}]]`
+
+test "a claim that was saved earlier goes by the means, until she has it allow for noise" {
+  set_time_limit(120s)
+  tab = open_tab("/")
+  if each(true, false) {
+    tab.store(:unsent, "study", earlier_study)
+    tab.reload()
+  } else {
+    choose_file(tab, earlier_study.replace(`"identity":"1"`, earlier_digests))
+    tab.click("Open")
+  }
+
+  expect statuses(tab) == ["Supported"]
+  tab.click("Claims")
+  tab.click("Edit claim 1")
+  expect tab.is_checked("Means alone")
+  tab.click("Allow for noise")
+  tab.click("Save claim")
+  tab.click("Queue")
+  expect statuses(tab) == ["Inconclusive"] and tab.texts(css(".rail h2")) == ["Matches · 2"]
+  tab.click("Undo")
+  expect statuses(tab) == ["Supported"]
+  tab.click("Redo")
+  expect statuses(tab) == ["Inconclusive"]
+  tab.reload()
+  expect statuses(tab) == ["Inconclusive"]
+
+  tab.click("Study")
+  tab.click("Save to a file")
+  other = open_tab("/", browser: "laptop")
+  choose_file(other, tab.downloads()[0].text())
+  other.click("Open")
+  expect statuses(other) == ["Inconclusive"]
+  other.click("Ours")
+  add_runs(other, "72")
+  expect statuses(other) == ["Open"]
 }

@@ -1,5 +1,5 @@
 // A claim as it's typed into its form.
-import ./conclusion { Comparison, Conclusion, Side }
+import ./conclusion { Basis, Comparison, Conclusion, Side }
 import ./figure { Figure }
 import ./relation { Relation }
 import ./study { Study }
@@ -27,12 +27,22 @@ pub data ComparisonDraft {
   number: Text = "",
 }
 
-pub data ClaimDraft { statement: Text = "", rows: List<ComparisonDraft> = [], sweep: Sweep? = none }
+pub data ClaimDraft {
+  statement: Text = "",
+  rows: List<ComparisonDraft> = [],
+  sweep: Sweep? = none,
+  basis: Basis = :noise,
+}
 
 pub fn ClaimDraft.from(conclusion: Conclusion) -> ClaimDraft {
   claim result.rows.size == conclusion.comparisons.size and result.sweep is none
+  claim result.basis == conclusion.basis
 
-  ClaimDraft { statement: conclusion.statement, rows: conclusion.comparisons.map(row_for) }
+  ClaimDraft {
+    statement: conclusion.statement,
+    rows: conclusion.comparisons.map(row_for),
+    basis: conclusion.basis,
+  }
 }
 
 fn row_for(comparison: Comparison) -> ComparisonDraft {
@@ -93,7 +103,10 @@ pub fn ClaimDraft.conclusion(self, study: Study) -> Conclusion {
     covers_every_pair(result.comparisons[@rows.size..], sweep, study)
   }
 
-  claim if succeeds { result.statement == @statement.trim() }
+  claim if succeeds {
+    result.statement == @statement.trim() and result.basis == @basis
+  }
+
   claim if succeeds {
     every each in result.comparisons { not each.has_stray_percent(study.experiments) }
   }
@@ -111,7 +124,7 @@ pub fn ClaimDraft.conclusion(self, study: Study) -> Conclusion {
 
   if @sweep is some(sweep) { comparisons.append(sweep.comparisons(study)) }
   if comparisons.is_empty() { fail Mistake { message: "Add at least one comparison." } }
-  Conclusion { statement: @statement.trim(), comparisons }
+  Conclusion { statement: @statement.trim(), comparisons, basis: @basis }
 }
 
 fn ComparisonDraft.comparison(self, study: Study) -> Comparison {

@@ -17,6 +17,7 @@ test "opening a claim's form and saving it changes nothing" {
   conclusion = Conclusion {
     statement: "It wins.",
     comparisons: [Comparison { left: 1, relation, right }],
+    basis: each(Basis.noise, Basis.means),
   }
 
   expect ClaimDraft.from(conclusion).conclusion(Study()) == conclusion

@@ -12,9 +12,9 @@ pub type Side = experiment(Int) | number(Figure)
 pub data Comparison { left: Int, relation: Relation, right: Side }
 
 // How a conclusion's comparisons are decided.
-pub table Basis | title: Str {
-  noise         | "Allow for noise"
-  means         | "Means alone"
+pub table Basis | title: Str        | hint: Str {
+  noise         | "Allow for noise" | "Each has to hold throughout its 95% interval."
+  means         | "Means alone"     | "The means decide, however close they are."
 }
 
 // With no comparisons, a conclusion would be supported by nothing at all. One that was saved before

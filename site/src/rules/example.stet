@@ -46,7 +46,9 @@ fn fill(edit study: Study) {
   }
 
   study.set_note(Row.tern_patents.id(), "Every seed falls short. The paper gives no learning rate.")
-  for conclusion in conclusions() { study.save_conclusion(none, conclusion) }
+  for conclusion in conclusions() {
+    study.save_conclusion(none, Conclusion { ..conclusion, basis: :noise })
+  }
 }
 
 fn conclusions() -> List<Conclusion> {

@@ -21,7 +21,7 @@ pub fn markdown_of(study: Study) -> Text {
   blocks.push(section("Verdicts still needed", list(told.unjudged)))
   blocks.push(section("Every result", results_table(study)))
   blocks.push(section("Notes", list(told.notes)))
-  blocks.push(how_it_was_decided)
+  blocks.append(how_it_was_decided)
   blocks.filter(block => not block.is_empty()).join("\n\n") + "\n"
 }
 
@@ -31,6 +31,7 @@ fn claim_blocks(standing: Standing, study: Study) -> List<Text> {
   [
     "## Claim {standing.number}: {plain(conclusion.statement)}",
     "**{standing.status.title}.** {reason_for(standing, study.experiments)}",
+    "How it's decided: {conclusion.basis.title}.",
     accounts.map(comparison_item).join("\n"),
   ]
 }

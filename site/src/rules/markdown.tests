@@ -26,6 +26,8 @@ test "a whole report" {
 
     **Open.** Waiting for 1 verdict and runs of 1 result.
 
+    How it's decided: Means alone.
+
     - **Holds so far:** A\\* on Mazes is higher than Greedy.
       Printed 9.50 vs 7.0. Measured 9.000 vs 8.50 (+0.500).
       It rests on a single run, whose spread isn't known.
@@ -51,7 +53,7 @@ test "a whole report" {
 
     - **A\\* on Mazes:** Slow. Very slow.
 
-    {how_it_was_decided}
+    {how_it_was_decided.join("\n\n")}
 
     """
 }
@@ -74,7 +76,7 @@ test "every claim is in the report, with its own status and each of its comparis
       "## Claim 1 Supported. Holds: Holds: Holds:",
       "## Claim 2 Supported. Holds:",
       "## Claim 3 Not supported. Fails:",
-      "## Claim 4 Open. Fails so far:",
+      "## Claim 4 Open. Unclear so far:",
       "## Claim 5 Open. No runs yet:",
     ].join(" ")
 }

@@ -4,9 +4,18 @@ import ./conclusion { Status }
 import ./study { Paper, Study }
 import ./wording { dotted, name_of, verdict_text }
 
-pub const how_it_was_decided = "A claim is supported when every result that it rests on has been "
-  + "judged to match or to differ, and all of its comparisons hold between the means of the runs. "
-  + "No test of significance is made."
+// In paragraphs.
+pub const how_it_was_decided: List<Text> = [
+  "A claim is open until every result that it rests on has been judged to match or to differ. "
+    + "An interval is Welch's 95% interval for the left mean less the right.",
+  "Allow for noise: a comparison holds if it's true throughout its interval, and fails if it's true "
+    + "nowhere in it. Otherwise it's unclear, as it is if a result has just one run. A claim is not "
+    + "supported if any comparison fails, else inconclusive if any is unclear, else supported.",
+  "Means alone: a claim is supported if all of its comparisons hold between the means of the runs. "
+    + "A comparison that its interval would make unclear is called a close call.",
+  "Runs count as independent and unpaired. Nothing corrects for making many comparisons, or for "
+    + "rerunning until one is clear.",
+]
 
 // One line about a result.
 pub data Remark { key id: Int, name: Text, text: Text }

@@ -7,6 +7,7 @@ import ../notebook
 import ../rules/agenda { Standing }
 import ../rules/change { Change }
 import ../rules/claim_draft { ClaimDraft, ComparisonDraft }
+import ../rules/conclusion { Basis }
 import ../rules/sweep { Sweep }
 
 var is_open = false
@@ -89,4 +90,19 @@ view Fields() {
       <Icon name={icons.plus}/>"A single comparison"
     </button>
   </div>
+  <fieldset>
+    <legend>"How its comparisons are decided"</legend>
+    for basis in Basis.all {
+      <label>
+        <input
+          type="radio"
+          name="basis"
+          aria-label={basis.title}
+          checked={@draft.basis == basis}
+          on.change={@draft.basis = basis}
+        />
+        <span>"{basis.title} " <small class="muted">{basis.hint}</small></span>
+      </label>
+    }
+  </fieldset>
 }

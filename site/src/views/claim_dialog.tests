@@ -1,7 +1,7 @@
 import test_tabs { BrowserTab, css, open_tab, wait }
 import ../page_helpers { open_study, pick, start_study }
 import ../rules/experiment { Label }
-import ../rules/helpers { evidence_of }
+import ../rules/helpers { evidence_of, lead_study }
 import ../rules/study { Study }
 
 with test_tabs
@@ -200,6 +200,7 @@ fn claim_under_five_percent(printed: Str, run: Str) -> BrowserTab {
   tab.type("Relation 1", "is lower than")
   tab.type("Compared with 1", "A fixed number")
   tab.type("Number 1", "5%")
+  tab.click("Means alone")
   tab.click("Save claim")
   tab
 }
@@ -232,4 +233,24 @@ test "a % is warned about once the printed number is corrected to have none" {
 
   tab.click("Download Markdown")
   expect tab.downloads()[0].text().contains("Measured 4.4000 vs 5% (-0.6000).\n  {warning}")
+}
+
+test "a new claim allows for noise, even after one that doesn't" {
+  tab = open_study(lead_study(basis: :means), "/?screen=claims")
+  tab.click("Edit claim 1")
+  expect tab.is_checked("Means alone") and not tab.is_checked("Allow for noise")
+  tab.click("Cancel")
+  tab.click("Add a claim")
+  expect tab.is_checked("Allow for noise")
+  tab.type("What the paper claims", "Ours wins.")
+  tab.click("A single comparison")
+  tab.type("Result 1", "Ours")
+  tab.type("Compared with 1", "Base")
+  tab.click("Save claim")
+  tab.click("Report")
+  expect tab.texts(css(".stamp")) == ["Supported", "Inconclusive"]
+  expect tab.texts(css("article .eyebrow"))
+    == ["Claim 1 · Means alone", "Claim 2 · Allow for noise"]
+  expect tab.has_text(css(".paper footer"), "Allow for noise: a comparison holds if")
+  expect tab.has_text(css(".paper footer"), "Means alone: a claim is supported if")
 }

@@ -12,7 +12,7 @@ pub view ClaimSection(standing: Standing, children: view(), ...article) {
   <article ...>
     <header>
       <div>
-        <p class="eyebrow">"Claim {standing.number}"</p>
+        <p class="eyebrow">"Claim {standing.number} · {standing.conclusion.basis.title}"</p>
         <h3>{standing.conclusion.statement}</h3>
         <p class="muted reason">{reason_for(standing, notebook.current.experiments)}</p>
       </div>

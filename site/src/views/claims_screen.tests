@@ -1,9 +1,15 @@
-import test_tabs { css, open_tab }
+import test_tabs { BrowserTab, css, open_tab }
 import ../page_helpers { add_runs, open_study }
 import ../rules/conclusion { Basis }
 import ../rules/helpers { lead_study }
 
 with test_tabs
+
+fn use_means_alone(tab: BrowserTab, number: Int) {
+  tab.click("Edit claim {number}")
+  tab.click("Means alone")
+  tab.click("Save claim")
+}
 
 test "each comparison is given in the paper's numbers and in hers" {
   tab = open_tab("/?screen=claims")
@@ -20,11 +26,13 @@ test "each comparison is given in the paper's numbers and in hers" {
     "-14.4 to 17.6",
   ]
   expect tab.texts(css(".outcome"))
-    == ["Holds", "Holds so far", "Holds", "Holds", "Fails so far", "Fails so far", "No runs yet"]
+    == ["Holds", "Holds so far", "Holds", "Holds", "Fails so far", "Unclear so far", "No runs yet"]
   expect tab.texts(css(".sentence"))[4]
     == "Tern on Patents (accuracy) is at least 2 higher than Ungated Tern on Patents (accuracy)"
 
-  // Only the latencies are a close call, since no other interval has a threshold in it.
+  // By the means, only the latencies are a close call. No other interval has a threshold in it.
+  expect tab.count(css(".caution")) == 0
+  for number in 1..=5 { use_means_alone(tab, number) }
   expect tab.count(css(".caution")) == 1 and tab.count(css("article:nth-child(4) .caution")) == 1
 }
 
@@ -35,6 +43,7 @@ test "a close call is pointed out, and so is a comparison that the paper's numbe
   tab.type("Printed number", "83.2")
   tab.click("Save result")
   tab.click("Claims")
+  use_means_alone(tab, 1)
   expect tab.texts(css("article:first-child .caution")) == [
     "A close call: within its interval, it could go either way.",
     "It doesn't hold in the paper's own numbers.",

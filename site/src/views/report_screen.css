@@ -18,7 +18,7 @@ h2 {
 }
 
 .claim + .claim { margin-top: 1.8rem }
-footer { margin-top: 2.2rem }
+footer { display: grid; gap: 0.4rem; margin-top: 2.2rem }
 
 ul { margin: 0; padding-inline-start: 1.2rem }
 li { margin-block: 0.3rem; white-space: pre-line }

@@ -41,7 +41,9 @@ pub view ReportScreen() {
         <h2>"Notes"</h2>
         <Remarks class="notes" remarks={@told.notes}/>
       }
-      <footer><small class="muted">{how_it_was_decided}</small></footer>
+      <footer>
+        for paragraph in how_it_was_decided { <p><small class="muted">{paragraph}</small></p> }
+      </footer>
     </div>
   </main>
 }

@@ -15,10 +15,10 @@ test "adding runs reopens the verdict and every claim that rests on it, and no o
   expect tab.texts(css(".runs li"))[4..] == ["91.46", "89.0", "88.90"]
   expect tab.texts(css(".hers .big")) == ["90.700 (-0.700)"]
 
-  // 90.7 still beats full tuning's 90.12, but no longer passes 91.
+  // 90.7 is above full tuning's 90.12 and below 91, but the runs are now too spread to be sure.
   tab.click("Matches")
-  expect statuses(tab)[..2] == ["Supported", "Not supported"]
-  expect tab.texts(css(".tile .reason"))[0].contains("1 is a close call.")
+  expect statuses(tab)[..2] == ["Inconclusive", "Inconclusive"]
+  expect tab.texts(css(".tile .reason"))[0].contains("1 of 3 comparisons is unclear in the runs.")
 }
 
 test "all of a long list is added, and is still there after a reload" {
