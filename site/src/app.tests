@@ -30,10 +30,10 @@ test "a whole study, from the paper's table to the report" {
 
   expect heading(tab) == "The queue is clear" and statuses(tab) == ["Not supported"]
   tab.click("Read the report")
-  expect tab.texts(css(".numbers mark")) == ["91.0 vs 90.0", "80.50 vs 79.00"]
+  expect tab.texts(css(".numbers mark")) == ["80.50 vs 79.00", "91.0 vs 90.0"]
   expect tab.texts(css(".numbers .measured"))
-    == ["91.00 vs 90.05 (+0.95)", "79.100 vs 79.100 (0.000)"]
-  expect tab.texts(css(".outcome")) == ["Holds", "Fails"] and tab.is_visible("None.")
+    == ["79.100 vs 79.100 (0.000)", "91.00 vs 90.05 (+0.95)"]
+  expect tab.texts(css(".outcome")) == ["Fails", "Holds"] and tab.is_visible("None.")
   expect tab.texts(css(".reason")) == ["1 of 2 comparisons fails in the runs. 2 are close calls."]
 }
 

@@ -1,5 +1,5 @@
 // One comparison in words and numbers, as the claims' screen and the report both give it.
-import ./conclusion { Basis, Comparison, Experiments, Side }
+import ./conclusion { Basis, Comparison, Conclusion, Experiments, Side }
 import ./exact { Exact }
 import ./figure { Figure }
 import ./interval { Finding }
@@ -21,7 +21,15 @@ pub table Outcome | title: Str {
   no_runs         | "No runs yet"
 }
 
+// A conclusion lists its comparisons in this order.
+table rank_of(outcome: Outcome) -> Int {
+  :does_not_hold or :fails_so_far => 0
+  :unclear or :unclear_so_far     => 1
+  else                            => 2
+}
+
 pub data Account {
+  comparison: Comparison,
   left: Text,
   verb: Text,
   right: Text,
@@ -32,7 +40,14 @@ pub data Account {
   cautions: List<Text>,
 }
 
-pub fn account_of(comparison: Comparison, basis: Basis, experiments: Experiments) -> Account {
+// Those that fail come first, then those that are unclear, then the rest, each in the order
+// entered.
+pub fn accounts_of(conclusion: Conclusion, experiments: Experiments) -> List<Account> {
+  accounts = conclusion.comparisons.map(it => account_of(it, conclusion.basis, experiments))
+  accounts.sorted_by(it => rank_of(it.outcome))
+}
+
+fn account_of(comparison: Comparison, basis: Basis, experiments: Experiments) -> Account {
   spec finding = comparison.finding(basis, experiments)
   claim (result.outcome == :holds) == (comparison.is_settled(experiments) and finding == :holds)
   claim (result.outcome is :holds | :holds_so_far) == (finding == :holds)
@@ -43,6 +58,7 @@ pub fn account_of(comparison: Comparison, basis: Basis, experiments: Experiments
   (thresholds, notation) = (thresholds_of(comparison.relation), left.printed.finer_notation())
   lead = lead_between(left.runs, right.runs)?.written_with_sign(thresholds, notation)
   Account {
+    comparison,
     left: left.name,
     verb: verb_for(comparison.relation),
     right: right.name,

@@ -1,5 +1,5 @@
 import ./experiment { Experiment, Label }
-import ./helpers { evidence_of, number }
+import ./helpers { against, evidence_of, field_study, number, numbers }
 
 // Compares an experiment that's printed as 8, and has these runs, with the number 10.
 fn against_ten(runs: Str, relation: Relation) -> Account {
@@ -86,4 +86,20 @@ test "it's a close call just when an interval reaches across the line" {
     ("10.001", false),
   )
   expect against_ten(runs, :higher).cautions.any(it => it.contains("close call")) == is_close
+}
+
+test "comparisons that fail come first and then the unclear, even so far, each as entered" {
+  var study = field_study([3])
+  study.add_experiment(Label { method: "D" }, evidence_of("1", ""))
+  study.add_experiment(Label { method: "E" }, evidence_of("1", "90 91"))
+  study.add_runs(4, numbers("60"))
+  listed = Basis.all.map(basis => {
+    accounts = accounts_of(against([3, 7, 4, 2, 8, 5], basis: basis), study.experiments)
+    accounts.map(it => "{it.right} {it.outcome.title}").join(", ")
+  })
+
+  expect listed == [
+    "E Fails so far, C Fails, B Unclear so far, Base Unclear, A Holds, D No runs yet",
+    "E Fails so far, C Fails, A Holds, D No runs yet, B Holds so far, Base Holds",
+  ]
 }

@@ -55,6 +55,20 @@ pub fn lead_study(
   study
 }
 
+// Ours is claimed to beat each of `others`. It's clearly above A (3), perhaps above Base (2) and
+// B (4), and clearly below C (5).
+pub fn field_study(others: [Int], basis: Basis = :noise) -> Study {
+  var study = judged_study([
+    ("Ours", "71 72 73"),
+    ("Base", "70 71 72"),
+    ("A", "66 67 68"),
+    ("B", "69 70 71"),
+    ("C", "76 77 78"),
+  ])
+  study.save_conclusion(none, against(others, basis: basis))
+  study
+}
+
 type Choice = Int where 0 <= it <= 3
 
 // One of the ways to write a number, with the zeros and signs that a float would lose.

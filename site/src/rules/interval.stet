@@ -53,7 +53,7 @@ fn degrees_of_freedom(a: Ratio, n: Int, b: Ratio, m: Int) -> Int {
   min(max_freedom, freedom.to_int() else panic("there are fewer degrees of freedom than runs"))
 }
 
-// What the runs make of a comparison, in the order that a claim lists them.
+// What the runs make of a comparison.
 pub type Finding = does_not_hold | unclear | holds
 
 pub fn Interval.finding(self, relation: Relation) -> Finding {

@@ -1,5 +1,5 @@
 // The report as a Markdown file.
-import ./account { Account, account_of }
+import ./account { Account, accounts_of }
 import ./agenda { Standing, entries, standings }
 import ./reasons { reason_for }
 import ./report { Remark, how_it_was_decided, report_of }
@@ -27,12 +27,11 @@ pub fn markdown_of(study: Study) -> Text {
 
 fn claim_blocks(standing: Standing, study: Study) -> List<Text> {
   conclusion = standing.conclusion
-  accounts = conclusion.comparisons.map(it => account_of(it, conclusion.basis, study.experiments))
   [
     "## Claim {standing.number}: {plain(conclusion.statement)}",
     "**{standing.status.title}.** {reason_for(standing, study.experiments)}",
     "How it's decided: {conclusion.basis.title}.",
-    accounts.map(comparison_item).join("\n"),
+    accounts_of(conclusion, study.experiments).map(comparison_item).join("\n"),
   ]
 }
 

@@ -2,13 +2,15 @@
 import icons { Icon }
 import ./badges { StageIcon, StatusBadge }
 import ../notebook
-import ../rules/account { account_of }
+import ../rules/account { Account, accounts_of }
 import ../rules/agenda { Standing }
-import ../rules/conclusion { Basis, Comparison, Side }
+import ../rules/conclusion { Side }
 import ../rules/reasons { reason_for }
 
 // Any children go at the end of the heading.
 pub view ClaimSection(standing: Standing, children: view(), ...article) {
+  live accounts = accounts_of(standing.conclusion, notebook.current.experiments)
+
   <article ...>
     <header>
       <div>
@@ -20,32 +22,28 @@ pub view ClaimSection(standing: Standing, children: view(), ...article) {
       children()
     </header>
     <ul>
-      for i, comparison in standing.conclusion.comparisons key i {
-        <ComparisonLine comparison={comparison} basis={standing.conclusion.basis}/>
-      }
+      for i, told in @accounts key i { <ComparisonLine told={told}/> }
     </ul>
   </article>
 }
 
-view ComparisonLine(comparison: Comparison, basis: Basis) {
-  live told = account_of(comparison, basis, notebook.current.experiments)
-
+view ComparisonLine(told: Account) {
   <li>
-    <b class="outcome" data-outcome={@told.outcome}>{@told.outcome.title}</b>
+    <b class="outcome" data-outcome={told.outcome}>{told.outcome.title}</b>
     <div>
       <p class="sentence">
-        <SideName side={:experiment(comparison.left)} name={@told.left}/>
-        " {@told.verb} "
-        <SideName side={comparison.right} name={@told.right}/>
+        <SideName side={:experiment(told.comparison.left)} name={told.left}/>
+        " {told.verb} "
+        <SideName side={told.comparison.right} name={told.right}/>
       </p>
       <p class="numbers">
-        <span>"Printed " <mark>{@told.printed}</mark></span>
-        <span>"Measured " <span class="measured">{@told.measured}</span></span>
-        if @told.interval is some(ends) {
+        <span>"Printed " <mark>{told.printed}</mark></span>
+        <span>"Measured " <span class="measured">{told.measured}</span></span>
+        if told.interval is some(ends) {
           <span>"95% interval " <span class="interval">{ends}</span></span>
         }
       </p>
-      for caution in @told.cautions {
+      for caution in told.cautions {
         <p class="caution"><Icon name={icons.triangle_alert}/>" {caution}"</p>
       }
     </div>

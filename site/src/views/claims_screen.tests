@@ -1,7 +1,7 @@
 import test_tabs { BrowserTab, css, open_tab }
 import ../page_helpers { add_runs, open_study }
 import ../rules/conclusion { Basis }
-import ../rules/helpers { lead_study }
+import ../rules/helpers { field_study, lead_study }
 
 with test_tabs
 
@@ -95,4 +95,25 @@ test "a new run reopens an inconclusive claim, and a verdict closes it again" {
   tab.click("Queue")
   tab.click("Matches")
   expect tab.has_text(css(".toasts"), "Claim 1 is inconclusive.")
+}
+
+test "a claim lists what fails, then what's unclear, and its form keeps the order entered" {
+  tab = open_study(field_study([3, 4, 2]), "/?screen=claims")
+  expect tab.texts(css("article .stamp")) == ["Inconclusive"]
+  expect tab.texts(css(".sentence a:last-child")) == ["B", "Base", "A"]
+  expect tab.texts(css(".outcome")) == ["Unclear", "Unclear", "Holds"]
+  expect tab.texts(css(".interval")) == ["-0.27 to 4.27", "-1.27 to 3.27", "2.73 to 7.27"]
+  expect tab.texts(css(".reason")) == ["2 of 3 comparisons are unclear in the runs."]
+
+  tab.click("Edit claim 1")
+  expect tab.value("Compared with 1") == "3"
+  tab.click("A single comparison")
+  tab.type("Result 4", "Ours")
+  tab.type("Compared with 4", "C")
+  tab.click("Save claim")
+  expect tab.texts(css("article .stamp")) == ["Not supported"]
+  expect tab.texts(css(".outcome")) == ["Fails", "Unclear", "Unclear", "Holds"]
+  expect tab.texts(css(".interval"))[0] == "-7.27 to -2.73"
+  expect tab.attribute(css("li:first-child .sentence a:last-child"), "href") == "?result=5"
+  expect tab.texts(css(".reason")) == ["1 of 4 comparisons fails in the runs. 2 are unclear."]
 }
