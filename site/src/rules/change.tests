@@ -5,6 +5,7 @@ import ./figure { Printed }
 import ./helpers { number }
 import ./relation { Relation }
 import ./report { report_of }
+import ./suggestions { suggestions }
 
 // A place in a list, which wraps around, so that steps often meet at one result.
 type Place = Int where 0 <= it <= 3
@@ -75,14 +76,15 @@ fn variance(runs: [Int]) -> F64 {
     / F64(runs.size * (runs.size - 1))
 }
 
-fn Model.ends(self, row: PlainRow) -> (F64, F64) {
+// The interval, were each result brought up to `count` runs.
+fn Model.ends(self, row: PlainRow, count: Int) -> (F64, F64) {
   left = @result_of(row.left).runs
-  n = F64(left.size)
+  n = F64(max(count, left.size))
   a = variance(left) / n
   var lead = average(left) - F64(row.fixed), b = 0.0, divisor = a * a / (n - 1.0)
   if row.right is some(id) {
     right = @result_of(id).runs
-    m = F64(right.size)
+    m = F64(max(count, right.size))
     (lead, b) = (average(left) - average(right), variance(right) / m)
     divisor += b * b / (m - 1.0)
   }
@@ -94,9 +96,9 @@ fn Model.ends(self, row: PlainRow) -> (F64, F64) {
 }
 
 // Whether it's true throughout its interval or nowhere in it, or none if neither.
-fn Model.is_clearly(self, row: PlainRow) -> Bool? {
+fn Model.is_clearly(self, row: PlainRow, count: Int = 0) -> Bool? {
   if row.ids().any(id => @result_of(id).runs.size == 1) { return none }
-  (low, high) = @ends(row)
+  (low, high) = @ends(row, count)
 
   // The answer can only change at a threshold.
   answers = [low, high, -1.0, 0.0, 1.0].filter(x => low <= x <= high).map(x => match row.kind {
@@ -126,6 +128,31 @@ fn Model.status(self, plain: PlainClaim) -> Status {
 
   if plain.rows.any(row => @is_clearly(row) == false) { return :not_supported }
   if plain.rows.any(row => @is_clearly(row) is none) { :inconclusive } else { :supported }
+}
+
+// How many more runs of a result a claim suggests.
+fn Model.suggested(self, plain: PlainClaim, result_id: Int) -> Int {
+  rows = plain.rows.filter(row => row.ids().all(id => @result_of(id).runs.size > 0))
+  if plain.basis == :means or rows.any(row => @is_clearly(row) == false) { return 0 }
+  done = @result_of(result_id).runs.size
+  var most = 0
+  for row in rows.filter(it => it.ids().has(result_id) and @is_clearly(it) is none) {
+    if done == 1 { most = 2 }
+    enough = List.filled_by(31, i => i).first_where(it => @is_clearly(row, count: it) is not none)
+    if enough is some(count) { most = max(most, count - done) }
+  }
+
+  most
+}
+
+fn Model.suggestions(self) -> List<(Int, Int, List<Int>)> {
+  all = @results.map(plain => {
+    counts = @claims.map(it => @suggested(it, plain.id))
+    numbers = List.filled_by(counts.size, i => i + 1).filter(it => counts[it - 1] > 0)
+    (counts.max() else 0, plain.id, numbers)
+  })
+
+  all.filter(it => it.0 > 0).sorted()
 }
 
 fn Model.at(self, place: Place) -> edit PlainResult { @results[place % @results.size] }
@@ -265,6 +292,8 @@ fn expect_agreement(model: Model, study: Study) {
   expect told.reruns.map(it => it.id).sorted() == to_run.map(it => it.id)
   expect told.unjudged.map(it => it.id).sorted()
     == unjudged.filter(it => not to_run.has(it)).map(it => it.id)
+
+  expect suggestions(study).map(it => (it.runs, it.id, it.numbers)) == model.suggestions()
 
   counts = Status.all.map(status => model.claims.count(it => model.status(it) == status))
   expect model.claims.is_empty()

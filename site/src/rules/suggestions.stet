@@ -1,0 +1,92 @@
+// How many more runs might settle the comparisons that are unclear. These are estimates, which are
+// worked out afresh from the study, and never change it.
+import ./agenda { standings }
+import ./conclusion { Comparison, Conclusion, Experiments, Side }
+import ./interval { Sample, interval_between }
+import ./relation { Relation }
+import ./study { Study }
+
+pub const max_runs = 30
+
+// What a result with a single run is given, to show its spread.
+const runs_for_a_spread = 2
+
+// What to do about one comparison.
+pub type Advice = nothing | find_the_spread | bring_up_to(Int) | out_of_reach
+
+// `numbers` are those of the conclusions that suggest it, and `runs` is the most that any does.
+pub data Suggestion { key id: Int, runs: Int, numbers: List<Int> }
+
+// Once one comparison fails, settling the others wouldn't save the conclusion.
+pub fn is_worth_rerunning(conclusion: Conclusion, experiments: Experiments) -> Bool {
+  conclusion.basis == :noise and conclusion.count_of(:does_not_hold, experiments) == 0
+}
+
+pub fn advice_for(comparison: Comparison, experiments: Experiments) -> Advice {
+  if comparison.finding(:noise, experiments) != :unclear { return :nothing }
+  left = Side.experiment(comparison.left).sample(experiments) else return :find_the_spread
+  right = comparison.right.sample(experiments) else return :find_the_spread
+  :bring_up_to(runs_to_settle(comparison.relation, left, right) else return :out_of_reach)
+}
+
+// More runs on just one side can lower the degrees of freedom, so each count is tried in turn.
+fn runs_to_settle(relation: Relation, left: Sample, right: Sample) -> Int? {
+  for count in 2..=max_runs {
+    if is_clear_with(count, relation, left, right) { return count }
+  }
+
+  none
+}
+
+fn is_clear_with(count: Int, relation: Relation, left: Sample, right: Sample) -> Bool {
+  interval_between(brought_up_to(count, left), brought_up_to(count, right)).finding(relation)
+    != :unclear
+}
+
+fn brought_up_to(count: Int, sample: Sample) -> Sample {
+  Sample { ..sample, count: max(count, sample.count) }
+}
+
+// How many more runs it gives a result that has `done`.
+fn Advice.runs_after(self, done: Int) -> Int {
+  match self {
+    :find_the_spread if done == 1 => runs_for_a_spread
+    :bring_up_to(count) => max(0, count - done)
+    else => 0
+  }
+}
+
+// The advice on one comparison of the conclusion that has this number.
+data Advised { number: Int, comparison: Comparison, advice: Advice }
+
+fn all_advice(study: Study) -> List<Advised> {
+  worthwhile = standings(study).filter(it => is_worth_rerunning(it.conclusion, study.experiments))
+  worthwhile.flat_map(standing => standing.conclusion.comparisons.map(comparison => Advised {
+    number: standing.number,
+    comparison,
+    advice: advice_for(comparison, study.experiments),
+  }))
+}
+
+fn suggestion_for(id: Int, done: Int, advised: [Advised]) -> Suggestion? {
+  var runs = 0, numbers = List<Int>()
+  for each in advised {
+    lacking = each.advice.runs_after(done)
+    if lacking == 0 or not each.comparison.rests_on(id) { continue }
+    runs = max(runs, lacking)
+    if not numbers.has(each.number) { numbers.push(each.number) }
+  }
+
+  if runs == 0 { none } else { Suggestion { id, runs, numbers } }
+}
+
+// Each result once. Those that lack the fewest runs come first, and ties are in the order entered.
+pub fn suggestions(study: Study) -> List<Suggestion> {
+  advised = all_advice(study)
+  var found = List<Suggestion>()
+  for id, experiment in study.experiments {
+    if suggestion_for(id, experiment.evidence.runs.size, advised) is some(it) { found.push(it) }
+  }
+
+  found.sorted_by(it => it.runs)
+}
