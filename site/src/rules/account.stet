@@ -5,6 +5,7 @@ import ./figure { Figure }
 import ./interval { Finding }
 import ./relation { Relation, lead_between, mean }
 import ./spread { spread_of }
+import ./suggestions { advice_for, is_worth_rerunning, max_runs }
 import ./wording { name_of }
 
 const percent_caution = "The fixed number has a % and the printed result doesn't. "
@@ -43,7 +44,15 @@ pub data Account {
 // Those that fail come first, then those that are unclear, then the rest, each in the order
 // entered.
 pub fn accounts_of(conclusion: Conclusion, experiments: Experiments) -> List<Account> {
-  accounts = conclusion.comparisons.map(it => account_of(it, conclusion.basis, experiments))
+  var accounts = conclusion.comparisons.map(it => account_of(it, conclusion.basis, experiments))
+  if is_worth_rerunning(conclusion, experiments) {
+    for edit told in accounts {
+      if advice_for(told.comparison, experiments) == :out_of_reach {
+        told.cautions.push("{max_runs} runs each are unlikely to settle it.")
+      }
+    }
+  }
+
   accounts.sorted_by(it => rank_of(it.outcome))
 }
 

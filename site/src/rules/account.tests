@@ -1,5 +1,5 @@
 import ./experiment { Experiment, Label }
-import ./helpers { against, evidence_of, field_study, number, numbers }
+import ./helpers { against, evidence_of, field_study, judged_study, number, numbers }
 
 // Compares an experiment that's printed as 8, and has these runs, with the number 10.
 fn against_ten(runs: Str, relation: Relation) -> Account {
@@ -102,4 +102,12 @@ test "comparisons that fail come first and then the unclear, even so far, each a
     "E Fails so far, C Fails, B Unclear so far, Base Unclear, A Holds, D No runs yet",
     "E Fails so far, C Fails, A Holds, D No runs yet, B Holds so far, Base Holds",
   ]
+}
+
+test "a comparison is only said to be out of reach where reruns would have been suggested" {
+  study = judged_study([("Ours", "71 72 73"), ("Near", "71.1 72.1 73.1"), ("Far", "80 81")])
+  (conclusion, count) =
+    each((against([2]), 1), (against([2, 3]), 0), (against([2], basis: :means), 0))
+  cautions = accounts_of(conclusion, study.experiments).flat_map(it => it.cautions)
+  expect cautions.count(it => it.starts_with("30 runs each")) == count
 }

@@ -2,7 +2,7 @@
 import ./account { Account, accounts_of }
 import ./agenda { Standing, entries, standings }
 import ./reasons { reason_for }
-import ./report { Remark, how_it_was_decided, report_of }
+import ./report { Remark, about_suggestions, how_it_was_decided, report_of }
 import ./result_rows { row_for }
 import ./study { Study }
 
@@ -15,9 +15,9 @@ pub fn markdown_of(study: Study) -> Text {
   ]
   for standing in standings(study) { blocks.append(claim_blocks(standing, study)) }
 
-  blocks.push(
-    section("Reruns still needed", if told.reruns.is_empty() { "None." } else { list(told.reruns) })
-  )
+  blocks.push("## Reruns still needed")
+  blocks.push(if told.has_reruns() { list(told.reruns) } else { "None." })
+  if not told.suggested.is_empty() { blocks.extend([about_suggestions, list(told.suggested)]) }
   blocks.push(section("Verdicts still needed", list(told.unjudged)))
   blocks.push(section("Every result", results_table(study)))
   blocks.push(section("Notes", list(told.notes)))

@@ -2,7 +2,8 @@
 import ./agenda { Entry, entries, numbers_resting_on, queue, reruns, standings }
 import ./conclusion { Status }
 import ./study { Paper, Study }
-import ./wording { dotted, name_of, verdict_text }
+import ./suggestions { Suggestion, suggestions }
+import ./wording { claims_text, dotted, name_of, verdict_text }
 
 // In paragraphs.
 pub const how_it_was_decided: List<Text> = [
@@ -17,6 +18,9 @@ pub const how_it_was_decided: List<Text> = [
     + "rerunning until one is clear.",
 ]
 
+pub const about_suggestions = "Suggested, to settle the unclear comparisons. These are estimates, "
+  + "which suppose that new runs will be like those so far."
+
 // One line about a result.
 pub data Remark { key id: Int, name: Text, text: Text }
 
@@ -25,12 +29,14 @@ pub data Report {
   byline: Text,
   summary: Text,
   reruns: List<Remark>,
+  suggested: List<Remark>,
   unjudged: List<Remark>,
   notes: List<Remark>,
 }
 
 pub fn report_of(study: Study) -> Report {
   claim result.reruns.map(it => it.id) == reruns(study).map(it => it.id)
+  claim result.suggested.map(it => it.id) == suggestions(study).map(it => it.id)
 
   unjudged = queue(study).filter(it => not it.experiment.is_waiting_for_runs())
   noted = entries(study).filter(it => not it.experiment.note.is_blank())
@@ -39,10 +45,13 @@ pub fn report_of(study: Study) -> Report {
     byline: byline(study.paper),
     summary: summary_of(study),
     reruns: reruns(study).map(it => remark(it, what_it_needs(it) + what_it_holds_up(it, study))),
+    suggested: suggestions(study).map(it => suggestion_remark(it, study)),
     unjudged: unjudged.map(it => remark(it, what_it_needs(it) + what_it_holds_up(it, study))),
     notes: noted.map(it => remark(it, it.experiment.note.trim())),
   }
 }
+
+pub fn Report.has_reruns(self) -> Bool { not @reruns.is_empty() or not @suggested.is_empty() }
 
 fn byline(paper: Paper) -> Text {
   dotted([paper.citation, if paper.rerun_by.is_empty() { "" } else { "Rerun by {paper.rerun_by}" }])
@@ -61,6 +70,11 @@ fn remark(entry: Entry, text: Str) -> Remark {
   Remark { id: entry.id, name: name_of(entry.experiment.label), text }
 }
 
+fn suggestion_remark(suggestion: Suggestion, study: Study) -> Remark {
+  experiment = study.experiments.get(suggestion.id) else panic("a suggestion is for an experiment")
+  remark(Entry { id: suggestion.id, experiment }, "{suggestion.words()}.")
+}
+
 fn what_it_needs(entry: Entry) -> Text {
   (done, to_come) = (entry.experiment.evidence.runs.size, entry.experiment.runs_to_come())
   if done == 0 and to_come > 0 {
@@ -77,7 +91,7 @@ fn what_it_needs(entry: Entry) -> Text {
 }
 
 fn what_it_holds_up(entry: Entry, study: Study) -> Text {
-  numbers = numbers_resting_on(study, entry.id).map(number => "{number}")
+  numbers = numbers_resting_on(study, entry.id)
   if numbers.is_empty() { return " No claim rests on it." }
-  " Holds up {if numbers.size == 1 { "claim" } else { "claims" }} {numbers.join(", ")}."
+  " Holds up {claims_text(numbers)}."
 }

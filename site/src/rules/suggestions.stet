@@ -5,6 +5,7 @@ import ./conclusion { Comparison, Conclusion, Experiments, Side }
 import ./interval { Sample, interval_between }
 import ./relation { Relation }
 import ./study { Study }
+import ./wording { claims_text }
 
 pub const max_runs = 30
 
@@ -16,6 +17,11 @@ pub type Advice = nothing | find_the_spread | bring_up_to(Int) | out_of_reach
 
 // `numbers` are those of the conclusions that suggest it, and `runs` is the most that any does.
 pub data Suggestion { key id: Int, runs: Int, numbers: List<Int> }
+
+// As in "6 more runs, for claim 1".
+pub fn Suggestion.words(self) -> Text {
+  "{@runs.with_noun("more run", "more runs")}, for {claims_text(@numbers)}"
+}
 
 // Once one comparison fails, settling the others wouldn't save the conclusion.
 pub fn is_worth_rerunning(conclusion: Conclusion, experiments: Experiments) -> Bool {

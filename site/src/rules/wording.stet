@@ -14,6 +14,11 @@ pub fn name_of(label: Label) -> Text {
 // Joins whichever parts have been filled in.
 pub fn dotted(parts: [Text]) -> Text { parts.filter(part => not part.is_empty()).join(" · ") }
 
+// As in "claim 2" or "claims 1, 3".
+pub fn claims_text(numbers: [Int]) -> Text {
+  "{if numbers.size == 1 { "claim" } else { "claims" }} {numbers.map(it => "{it}").join(", ")}"
+}
+
 pub fn verdict_text(verdict: Verdict) -> Text {
   match verdict {
     :matches => "matches"

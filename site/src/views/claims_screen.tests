@@ -30,9 +30,11 @@ test "each comparison is given in the paper's numbers and in hers" {
   expect tab.texts(css(".sentence"))[4]
     == "Tern on Patents (accuracy) is at least 2 higher than Ungated Tern on Patents (accuracy)"
 
+  expect tab.texts(css(".caution")) == ["30 runs each are unlikely to settle it."]
+
   // By the means, only the latencies are a close call. No other interval has a threshold in it.
-  expect tab.count(css(".caution")) == 0
   for number in 1..=5 { use_means_alone(tab, number) }
+  expect tab.has_text(css(".caution"), "A close call")
   expect tab.count(css(".caution")) == 1 and tab.count(css("article:nth-child(4) .caution")) == 1
 }
 

@@ -1,5 +1,5 @@
 // What takes the place of a result when the queue has none left.
-import ./report_screen { Remarks, Scoreboard }
+import ./report_screen { Reruns, Scoreboard }
 import ../notebook
 import ../rules/report { report_of }
 
@@ -9,9 +9,9 @@ pub view QueueDone() {
   <section class="card">
     <h1>"The queue is clear"</h1>
     <div><Scoreboard summary={@told.summary}/></div>
-    if not @told.reruns.is_empty() {
+    if @told.has_reruns() {
       <h2>"Reruns still needed"</h2>
-      <Remarks remarks={@told.reruns}/>
+      <div><Reruns told={@told}/></div>
     }
     if notebook.standings.is_empty() {
       <a class="button primary" href="?screen=claims">"Enter the claims"</a>

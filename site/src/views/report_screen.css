@@ -22,6 +22,7 @@ footer { display: grid; gap: 0.4rem; margin-top: 2.2rem }
 
 ul { margin: 0; padding-inline-start: 1.2rem }
 li { margin-block: 0.3rem; white-space: pre-line }
+.estimates { margin-top: 0.8rem; break-after: avoid }
 
 .scoreboard {
   display: flex;

@@ -6,7 +6,7 @@ import ./claim_section { ClaimSection }
 import ./results_screen { ResultCell, result_columns }
 import ../notebook
 import ../rules/markdown { markdown_of }
-import ../rules/report { Remark, how_it_was_decided, report_of }
+import ../rules/report { Remark, Report, about_suggestions, how_it_was_decided, report_of }
 import ../rules/result_rows { row_for }
 
 pub view ReportScreen() {
@@ -24,11 +24,7 @@ pub view ReportScreen() {
       if not notebook.standings.is_empty() { <h2>"Claim by claim"</h2> }
       for standing in notebook.standings { <ClaimSection class="claim" standing={standing}/> }
       <h2>"Reruns still needed"</h2>
-      if @told.reruns.is_empty() {
-        <p>"None."</p>
-      } else {
-        <Remarks class="reruns" remarks={@told.reruns}/>
-      }
+      if @told.has_reruns() { <Reruns told={@told}/> } else { <p>"None."</p> }
       if not @told.unjudged.is_empty() {
         <h2>"Verdicts still needed"</h2>
         <Remarks class="unjudged" remarks={@told.unjudged}/>
@@ -81,7 +77,16 @@ pub view Scoreboard(summary: Str) {
   <p class="summary">{summary}</p>
 }
 
-pub view Remarks(remarks: [Remark], ...ul) {
+// Those that she asked for, and then those that are suggested.
+pub view Reruns(told: Report) {
+  if not told.reruns.is_empty() { <Remarks class="reruns" remarks={told.reruns}/> }
+  if not told.suggested.is_empty() {
+    <p class="muted estimates">{about_suggestions}</p>
+    <Remarks class="suggested" remarks={told.suggested}/>
+  }
+}
+
+view Remarks(remarks: [Remark], ...ul) {
   <ul ...>
     for remark in remarks {
       <li><a href="?result={remark.id}">{remark.name}</a>": {remark.text}"</li>

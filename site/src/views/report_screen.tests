@@ -1,6 +1,6 @@
 import test_tabs { BrowserTab, css, open_tab }
 import ../page_helpers { add_runs, open_study, result_row, statuses }
-import ../rules/helpers { rte_study }
+import ../rules/helpers { against, field_study, lead_study, rte_study }
 
 with test_tabs
 
@@ -133,4 +133,75 @@ test "another verdict ends a rerun for good" {
   expect tab.is_visible("None.")
   add_from_report(tab, "70.1")
   expect tab.is_visible("None.") and tab.count(css(".unjudged li")) == 1
+}
+
+fn markdown_in(tab: BrowserTab) -> Text {
+  tab.click("Copy")
+  tab.copied() else panic("nothing was copied")
+}
+
+test "suggested reruns are listed as estimates, on the screen and in the Markdown" {
+  tab = open_study(lead_study(), "/")
+  for screen in ["Queue", "Report"] {
+    tab.click(screen)
+    expect tab.texts(css(".suggested li"))
+      == ["Ours: 6 more runs, for claim 1.", "Base: 6 more runs, for claim 1."]
+    expect tab.has_text(css(".estimates"), "These are estimates") and not tab.is_visible("None.")
+  }
+
+  expect markdown_in(tab).contains("""
+    1 claim: 0 supported, 0 not supported, 1 inconclusive, 0 open.
+
+    ## Claim 1: Ours wins.
+
+    **Inconclusive.** Its comparison is unclear in the runs.
+
+    How it's decided: Allow for noise.
+
+    - **Unclear:** Ours is higher than Base.
+      Printed 72.0 vs 71.0. Measured 72.00 vs 71.00 (+1.00).
+      95% interval -1.27 to 3.27.
+
+    ## Reruns still needed
+
+    {about_suggestions}
+
+    - **Ours:** 6 more runs, for claim 1.
+    - **Base:** 6 more runs, for claim 1.
+
+    ## Every result
+    """)
+}
+
+test "suggestions follow the reruns that she asked for, fewest first, with their claims" {
+  var study = field_study([3, 4, 2])
+  study.save_conclusion(none, against([4]))
+  tab = open_study(study, "/?result=3")
+  tab.click("Needs more runs")
+  tab.click("Report")
+  lines: List<Text> = [
+    "A: needs 3 more runs, with 3 done. Holds up claim 1.",
+    "B: 1 more run, for claims 1, 2.",
+    "Ours: 6 more runs, for claims 1, 2.",
+    "Base: 6 more runs, for claim 1.",
+  ]
+  expect tab.texts(css(".reruns li, .suggested li")) == lines
+  expect markdown_in(tab)
+    .replace("**", "")
+    .contains("- {lines[0]}\n\n{about_suggestions}\n\n- {lines[1..].join("\n- ")}")
+}
+
+test "by the means alone, or once a comparison fails, the reruns are None" {
+  study = if each(true, false) { lead_study(basis: :means) } else { field_study([3, 4, 2, 5]) }
+  tab = open_study(study, "/?screen=report")
+  expect tab.is_visible("None.") and tab.count(css(".estimates")) == 0
+  expect markdown_in(tab).contains("## Reruns still needed\n\nNone.\n\n## Every result")
+}
+
+test "a comparison says so if 30 runs each are unlikely to settle it" {
+  told = "30 runs each are unlikely to settle it."
+  tab = open_study(lead_study(base: "71.1 72.1 73.1"), "/?screen=report")
+  expect tab.texts(css(".stamp")) == ["Inconclusive"] and tab.is_visible("None.")
+  expect tab.texts(css(".caution")) == [told]
+  expect markdown_in(tab).contains("95% interval -2.37 to 2.17.\n  {told}")
 }
