@@ -12,6 +12,7 @@
   --run-ink: light-dark(#2f4da8, #9db4ff);
 
   --unclear-ink: light-dark(#77429f, #d0a8f2);
+  --unclear-wash: light-dark(#f3eafa, #33243f);
 }
 
 body { background: var(--sidebar) }
@@ -78,7 +79,7 @@ mark {
 }
 
 [data-state=inconclusive] {
-  --tone: var(--unclear-ink); --mark: var(--unclear-ink); --wash: light-dark(#f3eafa, #33243f);
+  --tone: var(--unclear-ink); --mark: var(--unclear-ink); --wash: var(--unclear-wash);
 }
 
 /* On the right, toasts would cover the claims that they're about. */

@@ -10,8 +10,15 @@ import ./rules/wording { title_of, verdict_text }
 pub live shown =
   notebook.entries.first_where(it => it.id == navigation.chosen_id) else notebook.queue.first()
 
-// What's typed under "Needs more runs", and the verdict that it makes if it's a count.
-pub var runs_wanted = "3"
+pub live suggestion = notebook.suggested.first_where(it => it.id == @shown?.id)
+
+// The count that she last typed carries over to the next result, unless that has a suggestion.
+var typed_count = "3"
+var has_typed_here = false
+
+// What's under "Needs more runs", and the verdict that it makes if it's a count.
+pub live runs_wanted: Text =
+  if @suggestion is some(it) and not @has_typed_here { "{it.runs}" } else { @typed_count }
 pub live request = RunCount.of(@runs_wanted.to_int() else 0).map(count => Verdict.needs_runs(count))
 
 // Runs that she has typed but not added, by their study's identity and their experiment's id.
@@ -27,7 +34,9 @@ pub live is_adding_runs = not @new_runs.is_blank()
 
 fn key_for(id: Int) -> (Text, Int) { (notebook.current.identity, id) }
 
-pub fn want_runs(typed: Str) { @runs_wanted = typed }
+pub fn want_runs(typed: Str) { (@typed_count, @has_typed_here) = (typed, true) }
+
+pub fn start_at_suggestion() { @has_typed_here = false }
 
 pub fn allows(verdict: Verdict) -> Bool {
   entry = @shown else return false

@@ -9,6 +9,7 @@ import ./rules/change { Change }
 import ./rules/example { example_study, example_title }
 import ./rules/reasons { news }
 import ./rules/study { Refusal, Study }
+import ./rules/suggestions
 
 const study_key = "study"
 
@@ -26,6 +27,7 @@ pub live current = @saved.value
 pub live entries = agenda.entries(@current)
 pub live queue = agenda.queue(@current)
 pub live standings = agenda.standings(@current)
+pub live suggested = suggestions.suggestions(@current)
 pub live is_example = @current.paper.title == example_title
 pub live can_undo = @history.can_undo()
 pub live can_redo = @history.can_redo()

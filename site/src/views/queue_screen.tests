@@ -1,5 +1,6 @@
 import test_tabs { BrowserTab, css, open_tab }
-import ../page_helpers { heading }
+import ../page_helpers { add_runs, heading, open_study, statuses }
+import ../rules/helpers { field_study, lead_study }
 
 with test_tabs
 
@@ -74,4 +75,71 @@ test "more runs can't be asked for without saying how many" {
   tab = open_tab("/")
   tab.type("How many more", each("", "0", "1000", "2.5"))
   expect tab.is_disabled("Needs more runs")
+}
+
+// The reruns that she asked for, and then those that are suggested.
+fn reruns_in_report(tab: BrowserTab) -> List<Text> {
+  tab.click("Report")
+  tab.texts(css(".reruns li, .suggested li"))
+}
+
+fn turn_to(tab: BrowserTab, method: Str) {
+  tab.click("Queue")
+  tab.click(css(".rail a[aria-label={method}]"))
+}
+
+test "following the suggestions settles a claim" {
+  tab = open_study(lead_study(), "/?result=1")
+  expect tab.texts(css(".suggestion"))
+    == ["Suggested: 6 more runs, for claim 1. That's an estimate."]
+  expect tab.value("How many more") == "6" and tab.texts(css(".rail h2")) == ["Matches · 2"]
+  tab.click("Needs more runs")
+  expect statuses(tab) == ["Open"]
+  expect reruns_in_report(tab) == [
+    "Ours: needs 6 more runs, with 3 done. Holds up claim 1.",
+    "Ours: 6 more runs, for claim 1.",
+    "Base: 6 more runs, for claim 1.",
+  ]
+
+  turn_to(tab, "Ours")
+  add_runs(tab, "71 72 73 71 72 73")
+  expect tab.count(css(".suggestion")) == 0 and tab.value("How many more") == "3"
+  expect reruns_in_report(tab) == ["Base: 5 more runs, for claim 1."]
+
+  turn_to(tab, "Base")
+  add_runs(tab, "70 71 72 70 71 72")
+  expect reruns_in_report(tab).is_empty() and tab.is_visible("None.")
+  expect tab.texts(css(".outcome, .interval")) == ["Holds so far", "0.13 to 1.87"]
+  tab.click("Queue")
+  tab.click("Matches")
+  tab.click("Matches")
+  expect statuses(tab) == ["Supported"]
+}
+
+test "the count starts at each result's own suggestion, and what she types overrides it" {
+  tab = open_study(field_study([3, 4, 2]), "/?result=1")
+  tab.type("How many more", "9")
+  tab.type("Note for the report", "Slow.")
+  expect tab.value("How many more") == "9"
+  for (method, count) in [("Base", "6"), ("B", "1"), ("A", "9"), ("Ours", "6")] {
+    tab.click(css(".rail a[aria-label={method}]"))
+    expect tab.value("How many more") == count
+  }
+
+  tab.type("How many more", "4")
+  tab.click("Needs more runs")
+  turn_to(tab, "B")
+  tab.press("n")
+  expect reruns_in_report(tab)[..2] == [
+    "Ours: needs 4 more runs, with 3 done. Holds up claim 1.",
+    "B: needs 1 more run, with 3 done. Holds up claim 1.",
+  ]
+}
+
+test "the count starts again when new runs change the suggestion" {
+  tab = open_study(lead_study(ours: "72"), "/?result=1")
+  expect tab.value("How many more") == "2"
+  tab.type("How many more", "9")
+  add_runs(tab, "71 73")
+  expect tab.value("How many more") == "6"
 }

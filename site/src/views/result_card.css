@@ -23,11 +23,13 @@ dd { margin: 0; font-size: 0.87rem; color: var(--muted-foreground); overflow-wra
 
 .reading { text-align: center; font: italic 1.15rem/1.35 var(--font-heading) }
 
-.withdrawn {
+.withdrawn, .suggestion {
   padding: 0.4rem 0.8rem;
   border-radius: var(--radius);
   font-size: 0.92rem;
   background: var(--selected);
 }
+
+.suggestion { background: var(--unclear-wash) }
 
 textarea { min-height: 2.4rem; font-size: 0.92rem }

@@ -50,6 +50,9 @@ pub view ResultCard(entry: Entry) {
     <NumberLine key={entry.id} evidence={@evidence}/>
     <p class="reading">{reading_of(@evidence).sentence}</p>
     <RunsForm key={entry.id} entry={entry}/>
+    if judging.suggestion is some(suggestion) {
+      <p class="suggestion">"Suggested: {suggestion.words()}. That's an estimate."</p>
+    }
     <VerdictButtons entry={entry}/>
     <textarea
       key={entry.id}

@@ -5,6 +5,15 @@ import ../rules/agenda { Entry, next_after }
 import ../rules/experiment { Stage, Verdict }
 
 pub view VerdictButtons(entry: Entry) {
+  live suggested_runs = judging.suggestion?.runs
+  live id = entry.id
+
+  task follow_suggestion {
+    restart on @id, @suggested_runs
+
+    judging.start_at_suggestion()
+  }
+
   <div class="verdicts" role="group" aria-label="Your verdict">
     <Choice entry={entry} stage={:matches} letter="M" verdict={:matches}/>
     <Choice entry={entry} stage={:differs} letter="D" verdict={:differs}/>
