@@ -25,8 +25,6 @@ pub view ClaimsScreen() {
       <p class="empty">
         "No claims yet. A claim compares the paper's results, so enter those first."
       </p>
-    } else {
-      <VerdictMap/>
     }
     <div class="stack">
       for standing in notebook.standings {
@@ -41,5 +39,6 @@ pub view ClaimsScreen() {
         </ClaimSection>
       }
     </div>
+    if not notebook.standings.is_empty() { <VerdictMap/> }
   </main>
 }

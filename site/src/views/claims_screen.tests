@@ -1,7 +1,7 @@
 import test_tabs { BrowserTab, css, open_tab }
 import ../page_helpers { add_runs, open_study }
 import ../rules/conclusion { Basis }
-import ../rules/helpers { field_study, lead_study }
+import ../rules/helpers { against, field_study, judged_study, lead_study }
 
 with test_tabs
 
@@ -118,4 +118,18 @@ test "a claim lists what fails, then what's unclear, and its form keeps the orde
   expect tab.texts(css(".interval"))[0] == "-7.27 to -2.73"
   expect tab.attribute(css("li:first-child .sentence a:last-child"), "href") == "?result=5"
   expect tab.texts(css(".reason")) == ["1 of 4 comparisons fails in the runs. 2 are unclear."]
+}
+
+test "with 48 results under a claim, its words and status show without scrolling" {
+  set_time_limit(120s)
+  names = List.filled_by(48, i => "M{i}")
+  var study = judged_study(names.map(name => (name[..], "70 71 72")))
+  study.save_conclusion(none, against(List.filled_by(47, i => i + 2)))
+  tab = open_study(study, "/?screen=claims")
+  tab.resize(1366, 850)
+  expect tab.count(css(".source")) == 48
+  for part in ["article h3", "article .stamp"] {
+    box = tab.bounding_box(css(part))
+    expect box.y > 0.0 and box.y + box.height < 850.0
+  }
 }
