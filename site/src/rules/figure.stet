@@ -94,6 +94,16 @@ pub fn Figure.finer_notation(self) -> Notation {
   @notation.finer() else panic("a figure is read with a place to spare")
 }
 
+// A run as the queue shows it, with at most two places beyond the printed number's.
+pub fn Figure.shortened_for(self, printed: Figure) -> Text {
+  notation = printed.finer_notation().finer() else return @written
+  if @notation.places - @notation.exponent <= notation.places - notation.exponent {
+    return @written
+  }
+
+  "{@value().written(notation)}{if @has_percent() { "%" } else { "" }}"
+}
+
 fn read_value(text: Str) -> (Integer, Notation)? {
   claim if result is some((ticks, notation)) and is_plain(text) {
     notation.places == places_in(text)

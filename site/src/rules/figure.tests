@@ -87,3 +87,18 @@ test "a number isn't rounded onto or past a landmark" {
   expect number("2.000").value().written_apart_from(two, Notation { places: 1 }) == "2.0"
   expect number("1.849").value().written_apart_from(two, Notation { places: 1 }) == "1.8"
 }
+
+fn shortened(run: Str, printed: Str) -> Text { number(run).shortened_for(number(printed)) }
+
+test shortened {
+  "64.58718266269796", "64.3" => "64.587"
+  "63.8", "64.3"              => "63.8"
+  "+63.810", "64.3"           => "+63.810"
+  "63.8105", "64.3"           => "63.811"
+  "−9.9999", "-10"            => "-10.00"
+  "64.58718%", "64.3%"        => "64.587%"
+  "6.458718e1", "64.3"        => "64.587"
+  "6.4587e1", "64.3"          => "6.4587e1"
+  "0.00031234567", "3.2e-4"   => "3.123e-4"
+  "1.5e-58", "1e-59"          => "1.5e-58"
+}

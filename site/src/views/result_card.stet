@@ -3,7 +3,7 @@ import icons { Icon }
 import ./badges { StageBadge }
 import ./number_line { NumberLine }
 import ./result_dialog
-import ./runs_form { RunsForm }
+import ./runs_form { Run, RunsForm }
 import ./verdict_buttons { VerdictButtons }
 import ../judging
 import ../rules/agenda { Entry }
@@ -83,10 +83,17 @@ view RunsSide(evidence: Evidence) {
         <dd class="big">
           "{found.mean_text(@printed)} " <small>"({found.offset_text(@printed)})"</small>
         </dd>
-        <dd>"Runs from {found.lowest} to {found.highest}, SD {deviation}"</dd>
+        <dd>
+          "Runs from " <Run run={found.lowest} printed={@printed}/>
+          " to " <Run run={found.highest} printed={@printed}/>
+          ", SD {deviation}"
+        </dd>
       } else {
         <dt class="eyebrow">"Your only run"</dt>
-        <dd class="big">"{found.lowest} " <small>"({found.offset_text(@printed)})"</small></dd>
+        <dd class="big">
+          <Run run={found.lowest} printed={@printed}/>
+          " " <small>"({found.offset_text(@printed)})"</small>
+        </dd>
       }
     } else {
       <dt class="eyebrow">"Your runs"</dt>

@@ -1,5 +1,8 @@
 import test_tabs { css, open_tab, role, wait }
-import ../page_helpers { add_runs, heading, statuses }
+import ../page_helpers { add_runs, heading, open_study, runs_shown, statuses }
+import ../rules/experiment { Label }
+import ../rules/helpers { evidence_of }
+import ../rules/study { Study }
 
 with test_tabs
 
@@ -72,4 +75,26 @@ test "a single run is shown as she typed it, with no spread" {
   expect tab.texts(css(".hers dd")) == ["None yet"]
   add_runs(tab, "87.5")
   expect tab.texts(css(".hers dd")) == ["87.5 (-0.700)"]
+}
+
+test "a long run is rounded in the queue, and keeps every digit elsewhere" {
+  long = "64.58718266269796"
+  var study = Study()
+  study.add_experiment(Label { method: "Ours" }, evidence_of("64.3", long))
+  tab = open_study(study, "/")
+  expect tab.texts(css(".hers dd")) == ["64.587 (+0.29)"]
+  add_runs(tab, "63.8")
+  expect runs_shown(tab) == "64.587 63.8"
+  expect tab.texts(css(".hers dd"))[1] == "Runs from 63.8 to 64.587, SD 0.56"
+  for place in [".runs", ".hers"] {
+    tab.hover(css("{place} [data-tip]"))
+    wait(1s)
+    expect tab.texts(role(:tooltip)) == [long]
+  }
+
+  tab.click("Study")
+  tab.click("Save to a file")
+  expect tab.downloads()[0].text().contains("[\"{long}\",\"63.8\"]")
+  tab.click("Edit this result")
+  expect tab.value("Measured runs") == "{long}, 63.8"
 }
