@@ -17,7 +17,7 @@ li {
 li:last-child { padding-bottom: 0 }
 li > div { flex: 1 1 18rem; min-width: 0 }
 
-.outcome { width: 6rem; font-weight: 600; color: var(--muted-foreground) }
+.outcome { width: 7rem; font-weight: 600; color: var(--muted-foreground) }
 .outcome[data-outcome=holds] { color: var(--success) }
 .outcome[data-outcome=does_not_hold] { color: var(--destructive) }
 .outcome[data-outcome=unclear] { color: var(--unclear-ink) }
