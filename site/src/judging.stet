@@ -17,8 +17,12 @@ var typed_count = "3"
 var has_typed_here = false
 
 // What's under "Needs more runs", and the verdict that it makes if it's a count.
-pub live runs_wanted: Text =
-  if @suggestion is some(it) and not @has_typed_here { "{it.runs}" } else { @typed_count }
+pub live runs_wanted: Text = if @suggestion is some(it) and not @has_typed_here {
+  "{it.runs}"
+} else {
+  @typed_count
+}
+
 pub live request = RunCount.of(@runs_wanted.to_int() else 0).map(count => Verdict.needs_runs(count))
 
 // Runs that she has typed but not added, by their study's identity and their experiment's id.

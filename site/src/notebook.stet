@@ -8,7 +8,7 @@ import ./rules/agenda
 import ./rules/change { Change }
 import ./rules/example { example_study, example_title }
 import ./rules/reasons { news }
-import ./rules/study { Refusal, Study }
+import ./rules/study { Refusal, Study, without_notes }
 import ./rules/suggestions
 
 const study_key = "study"
@@ -26,11 +26,14 @@ live saved =
 pub live current = @saved.value
 pub live entries = agenda.entries(@current)
 pub live queue = agenda.queue(@current)
-pub live standings = agenda.standings(@current)
-pub live suggested = suggestions.suggestions(@current)
 pub live is_example = @current.paper.title == example_title
 pub live can_undo = @history.can_undo()
 pub live can_redo = @history.can_redo()
+
+// Intervals take a while to work out, and what reads this isn't redone at each letter of a note.
+pub live unnoted = without_notes(@current)
+pub live standings = agenda.standings(@unnoted)
+pub live suggested = suggestions.suggestions(@unnoted)
 
 // Each saved text that the browser holds and that couldn't be read.
 pub var unreadable: List<Text> = []

@@ -122,9 +122,8 @@ pub fn Conclusion.experiment_ids(self) -> List<Int> {
   ids
 }
 
-// How many of its comparisons have this finding, even if only so far.
-pub fn Conclusion.count_of(self, finding: Finding, experiments: Experiments) -> Int {
-  @comparisons.count(it => it.finding(@basis, experiments) == finding)
+pub fn Conclusion.findings(self, experiments: Experiments) -> List<Finding?> {
+  @comparisons.map(it => it.finding(@basis, experiments))
 }
 
 spec fn is_judged(id: Int, experiments: Experiments) -> Bool {
@@ -151,7 +150,7 @@ pub fn Conclusion.status(self, experiments: Experiments) -> Status {
   claim (result == :open) == not are_all_judged
 
   if not @comparisons.all(it => it.is_settled(experiments)) { return :open }
-  findings = @comparisons.map(it => it.finding(@basis, experiments))
+  findings = @findings(experiments)
   if findings.has(:does_not_hold) { return :not_supported }
   if findings.has(:unclear) { :inconclusive } else { :supported }
 }

@@ -9,8 +9,9 @@ pub fn reason_for(standing: Standing, experiments: Experiments) -> Text {
   under = experiments_under(conclusion, experiments)
   if standing.status == :open { return "Waiting for {what_is_missing(under)}." }
 
-  failing = conclusion.count_of(:does_not_hold, experiments)
-  unclear = conclusion.count_of(:unclear, experiments)
+  findings = conclusion.findings(experiments)
+  failing = findings.count(it => it == :does_not_hold)
+  unclear = findings.count(it => it == :unclear)
   var reason = outcome_text(failing, unclear, comparisons.size)
   if failing > 0 and unclear > 0 {
     reason += " {unclear.with_noun("is unclear", "are unclear")}."

@@ -227,6 +227,18 @@ pub fn Study.set_note(edit self, id: Int, note: Str) {
   experiment.note = note
 }
 
+pub fn without_notes(study: Study) -> Study {
+  claim identical(result.conclusions, study.conclusions)
+  claim keeps_runs_and_verdicts(study.experiments, result.experiments)
+
+  var bare = copy study
+  for id, _ in study.experiments {
+    bare.set_note(id, "") catch _ { panic("it's in the copy") }
+  }
+
+  bare
+}
+
 // `seen` is what she began from, so that runs or a name from another tab aren't overwritten.
 pub fn Study.correct_experiment(
   edit self,

@@ -1,6 +1,5 @@
 // How many more runs might settle the comparisons that are unclear. These are estimates, which are
 // worked out afresh from the study, and never change it.
-import ./agenda { standings }
 import ./conclusion { Comparison, Conclusion, Experiments, Side }
 import ./interval { Sample, interval_between }
 import ./relation { Relation }
@@ -25,7 +24,7 @@ pub fn Suggestion.words(self) -> Text {
 
 // Once one comparison fails, settling the others wouldn't save the conclusion.
 pub fn is_worth_rerunning(conclusion: Conclusion, experiments: Experiments) -> Bool {
-  conclusion.basis == :noise and conclusion.count_of(:does_not_hold, experiments) == 0
+  conclusion.basis == :noise and not conclusion.findings(experiments).has(:does_not_hold)
 }
 
 pub fn advice_for(comparison: Comparison, experiments: Experiments) -> Advice {
@@ -66,12 +65,19 @@ fn Advice.runs_after(self, done: Int) -> Int {
 data Advised { number: Int, comparison: Comparison, advice: Advice }
 
 fn all_advice(study: Study) -> List<Advised> {
-  worthwhile = standings(study).filter(it => is_worth_rerunning(it.conclusion, study.experiments))
-  worthwhile.flat_map(standing => standing.conclusion.comparisons.map(comparison => Advised {
-    number: standing.number,
-    comparison,
-    advice: advice_for(comparison, study.experiments),
-  }))
+  var all = List<Advised>()
+  for i, conclusion in study.conclusions.values() {
+    if not is_worth_rerunning(conclusion, study.experiments) { continue }
+    for comparison in conclusion.comparisons {
+      all.push(Advised {
+        number: i + 1,
+        comparison,
+        advice: advice_for(comparison, study.experiments),
+      })
+    }
+  }
+
+  all
 }
 
 fn suggestion_for(id: Int, done: Int, advised: [Advised]) -> Suggestion? {

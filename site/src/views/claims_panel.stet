@@ -20,6 +20,7 @@ pub view ClaimsPanel() {
 
 view ClaimTile(standing: Standing) {
   live is_resting = judging.shown is some(entry) and standing.conclusion.rests_on(entry.id)
+  live reason = reason_for(standing, notebook.unnoted.experiments)
 
   <li class="tile" class.resting={@is_resting}>
     <div class="top">
@@ -32,7 +33,7 @@ view ClaimTile(standing: Standing) {
     <div class="beads">
       for id in standing.conclusion.experiment_ids() { <Bead id={id}/> }
     </div>
-    <small class="reason">{reason_for(standing, notebook.current.experiments)}</small>
+    <small class="reason">{@reason}</small>
   </li>
 }
 
