@@ -11,6 +11,8 @@ import ./wording { name_of }
 const percent_caution = "The fixed number has a % and the printed result doesn't. "
   + "A % scales nothing, so write it in the result's own units."
 
+const close_caution = "A close call: within its interval, it could go either way."
+
 // "So far" means that the runs are in, and a verdict isn't.
 pub table Outcome | title: Str {
   holds           | "Holds"
@@ -44,23 +46,36 @@ pub data Account {
 // Those that fail come first, then those that are unclear, then the rest, each in the order
 // entered.
 pub fn accounts_of(conclusion: Conclusion, experiments: Experiments) -> List<Account> {
-  var accounts = conclusion.comparisons.map(it => account_of(it, conclusion.basis, experiments))
-  if is_worth_rerunning(conclusion, experiments) {
-    for edit told in accounts {
-      if advice_for(told.comparison, experiments) == :out_of_reach {
-        told.cautions.push("{max_runs} runs each are unlikely to settle it.")
-      }
-    }
-  }
+  claim is_permutation(result.map(it => it.comparison), conclusion.comparisons)
+  claim every i in 1..result.size { rank_of(result[i - 1].outcome) <= rank_of(result[i].outcome) }
+  claim every told in result { is_truthful(told, conclusion.basis, experiments) }
 
+  is_advised = is_worth_rerunning(conclusion, experiments)
+  accounts = conclusion.comparisons.map(
+    it => account_of(it, conclusion.basis, experiments, is_advised: is_advised)
+  )
   accounts.sorted_by(it => rank_of(it.outcome))
 }
 
-fn account_of(comparison: Comparison, basis: Basis, experiments: Experiments) -> Account {
-  spec finding = comparison.finding(basis, experiments)
-  claim (result.outcome == :holds) == (comparison.is_settled(experiments) and finding == :holds)
-  claim (result.outcome is :holds | :holds_so_far) == (finding == :holds)
-  claim result.cautions.has(percent_caution) == comparison.has_stray_percent(experiments)
+spec fn is_truthful(told: Account, basis: Basis, experiments: Experiments) -> Bool {
+  comparison = told.comparison
+  finding = comparison.finding(basis, experiments)
+  (told.outcome is :holds | :holds_so_far) == (finding == :holds)
+    and (told.outcome is :does_not_hold | :fails_so_far) == (finding == :does_not_hold)
+    and (told.outcome == :no_runs) == (finding is none)
+    and (told.outcome is :holds | :does_not_hold | :unclear) == comparison.is_settled(experiments)
+    and told.cautions.has(percent_caution) == comparison.has_stray_percent(experiments)
+    and told.cautions.has(close_caution) == comparison.is_close_call(basis, experiments)
+}
+
+// `is_advised` says whether its conclusion is one that suggests reruns.
+fn account_of(
+  comparison: Comparison,
+  basis: Basis,
+  experiments: Experiments,
+  is_advised: Bool = false,
+) -> Account {
+  claim result.comparison == comparison and is_truthful(result, basis, experiments)
 
   left = operand(:experiment(comparison.left), experiments)
   right = operand(comparison.right, experiments)
@@ -75,7 +90,7 @@ fn account_of(comparison: Comparison, basis: Basis, experiments: Experiments) ->
     measured: "{means_text(left, right)}{lead.map(it => " ({it})") else ""}",
     interval: comparison.interval(experiments)?.written(thresholds, notation),
     outcome: outcome_of(comparison.finding(basis, experiments), comparison.is_settled(experiments)),
-    cautions: cautions_for(comparison, basis, experiments),
+    cautions: cautions_for(comparison, basis, experiments, is_advised),
   }
 }
 
@@ -140,11 +155,18 @@ table outcome_of(finding: Finding?, is_settled: Bool) -> Outcome {
   some(:unclear)       | false => :unclear_so_far
 }
 
-fn cautions_for(comparison: Comparison, basis: Basis, experiments: Experiments) -> List<Text> {
+fn cautions_for(
+  comparison: Comparison,
+  basis: Basis,
+  experiments: Experiments,
+  is_advised: Bool,
+) -> List<Text> {
   var cautions = List<Text>()
   if comparison.has_stray_percent(experiments) { cautions.push(percent_caution) }
-  if comparison.is_close_call(basis, experiments) {
-    cautions.push("A close call: within its interval, it could go either way.")
+  if comparison.is_close_call(basis, experiments) { cautions.push(close_caution) }
+
+  if is_advised and advice_for(comparison, experiments) == :out_of_reach {
+    cautions.push("{max_runs} runs each are unlikely to settle it.")
   }
 
   if experiments.any((id, it) => comparison.rests_on(id) and it.evidence.runs.size == 1) {

@@ -3,7 +3,8 @@
 import ./experiment { Experiment }
 import ./figure { Figure }
 import ./interval { Finding, Interval, Sample, interval_between, sample_of }
-import ./relation { Relation, is_true_of_means }
+import ./points { is_true_nowhere, is_true_throughout }
+import ./relation { Relation, is_true_at, is_true_of_means }
 
 // Each experiment, by its id.
 pub type Experiments = Map<Int, Experiment>
@@ -71,12 +72,41 @@ pub fn Comparison.holds(self, experiments: Experiments) -> Bool {
 
 // It's none unless each of its results has several runs.
 pub fn Comparison.interval(self, experiments: Experiments) -> Interval? {
+  claim (result is not none)
+    == (Side.experiment(@left).runs(experiments).size >= 2
+      and (@right is :number(_) or @right.runs(experiments).size >= 2))
+
+  spec left_runs = Side.experiment(@left).runs(experiments)
+  claim if result is some(interval) {
+    is_true_at(@relation, interval.lead.ticks.value(), interval.lead.parts)
+      == is_true_of_means(@relation, left_runs, @right.runs(experiments))
+  }
+
   left = try Side.experiment(@left).sample(experiments)
   interval_between(left, try @right.sample(experiments))
 }
 
+spec fn holds_throughout(comparison: Comparison, experiments: Experiments) -> Bool {
+  comparison.interval(experiments) is some(found) and is_true_throughout(comparison.relation, found)
+}
+
+spec fn holds_nowhere(comparison: Comparison, experiments: Experiments) -> Bool {
+  comparison.interval(experiments) is some(found) and is_true_nowhere(comparison.relation, found)
+}
+
 // It's none until both sides have been run.
 pub fn Comparison.finding(self, basis: Basis, experiments: Experiments) -> Finding? {
+  spec left_runs = Side.experiment(@left).runs(experiments)
+  spec right_runs = @right.runs(experiments)
+  claim (result is none) == (left_runs.is_empty() or right_runs.is_empty())
+  claim if basis == :means { result != :unclear }
+  claim if result == :holds { is_true_of_means(@relation, left_runs, right_runs) }
+  claim if result == :does_not_hold { not is_true_of_means(@relation, left_runs, right_runs) }
+  claim if basis == :noise {
+    (result == :holds) == holds_throughout(self, experiments)
+      and (result == :does_not_hold) == holds_nowhere(self, experiments)
+  }
+
   if Side.experiment(@left).runs(experiments).is_empty() { return none }
   if @right.runs(experiments).is_empty() { return none }
   match basis {
@@ -86,6 +116,12 @@ pub fn Comparison.finding(self, basis: Basis, experiments: Experiments) -> Findi
 }
 
 pub fn Comparison.is_close_call(self, basis: Basis, experiments: Experiments) -> Bool {
+  claim result
+    == (basis == :means
+      and @interval(experiments) is not none
+      and not holds_throughout(self, experiments)
+      and not holds_nowhere(self, experiments))
+
   basis == :means and @interval(experiments)?.finding(@relation) == :unclear
 }
 
@@ -148,6 +184,19 @@ pub fn Conclusion.status(self, experiments: Experiments) -> Status {
 
   claim if @basis == :means { (result == :supported) == (are_all_judged and do_all_hold) }
   claim (result == :open) == not are_all_judged
+
+  // Allowing for noise can make it inconclusive, but never reverses it.
+  claim if result == :inconclusive { @basis == :noise }
+  claim if result == :supported { do_all_hold }
+  claim if result == :not_supported { not do_all_hold }
+
+  claim if @basis == :noise and are_all_judged {
+    (result == :supported) == every each in @comparisons { holds_throughout(each, experiments) }
+  }
+
+  claim if @basis == :noise and are_all_judged {
+    (result == :not_supported) == any each in @comparisons { holds_nowhere(each, experiments) }
+  }
 
   if not @comparisons.all(it => it.is_settled(experiments)) { return :open }
   findings = @findings(experiments)

@@ -2,8 +2,12 @@
 import big { Integer }
 import ./exact { Exact, Notation }
 import ./figure { Figure }
+import ./points {
+  is_true_nowhere, is_true_throughout, nearest_threshold, overshoot_at, overshoot_beyond,
+  overshoot_of, threshold_decides,
+}
 import ./ratio { Ratio }
-import ./relation { Relation, mean }
+import ./relation { Relation, is_true_at, mean, total }
 
 const max_freedom = 30
 
@@ -19,6 +23,13 @@ pub data Sample { average: Exact, variance: Ratio, count: Int } where count >= 2
 
 // It takes several runs to show a variance.
 pub fn sample_of(runs: [Figure]) -> Sample? {
+  claim (result is none) == (runs.size < 2)
+  claim if result is some(sample) {
+    sample.count == runs.size
+      and sample.average.ticks.value() == total(runs)
+      and sample.average.parts == runs.size
+  }
+
   if runs.size < 2 { return none }
   average = try mean(runs)
 
@@ -38,6 +49,8 @@ pub fn sample_of(runs: [Figure]) -> Sample? {
 pub data Interval { lead: Exact, reach_squared: Ratio }
 
 pub fn interval_between(left: Sample, right: Sample) -> Interval {
+  claim result.lead == left.average.minus(right.average)
+
   (a, b) = (left.variance.over(left.count), right.variance.over(right.count))
   t = t_table[degrees_of_freedom(a, left.count, b, right.count) - 1]
   Interval {
@@ -57,18 +70,40 @@ fn degrees_of_freedom(a: Ratio, n: Int, b: Ratio, m: Int) -> Int {
 pub type Finding = does_not_hold | unclear | holds
 
 pub fn Interval.finding(self, relation: Relation) -> Finding {
+  claim (result == :holds) == is_true_throughout(relation, self)
+  claim (result == :does_not_hold) == is_true_nowhere(relation, self)
+
+  // Noise can leave a comparison unclear, but can't turn it round.
+  claim if result != :unclear {
+    (result == :holds) == is_true_at(relation, @lead.ticks.value(), @lead.parts)
+  }
+
+  proof threshold_decides(relation, self)
+
   // Nothing is within a negative margin, which only a file that's been edited can have.
-  if relation is :within(margin) and margin.ticks.negative { return :does_not_hold }
+  if relation is :within(margin) and margin.ticks.sign() < 0 { return :does_not_hold }
 
   room = relation.room_at(@lead)
-  overshoot = @reach_squared.compare(Ratio.square_of(room))
+  overshoot = @overshoot(room)
+  proof overshoot_at(nearest_threshold(relation, self), room, self)
+  spec beyond = overshoot_of(nearest_threshold(relation, self), self)
+  prove (overshoot > 0) == (beyond > 0) and (overshoot < 0) == (beyond < 0)
   if overshoot > 0 { return :unclear }
 
   // A threshold that's just reached is on one side or the other, as the relation takes a tie.
   is_strict = relation is :higher | :lower
   holds_at_lead = room.ticks.sign() > 0 or (room.ticks.is_zero() and not is_strict)
+  prove holds_at_lead == is_true_at(relation, @lead.ticks.value(), @lead.parts)
   if overshoot == 0 and holds_at_lead == is_strict { return :unclear }
   if holds_at_lead { :holds } else { :does_not_hold }
+}
+
+// Returns -1, 0 or 1, as it falls short of something `room` away, ends there or reaches past it.
+fn Interval.overshoot(self, room: Exact) -> Int {
+  claim (result > 0) == (overshoot_beyond(room, self) > 0)
+  claim (result < 0) == (overshoot_beyond(room, self) < 0)
+
+  @reach_squared.compare(Ratio.square_of(room))
 }
 
 // As in "-1.27 to 3.27", with enough digits to show which side of each threshold an end is on.

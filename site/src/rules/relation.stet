@@ -14,11 +14,15 @@ pub type Relation =
 
 pub spec fn total(runs: [Figure]) -> Int { runs.sum(run => run.ticks.value()) }
 
-// What each relation means. Both means are multiplied by both counts, so nothing is divided.
+// Both means are multiplied by both counts, so nothing is divided.
 pub spec fn is_true_of_means(relation: Relation, left: [Figure], right: [Figure]) -> Bool {
-  counts = left.size * right.size
   lead = total(left) * right.size - total(right) * left.size
-  left.size > 0 and right.size > 0 and match relation {
+  left.size > 0 and right.size > 0 and is_true_at(relation, lead, left.size * right.size)
+}
+
+// What each relation means, where the left side is `lead / counts` ticks above the right.
+pub spec fn is_true_at(relation: Relation, lead: Int, counts: Int) -> Bool {
+  match relation {
     :higher => lead > 0
     :lower => lead < 0
     :at_least => lead >= 0
