@@ -24,10 +24,18 @@ pub fn Suggestion.words(self) -> Text {
 
 // Once one comparison fails, settling the others wouldn't save the conclusion.
 pub fn is_worth_rerunning(conclusion: Conclusion, experiments: Experiments) -> Bool {
+  claim result
+    == (conclusion.basis == :noise and every each in conclusion.comparisons {
+      each.finding(:noise, experiments) != :does_not_hold
+    })
+
   conclusion.basis == :noise and not conclusion.findings(experiments).has(:does_not_hold)
 }
 
 pub fn advice_for(comparison: Comparison, experiments: Experiments) -> Advice {
+  claim (result == :nothing) == (comparison.finding(:noise, experiments) != :unclear)
+  claim if result is :bring_up_to(count) { count <= 30 }
+
   if comparison.finding(:noise, experiments) != :unclear { return :nothing }
   left = Side.experiment(comparison.left).sample(experiments) else return :find_the_spread
   right = comparison.right.sample(experiments) else return :find_the_spread
@@ -36,6 +44,9 @@ pub fn advice_for(comparison: Comparison, experiments: Experiments) -> Advice {
 
 // More runs on just one side can lower the degrees of freedom, so each count is tried in turn.
 fn runs_to_settle(relation: Relation, left: Sample, right: Sample) -> Int? {
+  claim if result is some(count) { count <= 30 and is_clear_with(count, relation, left, right) }
+  claim every fewer in 2..(result else 31) { not is_clear_with(fewer, relation, left, right) }
+
   for count in 2..=max_runs {
     if is_clear_with(count, relation, left, right) { return count }
   }
@@ -64,7 +75,26 @@ fn Advice.runs_after(self, done: Int) -> Int {
 // The advice on one comparison of the conclusion that has this number.
 data Advised { number: Int, comparison: Comparison, advice: Advice }
 
+spec fn is_sound(advised: Advised, study: Study) -> Bool {
+  study.conclusions.values().get(advised.number - 1) is some(conclusion)
+    and is_worth_rerunning(conclusion, study.experiments)
+    and conclusion.comparisons.has(advised.comparison)
+    and advised.advice == advice_for(advised.comparison, study.experiments)
+}
+
+// Whether the conclusion with this number is worth rerunning, and is unclear where it rests on
+// `id`.
+spec fn could_use_runs(number: Int, id: Int, study: Study) -> Bool {
+  study.conclusions.values().get(number - 1) is some(conclusion)
+    and is_worth_rerunning(conclusion, study.experiments)
+    and any each in conclusion.comparisons {
+      each.rests_on(id) and each.finding(:noise, study.experiments) == :unclear
+    }
+}
+
 fn all_advice(study: Study) -> List<Advised> {
+  claim every each in result { is_sound(each, study) }
+
   var all = List<Advised>()
   for i, conclusion in study.conclusions.values() {
     if not is_worth_rerunning(conclusion, study.experiments) { continue }
@@ -81,6 +111,17 @@ fn all_advice(study: Study) -> List<Advised> {
 }
 
 fn suggestion_for(id: Int, done: Int, advised: [Advised]) -> Suggestion? {
+  claim if result is some(found) {
+    found.id == id
+      and found.runs >= 1
+      and found.numbers.size >= 1
+      and every number in found.numbers {
+        any each in advised {
+          each.number == number and each.comparison.rests_on(id) and each.advice != :nothing
+        }
+      }
+  }
+
   var runs = 0, numbers = List<Int>()
   for each in advised {
     lacking = each.advice.runs_after(done)
@@ -94,6 +135,15 @@ fn suggestion_for(id: Int, done: Int, advised: [Advised]) -> Suggestion? {
 
 // Each result once. Those that lack the fewest runs come first, and ties are in the order entered.
 pub fn suggestions(study: Study) -> List<Suggestion> {
+  claim every i in 1..result.size { result[i - 1].runs <= result[i].runs }
+
+  // She's never sent to rerun what no unclear comparison rests on, or for a claim that's lost.
+  claim every each in result {
+    each.runs >= 1
+      and each.numbers.size >= 1
+      and every number in each.numbers { could_use_runs(number, each.id, study) }
+  }
+
   advised = all_advice(study)
   var found = List<Suggestion>()
   for id, experiment in study.experiments {
