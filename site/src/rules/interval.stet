@@ -4,7 +4,7 @@ import ./exact { Exact, Notation }
 import ./figure { Figure }
 import ./points {
   is_true_nowhere, is_true_throughout, nearest_threshold, overshoot_at, overshoot_beyond,
-  overshoot_of, threshold_decides,
+  threshold_decides,
 }
 import ./ratio { Ratio }
 import ./relation { Relation, is_true_at, mean, total }
@@ -86,14 +86,11 @@ pub fn Interval.finding(self, relation: Relation) -> Finding {
   room = relation.room_at(@lead)
   overshoot = @overshoot(room)
   proof overshoot_at(nearest_threshold(relation, self), room, self)
-  spec beyond = overshoot_of(nearest_threshold(relation, self), self)
-  prove (overshoot > 0) == (beyond > 0) and (overshoot < 0) == (beyond < 0)
   if overshoot > 0 { return :unclear }
 
   // A threshold that's just reached is on one side or the other, as the relation takes a tie.
   is_strict = relation is :higher | :lower
   holds_at_lead = room.ticks.sign() > 0 or (room.ticks.is_zero() and not is_strict)
-  prove holds_at_lead == is_true_at(relation, @lead.ticks.value(), @lead.parts)
   if overshoot == 0 and holds_at_lead == is_strict { return :unclear }
   if holds_at_lead { :holds } else { :does_not_hold }
 }

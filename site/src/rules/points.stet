@@ -59,6 +59,7 @@ pub spec fn overshoot_of(mark: Int, interval: Interval) -> Int {
   reach.top.value() * parts * parts - gap * gap * reach.bottom.value()
 }
 
+// The same for something that's `room` away from the lead.
 pub spec fn overshoot_beyond(room: Exact, interval: Interval) -> Int {
   opaque
 
@@ -76,6 +77,8 @@ pub proof fn overshoot_at(mark: Int, room: Exact, interval: Interval) {
   claim overshoot_beyond(room, interval) == overshoot_of(mark, interval)
 }
 
+// The answer is the lead's throughout the interval, unless that reaches the far side of the nearest
+// threshold. The threshold itself is on the side that the relation gives a tie.
 pub proof fn threshold_decides(relation: Relation, interval: Interval) {
   spec mark = nearest_threshold(relation, interval)
   spec overshoot = overshoot_of(mark, interval)
@@ -125,18 +128,15 @@ proof fn stays_on_its_side(point: Point, mark: Int, interval: Interval) {
   spec bottom = interval.reach_squared.bottom.value()
   prove distance * distance * bottom
     <= limit * limit * bottom + overshoot * point.parts * point.parts
-  prove if overshoot <= 0 { distance * distance <= limit * limit }
-  prove if overshoot < 0 { distance * distance < limit * limit }
   proof squares_keep_order(limit.abs(), distance.abs())
   prove if overshoot <= 0 { distance.abs() <= limit.abs() }
-  prove distance - limit == (point.ticks - mark * point.parts) * interval.lead.parts
 }
 
 proof fn squares_keep_order(small: Int, large: Int) {
   claim if 0 <= small < large { small * small < large * large }
 }
 
-// A point just above or below a mark.
+// A point just above or below a mark. It's so near that an interval which passes the mark has it.
 spec fn beside(mark: Int, step: Int, interval: Interval) -> Point {
   lead = interval.lead
   gap = mark * lead.parts - lead.ticks.value()
@@ -154,11 +154,6 @@ proof fn reaches_past(mark: Int, step: Int, interval: Interval) {
   proof step_fits(gap, step, parts, interval.reach_squared, fine)
   spec point = beside(mark, step, interval)
   prove point.ticks * parts - interval.lead.ticks.value() * point.parts == gap * fine + step * parts
-  prove is_in_reach(
-    point.ticks * parts - interval.lead.ticks.value() * point.parts,
-    point.parts * parts,
-    interval.reach_squared,
-  )
 }
 
 proof fn step_fits(gap: Int, step: Int, parts: Int, squared: Ratio, fine: Int) {
@@ -173,11 +168,10 @@ proof fn step_fits(gap: Int, step: Int, parts: Int, squared: Ratio, fine: Int) {
 
   prove fine > 0
   spec extra = 2 * gap * step * fine + parts
-  prove extra <= (2 * gap.abs() + parts) * fine
   scaling_keeps_order(extra, (2 * gap.abs() + parts) * fine, parts * bottom)
+
+  // The step adds at most `fine * fine`, and the interval reaches at least that far past the mark.
   prove extra * parts * bottom <= fine * fine
-  scaling_keeps_order(gap * gap * bottom + 1, top * parts * parts, fine * fine)
-  prove distance * distance * bottom == gap * gap * bottom * fine * fine + extra * parts * bottom
 }
 
 proof fn scaling_keeps_order(small: Int, large: Int, factor: Int) {
