@@ -47,7 +47,7 @@ pub data Account {
 // entered.
 pub fn accounts_of(conclusion: Conclusion, experiments: Experiments) -> List<Account> {
   claim is_permutation(result.map(it => it.comparison), conclusion.comparisons)
-  claim every i in 1..result.size { rank_of(result[i - 1].outcome) <= rank_of(result[i].outcome) }
+  claim every i in 1..result.size { may_follow(result[i].outcome, result[i - 1].outcome) }
   claim every told in result { is_truthful(told, conclusion.basis, experiments) }
 
   is_advised = is_worth_rerunning(conclusion, experiments)
@@ -55,6 +55,12 @@ pub fn accounts_of(conclusion: Conclusion, experiments: Experiments) -> List<Acc
     it => account_of(it, conclusion.basis, experiments, is_advised: is_advised)
   )
   accounts.sorted_by(it => rank_of(it.outcome))
+}
+
+spec fn may_follow(later: Outcome, earlier: Outcome) -> Bool {
+  earlier is :does_not_hold | :fails_so_far
+    or later is :holds | :holds_so_far | :no_runs
+    or (earlier is :unclear | :unclear_so_far and later is :unclear | :unclear_so_far)
 }
 
 spec fn is_truthful(told: Account, basis: Basis, experiments: Experiments) -> Bool {
