@@ -281,7 +281,7 @@ test "a claim that was saved earlier goes by the means, until she has it allow f
   choose_file(other, tab.downloads()[0].text())
   other.click("Open")
   expect statuses(other) == ["Inconclusive"]
-  other.click("Ours")
+  other.click(css(".rail a[aria-label=Ours]"))
   add_runs(other, "72")
   expect statuses(other) == ["Open"]
 }
