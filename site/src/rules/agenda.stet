@@ -67,12 +67,12 @@ pub fn numbers_resting_on(study: Study, id: Int) -> List<Int> {
   numbers
 }
 
-// The experiments that she has yet to run, or that have fewer runs than she asked for. Those that
-// hold up the most conclusions come first.
+// The experiments that she has yet to run, or that have fewer runs than she asked for, unless she
+// can't run them. Those that hold up the most conclusions come first.
 pub fn reruns(study: Study) -> List<Entry> {
   claim is_permutation(result, entries(study).filter(it => {
     done = it.experiment.evidence.runs.size
-    done == 0 or done < it.experiment.runs_wanted()
+    it.experiment.verdict != :cant_run and (done == 0 or done < it.experiment.runs_wanted())
   }))
 
   needed = entries(study).filter(it => it.experiment.is_waiting_for_runs())

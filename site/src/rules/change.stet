@@ -72,7 +72,7 @@ pub fn Change.apply(self, edit study: Study) {
     succeeds
       == ((old study.experiments).get(id) is some(was)
         and was.evidence == seen
-        and (verdict is :needs_runs(_) or seen.runs.size > 0))
+        and (verdict is :needs_runs(_) | :cant_run or seen.runs.size > 0))
   }
 
   // A verdict sets how many runs she wants, and nothing else changes that.

@@ -121,7 +121,10 @@ fn PlainRow.ids(self) -> List<Int> {
 fn PlainClaim.ids(self) -> List<Int> { @rows.map(it => it.left) + @rows.filter_map(it => it.right) }
 
 fn Model.status(self, plain: PlainClaim) -> Status {
-  if plain.ids().any(id => @result_of(id).verdict is none | some(:needs_runs(_))) { return :open }
+  if plain.ids().any(id => @result_of(id).verdict is none | some(:needs_runs(_) | :cant_run)) {
+    return :open
+  }
+
   if plain.basis == :means {
     return if plain.rows.all(row => @holds(row)) { :supported } else { :not_supported }
   }
@@ -272,7 +275,7 @@ fn take_step(step: Step, edit model: Model, edit study: Study) {
 }
 
 fn judge_both(edit plain: PlainResult, verdict: Verdict, edit study: Study) {
-  is_allowed = plain.runs.size > 0 or verdict is :needs_runs(_)
+  is_allowed = plain.runs.size > 0 or verdict is :needs_runs(_) | :cant_run
   expect is_accepted(:judge(plain.id, verdict, plain.evidence()), edit study) == is_allowed
   if not is_allowed { return }
   plain.verdict = verdict
@@ -286,7 +289,8 @@ fn expect_agreement(model: Model, study: Study) {
     == model.claims.map(it => (it.conclusion(), model.status(it)))
 
   unjudged = model.results.filter(it => it.verdict is none)
-  to_run = model.results.filter(it => it.runs.is_empty() or it.runs.size < it.wanted)
+  runnable = model.results.filter(it => it.verdict != :cant_run)
+  to_run = runnable.filter(it => it.runs.is_empty() or it.runs.size < it.wanted)
   told = report_of(study)
   expect queue(study).map(it => it.id).sorted() == unjudged.map(it => it.id)
   expect told.reruns.map(it => it.id).sorted() == to_run.map(it => it.id)

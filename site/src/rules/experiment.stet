@@ -4,7 +4,7 @@ import json { Json }
 import ./figure { Figure, Printed }
 
 pub type RunCount = Int where 1 <= it <= 999, "Ask for 1 to 999 more runs."
-pub type Verdict = matches | differs | needs_runs(RunCount)
+pub type Verdict = matches | differs | needs_runs(RunCount) | cant_run
 
 // What was measured. `source` is where the paper prints it, such as "Table 2".
 pub data Label { method: Text, dataset: Text = "", metric: Text = "", source: Text = "" }
@@ -56,8 +56,10 @@ pub fn Experiment.new(
   Experiment { label, evidence, withdrawn }
 }
 
-// "Needs more runs" puts off the judgement, so it doesn't settle anything.
+// "Needs more runs" puts off the judgement, and "Can't run" gives it up, so neither settles it.
 pub fn Experiment.is_settled(self) -> Bool { @verdict is some(:matches | :differs) }
+
+pub fn Experiment.cant_be_run(self) -> Bool { @verdict == :cant_run }
 
 // The number of runs that it should have in all, if her latest verdict asked for more, or else 0.
 // That outlasts the verdict's being withdrawn.
@@ -76,17 +78,18 @@ pub fn Experiment.runs_to_come(self) -> Int {
 }
 
 pub fn Experiment.is_waiting_for_runs(self) -> Bool {
-  @evidence.runs.is_empty() or @runs_to_come() > 0
+  not @cant_be_run() and (@evidence.runs.is_empty() or @runs_to_come() > 0)
 }
 
 pub fn Experiment.can_be_given(self, verdict: Verdict) -> Bool {
-  verdict is :needs_runs(_) or not @evidence.runs.is_empty()
+  verdict is :needs_runs(_) | :cant_run or not @evidence.runs.is_empty()
 }
 
 // `seen` is what was on the screen. Returns false if another tab has changed the evidence since,
 // or if there are no runs for the printed number to match or differ from.
 pub fn Experiment.judge(edit self, verdict: Verdict, seen: Evidence) -> Bool {
-  claim result == (seen == @evidence and (verdict is :needs_runs(_) or seen.runs.size > 0))
+  claim result
+    == (seen == @evidence and (verdict is :needs_runs(_) | :cant_run or seen.runs.size > 0))
   claim if result { @verdict == verdict } else { self == old self }
   claim @evidence == old @evidence
 
@@ -126,6 +129,7 @@ pub table Stage | title: Str {
   needs_runs    | "Needs more runs"
   differs       | "Differs"
   matches       | "Matches"
+  cant_run      | "Can't run"
 }
 
 pub fn Verdict.stage(self) -> Stage {
@@ -133,6 +137,7 @@ pub fn Verdict.stage(self) -> Stage {
     :matches => :matches
     :differs => :differs
     :needs_runs(_) => :needs_runs
+    :cant_run => :cant_run
   }
 }
 

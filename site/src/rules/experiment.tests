@@ -32,12 +32,22 @@ test "a verdict on runs that have since changed is refused" {
   expect not experiment.judge(:matches, evidence_of("76.30", "76.1 76.4"))
 }
 
-test "with no runs, the only verdict is that it needs some" {
+test "with no runs, the only verdicts are that it needs some or can't be run" {
   unrun = evidence_of("76.30", "")
   var experiment = Experiment(Label { method: "Ours" }, unrun)
   expect not experiment.judge(each(Verdict.matches, Verdict.differs), unrun)
   expect experiment.stage() == :not_run
-  expect experiment.judge(:needs_runs(3), unrun)
+  expect experiment.judge(each(Verdict.needs_runs(3), Verdict.cant_run), unrun)
+}
+
+test "saying that it can't be run ends a request for runs, even one that's partly met" {
+  var experiment = judged(:needs_runs(3))
+  experiment.add_runs(numbers(each("", "76.2")))
+  expect experiment.is_waiting_for_runs()
+  expect experiment.judge(:cant_run, copy experiment.evidence)
+  expect experiment.stage() == :cant_run and not experiment.is_waiting_for_runs()
+  experiment.add_runs(numbers("76.3"))
+  expect experiment.stage() == :reopened and experiment.runs_to_come() == 0
 }
 
 test "a file can't say that an experiment matches with no runs" {

@@ -199,7 +199,7 @@ pub fn Study.judge(edit self, id: Int, verdict: Verdict, seen: Evidence) {
   claim succeeds
     == ((old @experiments).get(id) is some(was)
       and was.evidence == seen
-      and (verdict is :needs_runs(_) or seen.runs.size > 0))
+      and (verdict is :needs_runs(_) | :cant_run or seen.runs.size > 0))
 
   claim if succeeds {
     @experiments.get(id) is some(judged) and judged.verdict == verdict and judged.evidence == seen

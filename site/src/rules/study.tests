@@ -36,7 +36,7 @@ test "any session gives the statuses of a plain model" (steps: List<Step>) {
       :judge(id, verdict) => {
         seen = copy (study.experiments.get(id) else panic("it's in the ladder")).evidence
         study.judge(id, verdict, seen)
-        settled[id] = verdict is not :needs_runs(_)
+        settled[id] = verdict is :matches | :differs
       }
       :reload => study = json.decode<Study>(json.encode(study))
     }

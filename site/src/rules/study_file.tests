@@ -24,7 +24,7 @@ test "editing a file's numbers does just what correcting them on the page does" 
 ) {
   var study = example_study()
   id = study.add_experiment(Label { method: "Ours" }, judged.evidence())
-  if verdict is some(given) and (given is :needs_runs(_) or judged.runs.size > 0) {
+  if verdict is some(given) and (given is :needs_runs(_) | :cant_run or judged.runs.size > 0) {
     study.judge(id, given, judged.evidence())
   }
 

@@ -24,5 +24,6 @@ pub fn verdict_text(verdict: Verdict) -> Text {
     :matches => "matches"
     :differs => "differs"
     :needs_runs(count) => "needs {count.with_noun("more run", "more runs")}"
+    :cant_run => "can't run"
   }
 }

@@ -12,6 +12,7 @@ pub view StageIcon(stage: Stage) {
       :needs_runs => <Icon name={icons.repeat}/>
       :differs => <Icon name={icons.equal_not}/>
       :matches => <Icon name={icons.equal}/>
+      :cant_run => <Icon name={icons.ban}/>
     }
   </span>
 }
