@@ -137,6 +137,7 @@ fn Model.status(self, plain: PlainClaim) -> Status {
 fn Model.suggested(self, plain: PlainClaim, result_id: Int) -> Int {
   rows = plain.rows.filter(row => row.ids().all(id => @result_of(id).runs.size > 0))
   if plain.basis == :means or rows.any(row => @is_clearly(row) == false) { return 0 }
+  if plain.ids().any(id => @result_of(id).verdict == :cant_run) { return 0 }
   done = @result_of(result_id).runs.size
   var most = 0
   for row in rows.filter(it => it.ids().has(result_id) and @is_clearly(it) is none) {

@@ -69,6 +69,12 @@ pub fn field_study(others: [Int], basis: Basis = :noise) -> Study {
   study
 }
 
+// Gives a verdict on a result's numbers as they stand.
+pub fn answer(edit study: Study, id: Int, verdict: Verdict) {
+  seen = copy (study.experiments.get(id) else panic("it isn't in the study")).evidence
+  study.judge(id, verdict, seen)
+}
+
 type Choice = Int where 0 <= it <= 3
 
 // One of the ways to write a number, with the zeros and signs that a float would lose.

@@ -7,7 +7,7 @@ pub fn reason_for(standing: Standing, experiments: Experiments) -> Text {
   conclusion = standing.conclusion
   comparisons = conclusion.comparisons
   under = experiments_under(conclusion, experiments)
-  if standing.status == :open { return "Waiting for {what_is_missing(under)}." }
+  if standing.status == :open { return why_it_is_open(under) }
 
   findings = conclusion.findings(experiments)
   failing = findings.count(it => it == :does_not_hold)
@@ -34,6 +34,17 @@ pub fn reason_for(standing: Standing, experiments: Experiments) -> Text {
 
 fn experiments_under(conclusion: Conclusion, experiments: Experiments) -> List<Experiment> {
   conclusion.experiment_ids().filter_map(id => experiments.get(id))
+}
+
+fn why_it_is_open(under: [Experiment]) -> Text {
+  (missing, given_up) = (what_is_missing(under), under.count(it => it.cant_be_run()))
+  var sentences = List<Text>()
+  if not missing.is_empty() { sentences.push("Waiting for {missing}.") }
+  if given_up > 0 {
+    sentences.push("It rests on {given_up.with_noun("result", "results")} that can't be run.")
+  }
+
+  sentences.join(" ")
 }
 
 fn what_is_missing(under: [Experiment]) -> Text {

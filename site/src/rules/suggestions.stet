@@ -22,14 +22,21 @@ pub fn Suggestion.words(self) -> Text {
   "{@runs.with_noun("more run", "more runs")}, for {claims_text(@numbers)}"
 }
 
-// Once one comparison fails, settling the others wouldn't save the conclusion.
+// Once one comparison fails, settling the others wouldn't save the conclusion. One that rests on a
+// result that she can't run stays open, whatever else is rerun.
 pub fn is_worth_rerunning(conclusion: Conclusion, experiments: Experiments) -> Bool {
   claim result
-    == (conclusion.basis == :noise and every each in conclusion.comparisons {
-      each.finding(:noise, experiments) != :does_not_hold
-    })
+    == (conclusion.basis == :noise
+      and every each in conclusion.comparisons {
+        each.finding(:noise, experiments) != :does_not_hold
+      }
+      and every id, each in experiments {
+        each.verdict != :cant_run or not conclusion.rests_on(id)
+      })
 
-  conclusion.basis == :noise and not conclusion.findings(experiments).has(:does_not_hold)
+  conclusion.basis == :noise
+    and not experiments.any((id, it) => it.cant_be_run() and conclusion.rests_on(id))
+    and not conclusion.findings(experiments).has(:does_not_hold)
 }
 
 pub fn advice_for(comparison: Comparison, experiments: Experiments) -> Advice {

@@ -1,4 +1,4 @@
-import ./helpers { against, field_study, judged_study, lead_study, number, numbers }
+import ./helpers { against, answer, field_study, judged_study, lead_study, number, numbers }
 
 fn listed(study: Study) -> Text {
   suggestions(study)
@@ -57,4 +57,15 @@ test "a result has its largest number, and each claim that asks for any of its r
   for others in [[2, 5], [3, 3], [2, 4]] { study.save_conclusion(none, against(others)) }
   expect suggestions(study).map(it => (it.id, it.runs, it.numbers))
     == [(4, 1, [1, 4]), (1, 6, [1, 4]), (2, 6, [4])]
+}
+
+test "a claim suggests nothing while one of its results can't be run, though another claim may" {
+  var study = field_study([3, 4, 2])
+  id = each(2, 3)
+  answer(edit study, id, :cant_run)
+  expect listed(study) == ""
+  study.save_conclusion(none, against([4]))
+  expect suggestions(study).map(it => (it.id, it.runs, it.numbers)) == [(1, 1, [2]), (4, 1, [2])]
+  answer(edit study, id, :matches)
+  expect listed(study) == "1 for B, 6 for Ours, 6 for Base"
 }

@@ -1,5 +1,7 @@
 import test_tabs { css, open_tab }
-import ../page_helpers { statuses }
+import ../page_helpers { open_study, statuses }
+import ../rules/experiment { Verdict }
+import ../rules/helpers { answer, lead_study }
 
 with test_tabs
 
@@ -34,4 +36,19 @@ test "asking for more runs keeps a claim open" {
   tab.click("Needs more runs")
   expect statuses(tab)[0] == "Open"
   expect tab.is_visible("Tern on Tickets (accuracy): Needs more runs")
+}
+
+test "a claim stays open on a result that can't be run, and isn't waiting for it" {
+  (base, verdict, reason) = each(
+    ("66 67 68", some(Verdict.matches), "It rests on 1 result that can't be run."),
+    ("66 67 68", some(Verdict.cant_run), "It rests on 2 results that can't be run."),
+    ("", some(Verdict.cant_run), "It rests on 2 results that can't be run."),
+    ("", none, "Waiting for runs of 1 result. It rests on 1 result that can't be run."),
+  )
+  var study = lead_study(base: base)
+  answer(edit study, 1, :cant_run)
+  if verdict is some(given) { answer(edit study, 2, given) }
+  tab = open_study(study, "/")
+  expect statuses(tab) == ["Open"] and tab.texts(css(".tile .reason")) == [reason]
+  expect tab.is_visible("Ours: Can't run")
 }
