@@ -33,6 +33,7 @@ data PlainResult {
   runs: List<Int>,
   verdict: Verdict? = none,
   wanted: Int = 0,
+  has_note: Bool = false,
 }
 
 data PlainRow { left: Int, kind: Test, right: Int?, fixed: Int = 0 }
@@ -235,6 +236,7 @@ fn take_step(step: Step, edit model: Model, edit study: Study) {
     }
     :note(place) => {
       expect is_accepted(:set_note(model.at(place).id, "Slow."), edit study)
+      model.at(place).has_note = true
     }
     :correct(place, printed, drops_a_run) => {
       edit plain = model.at(place)
@@ -297,6 +299,9 @@ fn expect_agreement(model: Model, study: Study) {
   expect told.reruns.map(it => it.id).sorted() == to_run.map(it => it.id)
   expect told.unjudged.map(it => it.id).sorted()
     == unjudged.filter(it => not to_run.has(it)).map(it => it.id)
+  expect told.unrunnable.map(it => (it.id, it.text.ends_with("Slow.")))
+    == model.results.filter(it => it.verdict == :cant_run).map(it => (it.id, it.has_note))
+  expect told.notes.map(it => it.id) == runnable.filter(it => it.has_note).map(it => it.id)
 
   expect suggestions(study).map(it => (it.runs, it.id, it.numbers)) == model.suggestions()
 

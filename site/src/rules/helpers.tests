@@ -69,6 +69,23 @@ pub fn field_study(others: [Int], basis: Basis = :noise) -> Study {
   study
 }
 
+// Ours (1) is clearly above Base (2). Huge (3) has no runs, and Tiny (4) has one and no verdict.
+pub fn unfinished_study() -> Study {
+  var study = Study()
+  for (method, printed, runs) in [
+    ("Ours", "72.0", "71 72 73"),
+    ("Base", "67.0", "66 67 68"),
+    ("Huge", "80.10", ""),
+    ("Tiny", "60.0", "59.5"),
+  ] {
+    study.add_experiment(Label { method }, evidence_of(printed, runs))
+  }
+
+  for id in [1, 2] { answer(edit study, id, :matches) }
+  study.save_conclusion(none, against([2]))
+  study
+}
+
 // Gives a verdict on a result's numbers as they stand.
 pub fn answer(edit study: Study, id: Int, verdict: Verdict) {
   seen = copy (study.experiments.get(id) else panic("it isn't in the study")).evidence

@@ -19,6 +19,7 @@ pub fn markdown_of(study: Study) -> Text {
   blocks.push(if told.has_reruns() { list(told.reruns) } else { "None." })
   if not told.suggested.is_empty() { blocks.extend([about_suggestions, list(told.suggested)]) }
   blocks.push(section("Verdicts still needed", list(told.unjudged)))
+  blocks.push(section("Couldn't be run", list(told.unrunnable)))
   blocks.push(section("Every result", results_table(study)))
   blocks.push(section("Notes", list(told.notes)))
   blocks.append(how_it_was_decided)

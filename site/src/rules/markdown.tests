@@ -1,7 +1,7 @@
 import ./conclusion { Comparison, Conclusion }
 import ./example { example_study }
 import ./experiment { Label }
-import ./helpers { evidence_of }
+import ./helpers { answer, evidence_of, unfinished_study }
 
 test "a whole report" {
   var study = Study()
@@ -79,4 +79,37 @@ test "every claim is in the report, with its own status and each of its comparis
       "## Claim 4 Open. Unclear so far:",
       "## Claim 5 Open. No runs yet:",
     ].join(" ")
+}
+
+test "results that couldn't be run are given in the order entered, with their notes as reasons" {
+  var study = unfinished_study()
+  for id in [4, 3] { answer(edit study, id, :cant_run) }
+  study.set_note(1, "Slow.")
+  study.set_note(3, " Needs 64 GPUs\nof 80*GB\n")
+  study.set_note(4, each("", " \n"))
+  expect markdown_of(study).contains("""
+    ## Reruns still needed
+
+    None.
+
+    ## Couldn't be run
+
+    - **Huge:** printed 80.10. Needs 64 GPUs of 80\\*GB
+    - **Tiny:** printed 60.0, with 1 run. No reason given.
+
+    ## Every result
+
+    | Method | Dataset | Metric | Printed | Mean | SD | Runs | Verdict |
+    |-|-|-|-:|-:|-:|-:|-|
+    | Ours |  |  | 72.0 | 72.00 | 1.00 | 3 | Matches |
+    | Base |  |  | 67.0 | 67.00 | 1.00 | 3 | Matches |
+    | Huge |  |  | 80.10 | – | – | 0 | Can't run |
+    | Tiny |  |  | 60.0 | 59.50 | – | 1 | Can't run |
+
+    ## Notes
+
+    - **Ours:** Slow.
+
+    {how_it_was_decided[0]}
+    """)
 }

@@ -1,6 +1,7 @@
 // What the report says besides its claims. The screen and the Markdown file both draw on this.
 import ./agenda { Entry, entries, numbers_resting_on, queue, reruns, standings }
 import ./conclusion { Status }
+import ./experiment { Experiment }
 import ./study { Paper, Study }
 import ./suggestions { Suggestion, suggestions }
 import ./wording { claims_text, dotted, name_of, verdict_text }
@@ -31,6 +32,7 @@ pub data Report {
   reruns: List<Remark>,
   suggested: List<Remark>,
   unjudged: List<Remark>,
+  unrunnable: List<Remark>,
   notes: List<Remark>,
 }
 
@@ -39,7 +41,9 @@ pub fn report_of(study: Study) -> Report {
   claim result.suggested.map(it => it.id) == suggestions(study).map(it => it.id)
 
   unjudged = queue(study).filter(it => not it.experiment.is_waiting_for_runs())
-  noted = entries(study).filter(it => not it.experiment.note.is_blank())
+  unrunnable = entries(study).filter(it => it.experiment.cant_be_run())
+  noted = entries(study)
+    .filter(it => not it.experiment.note.is_blank() and not it.experiment.cant_be_run())
   Report {
     title: if study.paper.title.is_empty() { "An untitled paper" } else { study.paper.title },
     byline: byline(study.paper),
@@ -47,6 +51,7 @@ pub fn report_of(study: Study) -> Report {
     reruns: reruns(study).map(it => remark(it, what_it_needs(it) + what_it_holds_up(it, study))),
     suggested: suggestions(study).map(it => suggestion_remark(it, study)),
     unjudged: unjudged.map(it => remark(it, what_it_needs(it) + what_it_holds_up(it, study))),
+    unrunnable: unrunnable.map(it => remark(it, why_it_wasnt_run(it.experiment))),
     notes: noted.map(it => remark(it, it.experiment.note.trim())),
   }
 }
@@ -88,6 +93,14 @@ fn what_it_needs(entry: Entry) -> Text {
   if done == 0 { return "not run yet." }
   lacking = if to_come > 0 { "{to_come} to come" } else { "no verdict" }
   "has {done.with_noun("run", "runs")} and {lacking}."
+}
+
+// As in "printed 60.0, with 1 run. The cluster closed."
+fn why_it_wasnt_run(experiment: Experiment) -> Text {
+  done = experiment.evidence.runs.size
+  runs: Text = if done == 0 { "" } else { ", with {done.with_noun("run", "runs")}" }
+  reason = if experiment.note.is_blank() { "No reason given." } else { experiment.note.trim() }
+  "printed {experiment.evidence.printed}{runs}. {reason}"
 }
 
 fn what_it_holds_up(entry: Entry, study: Study) -> Text {

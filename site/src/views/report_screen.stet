@@ -29,6 +29,10 @@ pub view ReportScreen() {
         <h2>"Verdicts still needed"</h2>
         <Remarks class="unjudged" remarks={@told.unjudged}/>
       }
+      if not @told.unrunnable.is_empty() {
+        <h2>"Couldn't be run"</h2>
+        <Remarks class="unrunnable" remarks={@told.unrunnable}/>
+      }
       if not notebook.entries.is_empty() {
         <h2>"Every result"</h2>
         <EveryResult/>

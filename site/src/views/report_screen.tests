@@ -1,6 +1,6 @@
 import test_tabs { BrowserTab, css, open_tab }
 import ../page_helpers { add_runs, open_study, result_row, statuses }
-import ../rules/helpers { against, field_study, lead_study, rte_study }
+import ../rules/helpers { against, answer, field_study, lead_study, rte_study }
 
 with test_tabs
 
@@ -204,4 +204,15 @@ test "a comparison says so if 30 runs each are unlikely to settle it" {
   expect tab.texts(css(".stamp")) == ["Inconclusive"] and tab.is_visible("None.")
   expect tab.texts(css(".caution")) == [told]
   expect markdown_in(tab).contains("95% interval -2.37 to 2.17.\n  {told}")
+}
+
+test "a result that can't be run isn't suggested as a rerun, and keeps its runs in the report" {
+  var study = lead_study()
+  answer(edit study, 2, :cant_run)
+  tab = open_study(study, "/?screen=report")
+  expect tab.texts(css("h2"))
+    == ["Claim by claim", "Reruns still needed", "Couldn't be run", "Every result"]
+  expect tab.is_visible("None.") and tab.texts(css(".stamp")) == ["Open"]
+  expect tab.texts(css(".unrunnable li")) == ["Base: printed 71.0, with 3 runs. No reason given."]
+  expect result_row(tab, 2) == "Base | 71.0 | 71.00 | 1.00 | 3 | Can't run"
 }
