@@ -78,6 +78,11 @@ mark {
   --tone: var(--destructive); --mark: var(--destructive); --wash: var(--destructive-soft);
 }
 
+/* Hatched, like a cell that's been ruled out of a table. */
+[data-state=cant_run] {
+  --wash: repeating-linear-gradient(135deg, var(--secondary) 0 1.5px, transparent 1.5px 5px);
+}
+
 [data-state=inconclusive] {
   --tone: var(--unclear-ink); --mark: var(--unclear-ink); --wash: var(--unclear-wash);
 }

@@ -4,12 +4,13 @@ import ./judging
 import ./navigation
 import ./notebook
 
-type Action = matches | differs | needs_runs | skip | add_runs | undo | redo
+type Action = matches | differs | needs_runs | cant_run | skip | add_runs | undo | redo
 
 const at_the_queue: List<Command<Action>> = [
   Command { id: :matches, label: "Matches", keys: "m" },
   Command { id: :differs, label: "Differs", keys: "d" },
   Command { id: :needs_runs, label: "Needs more runs", keys: "n" },
+  Command { id: :cant_run, label: "Can't run", keys: "c" },
   Command { id: :skip, label: "Skip for now", keys: "s" },
   Command { id: :add_runs, label: "Add runs", keys: "a" },
 ]
@@ -30,6 +31,7 @@ pub fn press(key: KeyEvent) {
     :matches => judging.judge(:matches)
     :differs => judging.judge(:differs)
     :needs_runs => judging.judge(judging.request else return)
+    :cant_run => judging.judge(:cant_run)
     :skip => judging.skip()
     :add_runs => Window.focus("new-runs")
     :undo => notebook.step_back()

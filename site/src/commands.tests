@@ -45,7 +45,7 @@ test "a key does nothing to the study behind an open form" {
   tab = open_tab("/")
   tab.click("Matches")
   tab.click("Edit this result")
-  tab.press_in("Cancel", each("m", "d", "n", "ctrl+z"))
+  tab.press_in("Cancel", each("m", "d", "n", "c", "ctrl+z"))
   tab.click("Cancel")
   expect heading(tab) == "Ungated Tern on Patents" and tab.texts(css("nav .count")) == ["3"]
 }

@@ -18,6 +18,7 @@ pub view VerdictButtons(entry: Entry) {
     <Choice entry={entry} stage={:matches} letter="M" verdict={:matches}/>
     <Choice entry={entry} stage={:differs} letter="D" verdict={:differs}/>
     <Choice entry={entry} stage={:needs_runs} letter="N" verdict={judging.request}/>
+    <Choice entry={entry} stage={:cant_run} letter="C" verdict={:cant_run}/>
     if next_after(notebook.queue, entry.id) is not none {
       <button
         class="link skip"
