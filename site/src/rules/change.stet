@@ -85,6 +85,14 @@ pub fn Change.apply(self, edit study: Study) {
 
   claim if self is :judge(id, _, _) { changes_only(id, old study.experiments, study.experiments) }
 
+  // No verdict costs her a run or a note, even one that gives the result up.
+  claim if self is :judge(..) {
+    every id, was in old study.experiments {
+      study.experiments.get(id) is some(now)
+        and (now.evidence, now.note) == (was.evidence, was.note)
+    }
+  }
+
   claim if succeeds and self is :correct_experiment(id, label, evidence, _) {
     study.experiments.get(id) is some(now) and now.label == label and now.evidence == evidence
   }

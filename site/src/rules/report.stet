@@ -39,6 +39,23 @@ pub data Report {
 pub fn report_of(study: Study) -> Report {
   claim result.reruns.map(it => it.id) == reruns(study).map(it => it.id)
   claim result.suggested.map(it => it.id) == suggestions(study).map(it => it.id)
+  claim result.unrunnable.map(it => it.id)
+    == entries(study).filter(it => it.experiment.verdict == :cant_run).map(it => it.id)
+
+  // What she can't run is never hidden, and never looks like unfinished work.
+  claim every id, experiment in study.experiments {
+    if experiment.verdict == :cant_run {
+      mentions(result.unrunnable, id)
+        and not mentions(result.reruns, id)
+        and not mentions(result.suggested, id)
+        and not mentions(result.unjudged, id)
+    }
+  }
+
+  claim result.notes.map(it => it.id)
+    == entries(study)
+      .filter(it => not it.experiment.note.is_blank() and it.experiment.verdict != :cant_run)
+      .map(it => it.id)
 
   unjudged = queue(study).filter(it => not it.experiment.is_waiting_for_runs())
   unrunnable = entries(study).filter(it => it.experiment.cant_be_run())
@@ -54,6 +71,10 @@ pub fn report_of(study: Study) -> Report {
     unrunnable: unrunnable.map(it => remark(it, why_it_wasnt_run(it.experiment))),
     notes: noted.map(it => remark(it, it.experiment.note.trim())),
   }
+}
+
+spec fn mentions(remarks: [Remark], id: Int) -> Bool {
+  any each in remarks { each.id == id }
 }
 
 pub fn Report.has_reruns(self) -> Bool { not @reruns.is_empty() or not @suggested.is_empty() }

@@ -151,6 +151,11 @@ pub fn suggestions(study: Study) -> List<Suggestion> {
       and every number in each.numbers { could_use_runs(number, each.id, study) }
   }
 
+  // Nor to rerun what she has said that she can't.
+  claim every each in result {
+    study.experiments.get(each.id) is some(found) and found.verdict != :cant_run
+  }
+
   advised = all_advice(study)
   var found = List<Suggestion>()
   for id, experiment in study.experiments {
