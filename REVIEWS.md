@@ -2,8 +2,8 @@
 
 ## 2027-01-08, at e2559c9
 
-Three bugs, none of which gives a claim the wrong status. Questions 1 and 2 can, and are worth the
-owner's time first.
+Three bugs, none of which gives a claim the wrong status. Questions 1, 2 and 5 can give a misleading
+Supported, and are worth the owner's time first.
 
 ### What was tried
 
