@@ -84,3 +84,62 @@ test "a name with a comma is one name" {
   enter(tab, "Beats", "BERT, frozen", key: each("enter", "tab"))
   expect save(tab) == ["Supported", "Ours on RTE is higher than BERT, frozen on RTE"]
 }
+
+// Each is part of another, or differs from one only beyond A to Z.
+const plain_names: List<Text> = ["RoBERTa", "BERT-L", "BERT", "Élan", "élan"]
+const punctuated_names: List<Text> = ["RoBERTa", "BERT, L", "BERT", "L; BERT", "L"]
+
+type Position = Int where 0 <= it <= 4
+type Spelling = as_entered | small | capitals | spaced
+type Way = enter | leave | paste
+
+data Naming { name: Position, spelling: Spelling, way: Way }
+
+// Gives each name to a field, and returns the different ones, in order.
+fn name_each(tab: BrowserTab, field: Str, names: [Text], namings: [Naming]) -> List<Text> {
+  var named = List<Text>()
+  for naming in namings {
+    name = names[naming.name]
+    typed = match naming.spelling {
+      :as_entered => name
+      :small => name.lower_ascii()
+      :capitals => name.upper_ascii()
+      :spaced => " {name} "
+    }
+
+    if naming.way == :paste { tab.paste(field, typed) } else { tab.type(field, typed) }
+    tab.press(if naming.way == :leave { "tab" } else { "enter" })
+    if not named.has(name) { named.push(name) }
+  }
+
+  named
+}
+
+test "a claim compares the methods and datasets that she named, and no others" (
+  is_punctuated: Bool,
+  first: Position,
+  rivals: [Naming; 3],
+  datasets: [Naming; 3],
+) {
+  set_time_limit(120s)
+  all = if is_punctuated { punctuated_names } else { plain_names }
+  names = all[first..] + all[..first]
+  var results = List<(Str, Str, Str, Int)>()
+  for dataset in names { results.push(("Ours", dataset, "", 80)) }
+
+  for method in names {
+    for dataset in names { results.push((method, dataset, "", 70)) }
+  }
+
+  tab = begin_claim(results)
+  named_rivals = name_each(tab, "Beats", names, rivals)
+  named_datasets = name_each(tab, "On each of", names, datasets)
+  var expected: List<Text> = ["Supported"]
+  for rival in named_rivals {
+    for dataset in named_datasets {
+      expected.push("Ours on {dataset} is higher than {rival} on {dataset}")
+    }
+  }
+
+  expect save(tab) == expected
+}
