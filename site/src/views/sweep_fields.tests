@@ -28,6 +28,11 @@ fn enter(tab: BrowserTab, field: Str, name: Str, key: Str = "enter") {
   tab.press(key)
 }
 
+// The rivals that are chosen, and then the datasets.
+fn chips(tab: BrowserTab) -> List<Text> {
+  tab.texts(css(".chip")).map(text => Text(text.replace("×", "").trim()))
+}
+
 // Saves the claim, and returns its status and then its comparisons.
 fn save(tab: BrowserTab) -> List<Text> {
   tab.click("Save claim")
@@ -89,57 +94,107 @@ test "a name with a comma is one name" {
 const plain_names: List<Text> = ["RoBERTa", "BERT-L", "BERT", "Élan", "élan"]
 const punctuated_names: List<Text> = ["RoBERTa", "BERT, L", "BERT", "L; BERT", "L"]
 
-type Position = Int where 0 <= it <= 4
-type Spelling = as_entered | small | capitals | spaced
 type Way = enter | leave | paste
 
-data Naming { name: Position, spelling: Spelling, way: Way }
-
-// Gives each name to a field, and returns the different ones, in order.
-fn name_each(tab: BrowserTab, field: Str, names: [Text], namings: [Naming]) -> List<Text> {
-  var named = List<Text>()
-  for naming in namings {
-    name = names[naming.name]
-    typed = match naming.spelling {
-      :as_entered => name
-      :small => name.lower_ascii()
-      :capitals => name.upper_ascii()
-      :spaced => " {name} "
+// Gives a field each name, and then the same name again. It has to gain that name, once.
+fn name_each(tab: BrowserTab, field: Str, names: [Text], way: Way) {
+  (before, shift) = (chips(tab), Int(way))
+  for i, name in names {
+    spellings: List<Text> = [name, name.lower_ascii(), name.upper_ascii(), " {name} "]
+    for typed in [spellings[(i + shift) % 4], spellings[(i + shift + 2) % 4]] {
+      if way == :paste { tab.paste(field, typed) } else { tab.type(field, typed) }
+      tab.press(if way == :leave { "tab" } else { "enter" })
+      expect chips(tab) == before + names[..=i]
     }
-
-    if naming.way == :paste { tab.paste(field, typed) } else { tab.type(field, typed) }
-    tab.press(if naming.way == :leave { "tab" } else { "enter" })
-    if not named.has(name) { named.push(name) }
   }
-
-  named
 }
 
-test "a claim compares the methods and datasets that she named, and no others" (
-  is_punctuated: Bool,
-  first: Position,
-  rivals: [Naming; 3],
-  datasets: [Naming; 3],
-) {
+test "a claim compares the methods and datasets that she named, and no others" {
   set_time_limit(120s)
-  all = if is_punctuated { punctuated_names } else { plain_names }
-  names = all[first..] + all[..first]
+  (names, way) = (each(plain_names, punctuated_names), each(Way.enter, Way.leave, Way.paste))
+  entered = each(names, names.reversed())
   var results = List<(Str, Str, Str, Int)>()
-  for dataset in names { results.push(("Ours", dataset, "", 80)) }
+  for dataset in entered { results.push(("Ours", dataset, "", 80)) }
 
-  for method in names {
-    for dataset in names { results.push((method, dataset, "", 70)) }
+  for method in entered {
+    for dataset in entered { results.push((method, dataset, "", 70)) }
   }
 
   tab = begin_claim(results)
-  named_rivals = name_each(tab, "Beats", names, rivals)
-  named_datasets = name_each(tab, "On each of", names, datasets)
+  (rivals, datasets) = (names[1..], names.reversed()[1..])
+  name_each(tab, "Beats", rivals, way)
+  name_each(tab, "On each of", datasets, way)
   var expected: List<Text> = ["Supported"]
-  for rival in named_rivals {
-    for dataset in named_datasets {
+  for rival in rivals {
+    for dataset in datasets {
       expected.push("Ours on {dataset} is higher than {rival} on {dataset}")
     }
   }
 
   expect save(tab) == expected
+}
+
+test "she can arrow past a name that's typed in full, even one that's already chosen" {
+  tab = begin_against_bert("RoBERTa")
+  is_chosen = each(false, true)
+  if is_chosen { enter(tab, "Beats", "BERT") }
+  tab.type("Beats", "bert")
+  expect tab.texts(css("[role=option]"))
+    == [if is_chosen { "BERT (already chosen)" } else { "BERT" }, "RoBERTa"]
+  tab.press("down")
+  tab.press("enter")
+  expect save(tab).last() == "Ours on RTE is higher than RoBERTa on RTE"
+  expect tab.count(css(".sentence")) == if is_chosen { 2 } else { 1 }
+}
+
+test "a name that's typed in full and isn't on offer holds up the claim" {
+  (field, name, refusal) = each(
+    ("Beats", "ours", "Ours can't beat itself."),
+    ("On each of", "SST", "There's no result for Ours on SST (F1)."),
+  )
+  tab = begin_claim([
+    ("Ours", "SST-2", "F1", 80), ("Ours-small", "SST-2", "F1", 70), ("Ours", "SST", "error", 9),
+  ])
+  for each_field in ["Beats", "On each of"] {
+    if each_field == field { enter(tab, field, name) } else { tab.click("{each_field}: all") }
+  }
+
+  expect save(tab).is_empty() and tab.texts(css("dialog .alert")) == [refusal]
+}
+
+test "a name that's typed and not picked counts, whether or not another has a comma" {
+  set_time_limit(120s)
+  tab = begin_against_bert(each("RoBERTa", "BERT, frozen"))
+  tab.type("Beats", "bert")
+  if each(false, true) {
+    // Escape closes the list, so Enter has nothing to pick.
+    for key in ["escape", "enter"] { tab.press(key) }
+
+    expect tab.is_focused("Beats") and tab.value("Beats") == ""
+  }
+
+  expect save(tab) == ["Not supported", "Ours on RTE is higher than BERT on RTE"]
+}
+
+test "a name that fits no result holds up the claim, where another has a comma" {
+  set_time_limit(120s)
+  tab = begin_against_bert("BERT, frozen")
+  for name in ["BERT", "Wren"] { enter(tab, "Beats", name, key: each("enter", "tab")) }
+
+  expect save(tab).is_empty() and tab.is_visible("There's no result for Wren on RTE.")
+}
+
+test "commas still separate names where none has one" {
+  tab = begin_against_bert("RoBERTa")
+  enter(tab, "Beats", "bert, roberta", key: each("enter", "tab"))
+  expect save(tab)[1..]
+    == ["Ours on RTE is higher than BERT on RTE", "Ours on RTE is higher than RoBERTa on RTE"]
+}
+
+test "a chosen name that's put back in the field and entered again is still chosen" {
+  tab = begin_against_bert("RoBERTa")
+  enter(tab, "Beats", "BERT")
+  for key in ["backspace", each("enter", "tab")] { tab.press(key) }
+
+  expect save(tab) == ["Not supported", "Ours on RTE is higher than BERT on RTE"]
 }
