@@ -1,6 +1,8 @@
 import test_tabs { BrowserTab, css, open_tab, role }
 import ../page_helpers { open_study, result_row, runs_shown, statuses }
-import ../rules/helpers { rte_study }
+import ../rules/experiment { Label }
+import ../rules/helpers { against, evidence_of, rte_study }
+import ../rules/study { Study }
 
 with test_tabs
 
@@ -146,4 +148,54 @@ test "she's asked again if the columns change, or if she takes back her answer" 
   tab.click("Add these runs")
   expect tab.has_text(css("dialog .alert"), "agree to ignore")
   expect result_row(tab, 1).ends_with("| 0 | Not run yet")
+}
+
+// Ours is printed 72.0 and Base 70.0. Neither has runs, and Ours is claimed to be higher.
+fn open_unrun_pair() -> BrowserTab {
+  var study = Study()
+  for (method, printed) in [("Ours", "72.0"), ("Base", "70.0")] {
+    study.add_experiment(Label { method }, evidence_of(printed, ""))
+  }
+
+  study.save_conclusion(none, against([2]))
+  open_study(study, "/?screen=results")
+}
+
+fn paste_and_add(tab: BrowserTab, log: Str, choice: Str? = none) {
+  tab.click("Paste runs")
+  tab.type("The log", log)
+  if choice is some(label) { tab.click(label) }
+  tab.click("Add these runs")
+}
+
+fn run_counts(tab: BrowserTab) -> List<Text> { tab.texts(css("tbody td:nth-child(7)")) }
+
+test "a log that has its seeded lines twice adds nothing, whatever she answers" {
+  set_time_limit(120s)
+  lines = "\nOurs,1,71\nOurs,2,72\nOurs,3,73\nBase,1,69\nBase,2,70\nBase,3,71"
+  (once, twice) = ("method,seed,value{lines}", "method,seed,value{lines}{lines}")
+  refusal = "Line 8 repeats line 2, seed and all. Take out the repeated lines."
+  tab = open_unrun_pair()
+  paste_and_add(tab, twice)
+  expect tab.texts(css("dialog .alert")) == [refusal] and run_counts(tab) == ["0", "0"]
+  tab.click("Cancel")
+
+  paste_and_add(tab, once)
+  tab.click("Queue")
+  for _ in 0..2 { tab.click("Matches") }
+
+  tab.click("Results")
+  paste_and_add(tab, twice, choice: each(none, some(whole_log), some(only_new)))
+  expect tab.texts(css("dialog .alert")) == [refusal] and run_counts(tab) == ["3", "3"]
+  tab.click("Cancel")
+  tab.click("Claims")
+  expect tab.texts(css("article .stamp")) == ["Inconclusive"]
+  expect tab.has_text(css("article"), "-0.27 to 4.27")
+}
+
+test "lines that differ in any cell, or have no seed, are all runs" {
+  tab = open_unrun_pair()
+  paste_and_add(tab, "method,seed,value\nOurs,1,71\nOurs,2,71\nOurs,2,72\nOurs,,70\nOurs,,70")
+  paste_and_add(tab, "method,seed,fold,value\nBase,1,1,70\nBase,1,2,70", choice: ignore)
+  expect run_counts(tab) == ["5", "2"]
 }
