@@ -101,3 +101,40 @@ test "a log with a short line is refused by that line, whatever its columns" {
 
   expect draft.batches(example_study()) fails Mistake { message: "Line 3 isn't valid CSV." }
 }
+
+// With so few values, lines often agree in every cell or in all but one. Seed 0 is left blank.
+data Cells { method: Bit, seed: Digit, fold: Bit, value: Bit }
+data Written { cells: Cells, space: Digit, follows_blank_line: Bool }
+
+test "a log is refused exactly when it has a seeded line twice" (
+  lines: List<Written>,
+  has_seeds: Bool,
+  extent: Extent,
+) {
+  var log = "method,dataset,metric,{if has_seeds { " Seed" } else { "epoch" }},fold,value"
+  var line_numbers = List<Int>(), refusal: Text? = none
+  for i, line in lines {
+    (cells, space) = (line.cells, ["", " ", "  ", "\u{a0}"][line.space])
+    seed = if cells.seed == 0 { "" } else { "{cells.seed}" }
+    row: List<Text> = ["M{cells.method}", "D0", "F0", seed, "{cells.fold}", "7{cells.value}"]
+    if line.follows_blank_line { log += "\n" }
+    log += "\n" + row.map(cell => space + cell + space).join(",")
+    line_numbers.push(log.lines().size)
+
+    earlier = lines[..i].find_where(it => it.cells == cells) else continue
+    if has_seeds and cells.seed > 0 and refusal is none {
+      refusal = "Line {line_numbers[i]} repeats line {line_numbers[earlier]}, seed and all. "
+        + "Take out the repeated lines."
+    }
+  }
+
+  var draft = LogDraft { text: log, extent }
+  draft.set_agreed(true)
+  study = eight_results()
+  batches = draft.batches(study) catch mistake {
+    expect refusal == mistake.message
+    return
+  }
+
+  expect refusal is none and batches.sum(it => it.runs.size) == lines.size
+}
