@@ -49,14 +49,23 @@ pub fn LogDraft.batches(self, study: Study) -> List<Batch> {
     }
   }
 
+  // No seeded line is added twice, whatever she has said.
+  claim if succeeds { seeded_lines(@text) returns lines and are_different(lines) }
+
   // She's asked whenever the log has a value that its result already has, and at no other time.
-  claim if @preview(study) returns found and other_columns(@text) returns ignored {
+  claim if @preview(study) returns found
+      and other_columns(@text) returns ignored
+      and seeded_lines(@text) returns lines {
     succeeds
-      == ((ignored.is_empty() or @is_agreed())
+      == (are_different(lines)
+        and (ignored.is_empty() or @is_agreed())
         and (@extent is not none or not found.any(it => it.has_repeat)))
   }
 
-  // This comes first, since a wrong heading may be why a line fits several results.
+  // No answer could mend this, so it comes before the questions.
+  refuse_repeats(seeded_lines(@text) catch csv.ParseError(error) { fail not_csv(error) })
+
+  // This comes next, since a wrong heading may be why a line fits several results.
   others = other_columns(@text) catch csv.ParseError(error) { fail not_csv(error) }
   if not others.is_empty() and not @is_agreed() {
     fail Mistake { message: "Rename the other columns, or agree to ignore them." }
@@ -75,6 +84,47 @@ spec fn has_every_line(batches: [Batch], logged: Map<Int, List<Figure>>, study: 
     if logged.get(id) is some(runs) {
       any batch in batches { batch.id == id and batch.runs == runs }
     }
+  }
+}
+
+// A line whose seed isn't blank, with no spaces around its cells.
+data SeededLine { number: Int, cells: List<Text> }
+
+fn seeded_lines(text: Str) -> List<SeededLine> {
+  var reader = reader_for(text)
+  var lines = List<SeededLine>()
+  while reader.next() {
+    if unicode.trim(reader.get("seed") else "").is_empty() { continue }
+    cells = reader.row.map(cell => Text(unicode.trim(cell)))
+    lines.push(SeededLine { number: reader.line, cells })
+  }
+
+  lines
+}
+
+spec fn are_different(lines: [SeededLine]) -> Bool {
+  every later in 0..lines.size {
+    every earlier in 0..later { lines[earlier].cells != lines[later].cells }
+  }
+}
+
+fn refuse_repeats(lines: [SeededLine]) {
+  claim succeeds == are_different(lines)
+
+  var numbers = Map<List<Text>, Int>()
+  for at, line in lines {
+    invariant every cells: List<Text> {
+      numbers.has(cells) == any i in 0..at { lines[i].cells == cells }
+    }
+
+    invariant are_different(lines[..at])
+
+    if numbers.get(line.cells) is some(earlier) {
+      repeat = "Line {line.number} repeats line {earlier}, seed and all."
+      fail Mistake { message: "{repeat} Take out the repeated lines." }
+    }
+
+    numbers[line.cells] = line.number
   }
 }
 

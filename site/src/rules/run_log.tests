@@ -45,8 +45,8 @@ fn eight_results() -> Study {
 
 test "each line of a log reaches its own result" (lines: List<Line>, extent: Extent?) {
   var log = "Metric,value,seed,dataset,method"
-  for line in lines {
-    log += "\nf{line.metric},{line.value}.0,7, D{line.dataset},M{line.method}"
+  for seed, line in lines {
+    log += "\nf{line.metric},{line.value}.0,{seed}, D{line.dataset},M{line.method}"
   }
 
   var expected = List<Text>()
