@@ -198,3 +198,34 @@ test "a chosen name that's put back in the field and entered again is still chos
 
   expect save(tab) == ["Not supported", "Ours on RTE is higher than BERT on RTE"]
 }
+
+// F1 has a dataset that accuracy doesn't, and Ours loses there.
+const two_metrics: List<(Str, Str, Str, Int)> = [
+  ("Ours", "A", "accuracy", 80),
+  ("Base", "A", "accuracy", 70),
+  ("Ours", "A", "F1", 80),
+  ("Base", "A", "F1", 70),
+  ("Ours", "B", "F1", 60),
+  ("Base", "B", "F1", 75),
+]
+
+fn press_both_alls(tab: BrowserTab) {
+  for field in ["Beats", "On each of"] { tab.click("{field}: all") }
+}
+
+test "choosing another metric has her pick the rivals and datasets again" {
+  tab = begin_claim(two_metrics)
+  press_both_alls(tab)
+  expect chips(tab) == ["Base", "A"]
+  tab.type("Measured by", "F1")
+  expect chips(tab).is_empty() and tab.is_visible("That makes 0 comparisons.")
+  expect tab.value("What the paper claims") == "Ours wins."
+  expect save(tab).is_empty() and tab.is_visible("Choose the methods that Ours beats.")
+
+  press_both_alls(tab)
+  expect save(tab) == [
+    "Not supported",
+    "Ours on B (F1) is higher than Base on B (F1)",
+    "Ours on A (F1) is higher than Base on A (F1)",
+  ]
+}
