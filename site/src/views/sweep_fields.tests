@@ -229,3 +229,42 @@ test "choosing another metric has her pick the rivals and datasets again" {
     "Ours on A (F1) is higher than Base on A (F1)",
   ]
 }
+
+type Step = accuracy | f1 | all_rivals | all_datasets | winner | lower
+
+test "the form only holds names that she picked for its metric, and keeps all else" {
+  set_time_limit(120s)
+  steps: List<Step> = [:all_rivals, :all_datasets, each(Step.all), each(Step.all)]
+  tab = begin_claim(two_metrics)
+  var metric = "accuracy", winner = "Ours", better = "higher"
+  var rivals = List<Text>(), datasets = List<Text>()
+  for step in steps {
+    match step {
+      :accuracy | :f1 => {
+        next = if step == :f1 { "F1" } else { "accuracy" }
+        tab.type("Measured by", next)
+        if next != metric { (metric, rivals, datasets) = (next, [], []) }
+      }
+      :all_rivals => {
+        tab.click("Beats: all")
+        rivals = [if winner == "Ours" { "Base" } else { "Ours" }]
+      }
+      :all_datasets => {
+        tab.click("On each of: all")
+        datasets = if metric == "F1" { ["A", "B"] } else { ["A"] }
+      }
+      :winner => {
+        winner = "Base"
+        tab.type("This method", winner)
+      }
+      :lower => {
+        better = "lower"
+        tab.type("Where", "lower is better")
+      }
+    }
+
+    expect chips(tab) == rivals + datasets
+    expect ["This method", "Measured by", "Where"].map(it => tab.value(it))
+      == [winner, metric, better]
+  }
+}
