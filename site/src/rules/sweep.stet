@@ -18,6 +18,11 @@ pub data Sweep {
   better: Better = :higher,
 }
 
+// "All" for one metric may not be all for the next, so she has to pick again.
+pub fn Sweep.set_metric(edit self, metric: Str) {
+  if metric != @metric { (@metric, @rivals, @datasets) = (metric, [], []) }
+}
+
 // The names that a sweep's form offers. Its "All" buttons take the whole of a list.
 pub data Choices {
   methods: List<Text>,

@@ -18,7 +18,7 @@ pub view SweepFields(edit sweep: Sweep, on.remove) {
       </label>
       <label>
         "Measured by"
-        <select value={edit @sweep.metric}>
+        <select value={@sweep.metric} on.change={@sweep.set_metric(value)}>
           for metric in @offered.metrics {
             <option value={metric}>{option_for(metric).label}</option>
           }
