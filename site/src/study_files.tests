@@ -285,3 +285,37 @@ test "a claim that was saved earlier goes by the means, until she has it allow f
   add_runs(other, "72")
   expect statuses(other) == ["Open"]
 }
+
+fn begin_new_study(tab: BrowserTab) {
+  tab.click("Study")
+  tab.click("New study")
+  tab.type("The paper's title", "Shortcuts")
+}
+
+test "starting a study is refused if another tab has added runs, until she opens the form again" {
+  set_time_limit(120s)
+  first = open_study(rte_study("70.0"), "/?result=1")
+  second = open_tab("/?result=1")
+  begin_new_study(first)
+  first.click("Save the open study")
+  add_runs(second, "61.5 62.5")
+  wait(1s)
+  first.click("Start")
+  wait(1s)
+  expect runs_shown(second) == "70.0 61.5 62.5"
+  expect first.has_text(css(".toasts"), "changed in another tab since this form opened")
+  expect first.value("The paper's title") == "Shortcuts" and first.address().ends_with("result=1")
+
+  first.click("Cancel")
+  expect runs_shown(first) == "70.0 61.5 62.5" and first.is_disabled("Undo")
+  if each(false, true) {
+    for tab in [first, second] {
+      tab.reload()
+      expect runs_shown(tab) == "70.0 61.5 62.5"
+    }
+  }
+
+  begin_new_study(first)
+  first.click("Start")
+  expect heading(first) == "Begin with the paper's numbers"
+}
