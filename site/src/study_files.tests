@@ -3,6 +3,7 @@ import ./page_helpers {
   add_and_turn_to, add_runs, heading, open_study, runs_shown, start_study, statuses,
 }
 import ./rules/helpers { rte_study }
+import ./rules/study_file { write_study }
 
 with test_tabs
 
@@ -316,6 +317,81 @@ test "starting a study is refused if another tab has added runs, until she opens
   }
 
   begin_new_study(first)
+  first.click("Start")
+  expect heading(first) == "Begin with the paper's numbers"
+}
+
+type Replacement = new_study | example | file
+type Work = runs | verdict | note | details | deletion | taken_back | other_study | unheard
+
+// Opens a form that would replace the study, and returns the name of its button.
+fn begin_replacing(tab: BrowserTab, replacement: Replacement) -> Text {
+  match replacement {
+    :new_study => begin_new_study(tab)
+    :example => for item in ["Study", "Open the example"] { tab.click(item) }
+    :file => choose_file(tab, write_study(rte_study("50")))
+  }
+
+  if replacement == :new_study { "Start" } else { "Open" }
+}
+
+fn saved_text(tab: BrowserTab) -> Text { tab.stored(:unsent, "study") else panic("it's saved") }
+
+fn do_work(tab: BrowserTab, work: Work) {
+  match work {
+    :runs => add_runs(tab, "61.5")
+    :verdict => tab.click("Differs")
+    :note => tab.type("Note for the report", "Slow.")
+    :details => {
+      for item in ["Study", "Paper details"] { tab.click(item) }
+
+      tab.type("Your name", "Ada")
+      tab.click("Save details")
+    }
+    :deletion => for item in ["Claims", "Edit claim 1", "Delete"] { tab.click(item) }
+    :taken_back => {
+      // The study ends as it began, but a file that she saved in between would lack the claim.
+      do_work(tab, :deletion)
+      wait(1s)
+      tab.click("Undo")
+    }
+    :other_study => tab.click(begin_replacing(tab, :new_study))
+    :unheard =>
+      tab.store(:unsent, "study", saved_text(tab).replace("70.0", "70.5"), is_heard: false)
+  }
+
+  wait(1s)
+}
+
+test "no form replaces the study once another tab has changed it in any way" {
+  set_time_limit(120s)
+  (replacement, work) = (each(Replacement.all), each(Work.all))
+  first = open_study(rte_study("70.0"), "/?result=1")
+  second = open_tab("/?result=1")
+  button = begin_replacing(first, replacement)
+  do_work(if work == :unheard { first } else { second }, work)
+  left = saved_text(first)
+  first.click(button)
+  wait(1s)
+  expect saved_text(first) == left
+  expect first.has_text(
+    css("body"),
+    if work == :other_study { "opened a different study" } else { "since this form opened" },
+  )
+
+  first.click("Cancel")
+  first.click(begin_replacing(first, replacement))
+  expect saved_text(first) != left and not first.is_visible(css("dialog"))
+}
+
+test "another tab that changes nothing doesn't hold up a new study" {
+  first = open_study(rte_study("70.0"), "/")
+  begin_new_study(first)
+  second = open_tab("/")
+  for item in ["Report", "Study", "Paper details", "Save details"] { second.click(item) }
+
+  second.reload()
+  wait(1s)
   first.click("Start")
   expect heading(first) == "Begin with the paper's numbers"
 }
