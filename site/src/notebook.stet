@@ -18,10 +18,11 @@ var history = undo.History<Study>.new(max_steps: 100)
 // The experiment whose note was the last thing to change. Typing a note is one step to undo.
 var noted_id: Int? = none
 
-// Weeks of runs are at stake, and `:unsent` is the area that outlasts a browser's crash. Undo would
-// erase another tab's work, so that ends the history.
+var outside_changes = 0
+
+// Weeks of runs are at stake, and `:unsent` is the area that outlasts a browser's crash.
 live saved =
-  storage.slot(study_key, example_study(), area: :unsent, on.outside_change: forget_history())
+  storage.slot(study_key, example_study(), area: :unsent, on.outside_change: hear_other_tab())
 
 pub live current = @saved.value
 pub live entries = agenda.entries(@current)
@@ -77,14 +78,26 @@ pub fn change(done: Str, wanted: Change) -> ignorable Bool {
   true
 }
 
-// No rule relates the two studies, so app.stet limits who may call this.
-pub fn replace_study(next: Study, done: Str) {
+// The study as a form found it. The count shows a change that another tab has since taken back.
+pub type Snapshot { study: Study, outside_changes: Int }
+
+pub fn snapshot() -> Snapshot { Snapshot { study: @current, outside_changes: @outside_changes } }
+
+// No rule relates the two studies, so app.stet limits who may call this. If the study has changed
+// since `seen`, this tells her so and returns false.
+pub fn replace_study(next: Study, seen: Snapshot, done: Str) -> Bool {
+  has_heard_of_change = @outside_changes != seen.outside_changes
   var opened = copy next
 
   // The time tells two studies apart even if their tabs draw the same random numbers.
   opened.set_identity("{Clock.now().ms()}-{page.uuid()}")
-  before = save(newest => newest = copy opened) else return
+  before = save(newest => {
+    if has_heard_of_change or newest != seen.study { fail Refusal.outdated }
+    newest = copy opened
+  }) else return false
+
   finish_step(done, before)
+  true
 }
 
 pub fn set_note(id: Int, note: Str) {
@@ -144,6 +157,12 @@ fn finish_step(done: Str, before: Study) {
 
 fn announce(done: Str, before: Study) {
   toasts.show(([Text(done)] + news(agenda.standings(before), @standings)).join(" "))
+}
+
+// Undo would erase that tab's work, so this ends the history.
+fn hear_other_tab() {
+  @outside_changes += 1
+  forget_history()
 }
 
 fn forget_history() {

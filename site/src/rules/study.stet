@@ -9,6 +9,7 @@ pub data Paper { title: Text = "", citation: Text = "", rerun_by: Text = "" }
 pub table Refusal | message: Str {
   gone            | "That has been deleted in another tab."
   changed         | "That has been changed in another tab. Look at it again."
+  outdated        | "The study has changed in another tab since this form opened. Open it again."
   duplicate       | "There's already a result with that method, dataset and metric."
   in_use          | "A claim rests on this result. Take it out of that claim first."
 }

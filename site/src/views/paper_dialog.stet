@@ -1,10 +1,10 @@
 // The dialogs that name the paper, start a new study and open another.
 import ./form_dialog { FormDialog }
-import ../notebook
+import ../notebook { Snapshot }
 import ../rules/study { Paper }
 import ../study_files
 
-type Purpose = new_study | details
+type Purpose = new_study(seen: Snapshot) | details
 
 var purpose: Purpose? = none
 var draft = Paper {}
@@ -12,7 +12,7 @@ var draft = Paper {}
 // The details as they were when the form opened.
 var original = Paper {}
 
-pub fn open_new() { (@purpose, @draft) = (:new_study, Paper {}) }
+pub fn open_new() { (@purpose, @draft) = (:new_study(notebook.snapshot()), Paper {}) }
 
 pub fn open_details() {
   (@purpose, @draft, @original) = (:details, notebook.current.paper, notebook.current.paper)
@@ -25,17 +25,17 @@ fn save() {
     rerun_by: @draft.rerun_by.trim(),
   }
 
-  if @purpose == :new_study {
-    study_files.start_new(paper)
-  } else if not notebook.change("Saved the details.", :set_paper(paper, @original)) {
-    return
+  is_saved = if @purpose is some(:new_study(seen)) {
+    study_files.start_new(paper, seen)
+  } else {
+    notebook.change("Saved the details.", :set_paper(paper, @original))
   }
 
-  @purpose = none
+  if is_saved { @purpose = none }
 }
 
 pub view PaperDialog() {
-  live is_new = @purpose == :new_study
+  live is_new = @purpose is some(:new_study(_))
 
   if @purpose is not none {
     <FormDialog
@@ -68,7 +68,7 @@ pub view OpenDialog() {
       on.close={study_files.decline()}
     >
       view extra() { <SaveFirst/> }
-      <p><b>{offered.paper.title}</b></p>
+      <p><b>{offered.study.paper.title}</b></p>
       <ReplacingWarning/>
     </FormDialog>
   }
