@@ -121,3 +121,21 @@ test "a web page's spaces are no part of a name or a number" {
   expect read_back("M\t{space}News\tLaw\nOurs{space}\t76.3{space}±{space}0.2\t{space}")
     == ["Ours on News: 76.3 ± 0.2"]
 }
+
+test "LaTeX that prints nothing is no part of a name" {
+  lines: List<Text> = [
+    `Method & RTE \\ [0.5ex]`,
+    `\midrule[0.5pt]`,
+    `Ours & 71.20 \\`,
+    `BERT~\cite{devlin} & 70.1 \\`,
+    `T5~large \citep[p.~3]{raffel} & 69.5 \\`,
+    `[CLS] pooling & 69.0 \\ [1ex]`,
+    `\bottomrule[1pt]`,
+  ]
+  expect read_back(lines.join("\n")) == [
+    "Ours on RTE: 71.20",
+    "BERT on RTE: 70.1",
+    "T5 large on RTE: 69.5",
+    "[CLS] pooling on RTE: 69.0",
+  ]
+}
