@@ -139,3 +139,78 @@ test "LaTeX that prints nothing is no part of a name" {
     "[CLS] pooling on RTE: 69.0",
   ]
 }
+
+// Each of these can be followed by a length.
+table Break | source: Str {
+  row_end   | ""
+  top       | `\toprule`
+  middle    | `\midrule`
+  bottom    | `\bottomrule`
+  line      | `\hline`
+  part_rule | `\cmidrule[0.5pt](lr){1-2}`
+  part_line | `\cline{1-2}`
+  gap       | `\addlinespace`
+}
+
+table Length | source: Str {
+  absent     | ""
+  plain      | "[2pt]"
+  fraction   | "[.5ex]"
+  negative   | "[ -1.5 mm ]"
+  stretchy   | "[1em plus 2pt]"
+  named      | `[\smallskipamount]`
+  scaled     | `[0.5\baselineskip]`
+}
+
+table Space | source: Str {
+  absent    | ""
+  one       | " "
+  new_line  | "\n  "
+}
+
+table Word | source: Str     | printed: Str {
+  plain    | "BERT"          | "BERT"
+  bold     | `\textbf{Ours}` | "Ours"
+  token    | "[CLS]"         | "[CLS]"
+  numbered | "[12]"          | "[12]"
+  counted  | "[8 in 1]"      | "[8 in 1]"
+  bracket  | "(large)"       | "(large)"
+  accented | `Pe\~na`        | `Pe\~na`
+  command  | `\citeauthor`   | `\citeauthor`
+}
+
+table Citation | source: Str {
+  absent       | ""
+  plain        | `\cite{a}`
+  tied         | `~\citet{a,b}`
+  noted        | ` \citep[p.~3]{a}`
+  twice_noted  | `~\citep*[see][Q \& A] {a}`
+}
+
+data NamePart { word: Word, citation: Citation, is_tied: Bool }
+data Spacing { kind: Break, before_length: Space, length: Length, after: Space }
+data NamedRow { name: [NamePart; 2], end: Spacing }
+
+fn Spacing.source(self) -> Text {
+  `\\` + @kind.source + @before_length.source + @length.source + @after.source
+}
+
+test "a LaTeX table's names are just what it prints" (
+  start: Spacing,
+  first: NamedRow,
+  rest: List<NamedRow>,
+) {
+  var text = "Method & RTE {start.source()}", expected = List<Text>()
+  for i, row in [first] + rest {
+    // A letter just after a command would be part of its name.
+    if row.name[0].word.source[0] is 'A'..='Z' { text += " " }
+    for part in row.name {
+      text += part.word.source + part.citation.source + if part.is_tied { "~" } else { " " }
+    }
+
+    text += "M{i} & 7{i} {row.end.source()}"
+    expected.push("{row.name.map(it => it.word.printed).join(" ")} M{i} on RTE: 7{i}")
+  }
+
+  expect read_back(text) == expected
+}
