@@ -159,6 +159,8 @@ table Length | source: Str {
   negative   | "[ -1.5 mm ]"
   stretchy   | "[1em plus 2pt]"
   named      | `[\smallskipamount]`
+  reduced    | `[\jot-1pt]`
+  worked_out | `[\dimexpr 1ex*2\relax]`
   scaled     | `[0.5\baselineskip]`
 }
 
@@ -214,3 +216,6 @@ test "a LaTeX table's names are just what it prints" (
 
   expect read_back(text) == expected
 }
+
+expect read_back(`M & A \\*[2pt] Ours & $71.2$~$\pm$~0.3 \\`) == ["Ours on A: 71.2 ± 0.3"]
+expect read_back("M,A\n[1pt] Ours~v2,1") == ["[1pt] Ours~v2 on A: 1"]
