@@ -6,8 +6,7 @@ import ./experiment { Experiment }
 pub fn reason_for(standing: Standing, experiments: Experiments) -> Text {
   conclusion = standing.conclusion
   comparisons = conclusion.comparisons
-  under = experiments_under(conclusion, experiments)
-  if standing.status == :open { return why_it_is_open(under) }
+  if standing.status == :open { return why_it_is_open(conclusion, experiments) }
 
   findings = conclusion.findings(experiments)
   failing = findings.count(it => it == :does_not_hold)
@@ -24,7 +23,7 @@ pub fn reason_for(standing: Standing, experiments: Experiments) -> Text {
     reason += " {close_calls.with_noun("is a close call", "are close calls")}."
   }
 
-  differing = under.count(it => it.verdict == :differs)
+  differing = experiments_under(conclusion, experiments).count(it => it.verdict == :differs)
   if differing > 0 {
     reason += " {differing.with_noun("result differs", "results differ")} from the paper."
   }
@@ -36,12 +35,21 @@ fn experiments_under(conclusion: Conclusion, experiments: Experiments) -> List<E
   conclusion.experiment_ids().filter_map(id => experiments.get(id))
 }
 
-fn why_it_is_open(under: [Experiment]) -> Text {
+fn why_it_is_open(conclusion: Conclusion, experiments: Experiments) -> Text {
+  under = experiments_under(conclusion, experiments)
   (missing, given_up) = (what_is_missing(under), under.count(it => it.cant_be_run()))
   var sentences = List<Text>()
   if not missing.is_empty() { sentences.push("Waiting for {missing}.") }
   if given_up > 0 {
     sentences.push("It rests on {given_up.with_noun("result", "results")} that can't be run.")
+
+    // It will never close, so its status can't tell her this.
+    failing = conclusion.comparisons.count(
+      it => it.is_settled(experiments) and it.finding(conclusion.basis, experiments) == :does_not_hold
+    )
+    if failing > 0 {
+      sentences.push("{failing.with_noun("comparison already fails", "comparisons already fail")}.")
+    }
   }
 
   sentences.join(" ")
