@@ -235,6 +235,12 @@ test "a % is warned about once the printed number is corrected to have none" {
   expect tab.downloads()[0].text().contains("Measured 4.4000 vs 5% (-0.6000).\n  {warning}")
 }
 
+test "a % after the ± counts as the result's own" {
+  tab = claim_under_five_percent("0.045 ± 5%", "0.085")
+  expect tab.texts(css("article .stamp")) == ["Supported"]
+  expect not tab.has_text(css("article"), "The fixed number has a %")
+}
+
 test "a new claim allows for noise, even after one that doesn't" {
   tab = open_study(lead_study(basis: :means), "/?screen=claims")
   tab.click("Edit claim 1")
