@@ -81,7 +81,9 @@ pub fn change(done: Str, wanted: Change) -> ignorable Bool {
 // The study as a form found it. The count shows a change that another tab has since taken back.
 pub type Snapshot { study: Study, outside_changes: Int }
 
-pub fn snapshot() -> Snapshot { Snapshot { study: @current, outside_changes: @outside_changes } }
+pub fn snapshot() -> Snapshot {
+  Snapshot { study: @current, outside_changes: @outside_changes }
+}
 
 // No rule relates the two studies, so app.stet limits who may call this. If the study has changed
 // since `seen`, this tells her so and returns false.

@@ -45,7 +45,8 @@ fn why_it_is_open(conclusion: Conclusion, experiments: Experiments) -> Text {
 
     // It will never close, so its status can't tell her this.
     failing = conclusion.comparisons.count(
-      it => it.is_settled(experiments) and it.finding(conclusion.basis, experiments) == :does_not_hold
+      it => it.is_settled(experiments)
+        and it.finding(conclusion.basis, experiments) == :does_not_hold
     )
     if failing > 0 {
       sentences.push("{failing.with_noun("comparison already fails", "comparisons already fail")}.")

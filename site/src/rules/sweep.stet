@@ -83,7 +83,8 @@ fn distinct(names: [Text]) -> List<Text> {
 pub fn name_in_full(typed: Str, known: [Text]) -> Text? {
   spec wanted = unicode.trim(typed).lower_ascii()
   claim if result is some(name) { name.lower_ascii() == wanted }
-  claim (result is none) == (wanted.is_empty() or every name in known { name.lower_ascii() != wanted })
+  claim (result is none)
+    == (wanted.is_empty() or every name in known { name.lower_ascii() != wanted })
 
   trimmed = unicode.trim(typed)
   if trimmed.is_empty() { return none }

@@ -12,7 +12,9 @@ var draft = Paper {}
 // The details as they were when the form opened.
 var original = Paper {}
 
-pub fn open_new() { (@purpose, @draft) = (:new_study(notebook.snapshot()), Paper {}) }
+pub fn open_new() {
+  (@purpose, @draft) = (:new_study(notebook.snapshot()), Paper {})
+}
 
 pub fn open_details() {
   (@purpose, @draft, @original) = (:details, notebook.current.paper, notebook.current.paper)
