@@ -1,19 +1,18 @@
 import test_tabs { css, open_tab }
-import ./page_helpers { add_runs, heading, pick, start_study, statuses }
+import ./page_helpers { add_runs, begin_claim, heading, paste_table, pick, statuses }
 
 with test_tabs
 
 test "a whole study, from the paper's table to the report" {
   set_time_limit(120s)
   tab = open_tab("/")
-  start_study(tab)
-  tab.click("Paste a table")
-  tab.type("The table", "Method,News,Law\nOurs,91.0,80.50\nBase,90.0,79.00")
+  tab.click("Start your own study")
+  tab.click("Start")
+  paste_table(tab, "Method,News,Law\nOurs,91.0,80.50\nBase,90.0,79.00")
   tab.click("Add these results")
 
   tab.click("Add the claims")
-  tab.click("Add a claim")
-  tab.type("What the paper claims", "Ours wins on both.")
+  begin_claim(tab, "Ours wins on both.")
   tab.click("One method beats others")
   pick(tab, "Beats", ["Base"])
   tab.click("On each of: all")

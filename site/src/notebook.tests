@@ -1,5 +1,5 @@
 import test_tabs { BrowserTab, css, open_tab, wait }
-import ./page_helpers { add_runs, heading, statuses }
+import ./page_helpers { add_runs, heading, paste_table, save_unheard, statuses }
 
 with test_tabs
 
@@ -35,11 +35,8 @@ test "Undo can't erase what another tab did" {
   expect first.is_disabled("Undo")
 }
 
-// Another tab adds a run of 60 to Ungated Tern, and this one hasn't heard yet.
-fn add_unheard_run(tab: BrowserTab) {
-  text = tab.stored(:unsent, "study") else panic("nothing is saved")
-  tab.store(:unsent, "study", text.replace(`"76.86"`, `"76.86","60"`), is_heard: false)
-}
+// Another tab adds a run of 60 to Ungated Tern.
+fn add_unheard_run(tab: BrowserTab) { save_unheard(tab, `"76.86"`, `"76.86","60"`) }
 
 test "a verdict is refused if there are runs that she hasn't seen" {
   tab = open_tab("/")
@@ -66,13 +63,11 @@ test "a table that's refused partway adds nothing" {
   tab = open_tab("/")
   tab.click("Matches")
   tab.click("Results")
-  tab.click("Paste a table")
-  tab.type("The table", "M,Patents\nWren,1\nFinch,2")
+  paste_table(tab, "M,Patents\nWren,1\nFinch,2")
   tab.type("What it measures", "accuracy")
 
-  // Another tab renames a result to Finch, and this one hasn't heard yet.
-  text = tab.stored(:unsent, "study") else panic("nothing is saved")
-  tab.store(:unsent, "study", text.replace("Ungated Tern", "Finch"), is_heard: false)
+  // Another tab renames a result to Finch.
+  save_unheard(tab, "Ungated Tern", "Finch")
   tab.click("Add these results")
   expect tab.has_text(css(".toasts"), "already a result")
   tab.reload()
@@ -82,8 +77,7 @@ test "a table that's refused partway adds nothing" {
 test "runs aren't added to a study that this tab has yet to hear of" {
   tab = open_tab("/")
   tab.click("Matches")
-  text = tab.stored(:unsent, "study") else panic("nothing is saved")
-  tab.store(:unsent, "study", text.replace(`"identity":""`, `"identity":"x"`), is_heard: false)
+  save_unheard(tab, `"identity":""`, `"identity":"x"`)
   add_runs(tab, "60")
   expect tab.has_text(css(".toasts"), "changed in another tab")
   expect tab.texts(css(".runs li")).last() == "76.86"

@@ -1,21 +1,16 @@
 import test_tabs { BrowserTab, css, open_tab, role, wait }
 import ./page_helpers {
-  add_and_turn_to, add_runs, heading, open_study, runs_shown, start_study, statuses,
+  add_and_turn_to, add_runs, begin_claim, begin_new_study, choose_file, choose_in_menu, heading,
+  open_study, runs_shown, save_unheard, saved_text, start_study, statuses,
 }
 import ./rules/helpers { rte_study }
 import ./rules/study_file { write_study }
 
 with test_tabs
 
-fn choose_file(tab: BrowserTab, text: Str) {
-  tab.add_file("study.json", "application/json", text.bytes)
-  tab.type(css("header input[type=file]"), "study.json")
-  wait(1s)
-}
-
 test "a new study is empty on every screen, and Undo brings back the old one" {
   tab = open_tab("/")
-  start_study(tab)
+  start_study(tab, title: "Shortcuts")
   expect heading(tab) == "Begin with the paper's numbers"
   tab.click("Claims")
   expect tab.is_disabled("Add a claim")
@@ -28,8 +23,7 @@ test "a new study is empty on every screen, and Undo brings back the old one" {
 test "a study that's saved to a file opens in another browser" {
   tab = open_tab("/")
   tab.click("Matches")
-  tab.click("Study")
-  tab.click("Save to a file")
+  choose_in_menu(tab, "Save to a file")
 
   other = open_tab("/", browser: "laptop")
   choose_file(other, tab.downloads()[0].text())
@@ -48,16 +42,14 @@ test "a file that isn't a study changes nothing" {
 test "runs that were typed for one study don't turn up in the next" {
   tab = open_tab("/")
   tab.type("New runs", "84")
-  tab.click("Study")
-  tab.click("Open the example")
+  choose_in_menu(tab, "Open the example")
   tab.click("Open")
   expect heading(tab) == "Tern on Tickets" and tab.value("New runs") == ""
 }
 
 test "the paper's details head the report" {
   tab = open_tab("/?screen=report")
-  tab.click("Study")
-  tab.click("Paper details")
+  choose_in_menu(tab, "Paper details")
   tab.type("Your name", "Ada")
   tab.click("Save details")
   expect tab.is_visible("A made-up paper, 2026 · Rerun by Ada")
@@ -72,10 +64,7 @@ test "she's told if what was saved can't be read" {
 
 test "a form that was left open can't erase details that another tab has entered" {
   (first, second) = (open_tab("/?screen=report"), open_tab("/?screen=report"))
-  for tab in [first, second] {
-    tab.click("Study")
-    tab.click("Paper details")
-  }
+  for tab in [first, second] { choose_in_menu(tab, "Paper details") }
 
   first.type("Authors and year", "Wren, 2025")
   second.type("Your name", "Ada")
@@ -119,8 +108,7 @@ test "runs that were typed don't turn up in a study that another tab starts" {
 
 test "a claim that was begun for one study isn't saved in one that another tab starts" {
   (first, second) = (open_tab("/?screen=claims"), open_tab("/"))
-  first.click("Add a claim")
-  first.type("What the paper claims", "Tern passes 40.")
+  begin_claim(first, "Tern passes 40.")
   first.click("A single comparison")
   first.type("Result 1", "Tern on Reviews (accuracy)")
   first.type("Compared with 1", "A fixed number")
@@ -138,8 +126,7 @@ test "a claim that was begun for one study isn't saved in one that another tab s
 // Saves a file whose one result was judged to match on 70.0 and 70.4, edits it, and chooses it.
 fn choose_edited(from: Str, to: Str) -> BrowserTab {
   tab = open_study(rte_study("70.0 70.4", verdict: :matches), "/")
-  tab.click("Study")
-  tab.click("Save to a file")
+  choose_in_menu(tab, "Save to a file")
   saved = tab.downloads()[0].text()
   expect saved.contains(from)
   choose_file(tab, saved.replace(from, to))
@@ -276,8 +263,7 @@ test "a claim that was saved earlier goes by the means, until she has it allow f
   tab.reload()
   expect statuses(tab) == ["Inconclusive"]
 
-  tab.click("Study")
-  tab.click("Save to a file")
+  choose_in_menu(tab, "Save to a file")
   other = open_tab("/", browser: "laptop")
   choose_file(other, tab.downloads()[0].text())
   other.click("Open")
@@ -287,17 +273,11 @@ test "a claim that was saved earlier goes by the means, until she has it allow f
   expect statuses(other) == ["Open"]
 }
 
-fn begin_new_study(tab: BrowserTab) {
-  tab.click("Study")
-  tab.click("New study")
-  tab.type("The paper's title", "Shortcuts")
-}
-
 test "starting a study is refused if another tab has added runs, until she opens the form again" {
   set_time_limit(120s)
   first = open_study(rte_study("70.0"), "/?result=1")
   second = open_tab("/?result=1")
-  begin_new_study(first)
+  begin_new_study(first, title: "Shortcuts")
   first.click("Save the open study")
   add_runs(second, "61.5 62.5")
   wait(1s)
@@ -328,14 +308,12 @@ type Work = runs | verdict | note | details | deletion | taken_back | other_stud
 fn begin_replacing(tab: BrowserTab, replacement: Replacement) -> Text {
   match replacement {
     :new_study => begin_new_study(tab)
-    :example => for item in ["Study", "Open the example"] { tab.click(item) }
+    :example => choose_in_menu(tab, "Open the example")
     :file => choose_file(tab, write_study(rte_study("50")))
   }
 
   if replacement == :new_study { "Start" } else { "Open" }
 }
-
-fn saved_text(tab: BrowserTab) -> Text { tab.stored(:unsent, "study") else panic("it's saved") }
 
 fn do_work(tab: BrowserTab, work: Work) {
   match work {
@@ -343,8 +321,7 @@ fn do_work(tab: BrowserTab, work: Work) {
     :verdict => tab.click("Differs")
     :note => tab.type("Note for the report", "Slow.")
     :details => {
-      for item in ["Study", "Paper details"] { tab.click(item) }
-
+      choose_in_menu(tab, "Paper details")
       tab.type("Your name", "Ada")
       tab.click("Save details")
     }
@@ -356,8 +333,7 @@ fn do_work(tab: BrowserTab, work: Work) {
       tab.click("Undo")
     }
     :other_study => tab.click(begin_replacing(tab, :new_study))
-    :unheard =>
-      tab.store(:unsent, "study", saved_text(tab).replace("70.0", "70.5"), is_heard: false)
+    :unheard => save_unheard(tab, "70.0", "70.5")
   }
 
   wait(1s)

@@ -17,9 +17,9 @@ pub fn evidence_of(printed: Str, runs: Str) -> Evidence {
 // One result, Ours on RTE, which is printed 71.2, and one claim, that it's at least 71.
 pub fn rte_study(runs: Str, verdict: Verdict? = none) -> Study {
   var study = Study()
-  evidence = evidence_of("71.2", runs)
-  id = study.add_experiment(Label { method: "Ours", dataset: "RTE", metric: "accuracy" }, evidence)
-  if verdict is some(given) { study.judge(id, given, evidence) }
+  label = Label { method: "Ours", dataset: "RTE", metric: "accuracy" }
+  id = study.add_experiment(label, evidence_of("71.2", runs))
+  if verdict is some(given) { answer(edit study, id, given) }
   comparison = Comparison { left: id, relation: :at_least, right: :number(number("71")) }
   study.save_conclusion(none, Conclusion { statement: "It gets 71.", comparisons: [comparison] })
   study
@@ -31,7 +31,7 @@ pub fn judged_study(results: [(Str, Str)]) -> Study {
   for (method, runs) in results {
     evidence = evidence_of(if method == "Ours" { "72.0" } else { "71.0" }, runs)
     id = study.add_experiment(Label { method }, evidence)
-    if not runs.is_empty() { study.judge(id, :matches, evidence) }
+    if not runs.is_empty() { answer(edit study, id, :matches) }
   }
 
   study

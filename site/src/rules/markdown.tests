@@ -10,7 +10,7 @@ test "a whole report" {
   star = study.add_experiment(Label { method: "A*", dataset: "Mazes" }, evidence_of("9.50", "8 10"))
   greedy = study.add_experiment(Label { method: "Greedy" }, evidence_of("7.0 ± 0.10", "8.5"))
   study.add_experiment(Label { method: "P|Q" }, evidence_of("1e3", ""))
-  study.judge(greedy, :needs_runs(4), evidence_of("7.0 ± 0.10", "8.5"))
+  answer(edit study, greedy, :needs_runs(4))
   study.set_note(star, "Slow.\nVery slow.")
   comparison = Comparison { left: star, relation: :higher, right: :experiment(greedy) }
   study.save_conclusion(none, Conclusion { statement: "Search wins.", comparisons: [comparison] })
@@ -60,10 +60,7 @@ test "a whole report" {
 
 test "every claim is in the report, with its own status and each of its comparisons" {
   var study = example_study()
-  for id in [3, 7] {
-    seen = copy (study.experiments.get(id) else panic("it's in the example")).evidence
-    study.judge(id, :matches, seen)
-  }
+  for id in [3, 7] { answer(edit study, id, :matches) }
 
   (claims, _) = markdown_of(study).cut_text("## Reruns")
   outline = claims.lines().filter_map(line => {

@@ -1,5 +1,5 @@
 import ./conclusion { Status }
-import ./helpers { evidence_of, numbers }
+import ./helpers { answer, evidence_of, numbers }
 
 fn beats(left: Int, right: Int) -> Conclusion {
   comparison = Comparison { left, relation: :higher, right: :experiment(right) }
@@ -34,8 +34,7 @@ test "any session gives the statuses of a plain model" (steps: List<Step>) {
         settled[id] = false
       }
       :judge(id, verdict) => {
-        seen = copy (study.experiments.get(id) else panic("it's in the ladder")).evidence
-        study.judge(id, verdict, seen)
+        answer(edit study, id, verdict)
         settled[id] = verdict is :matches | :differs
       }
       :reload => study = json.decode<Study>(json.encode(study))

@@ -1,6 +1,6 @@
 import ./example { example_study }
 import ./experiment { Evidence, Experiment, Label, Verdict }
-import ./helpers { evidence_of, numbers, rte_study }
+import ./helpers { answer, evidence_of, numbers, rte_study }
 
 // Some of these differ only in their digits, or in where one number ends and the next begins.
 type Choice = Int where 0 <= it <= 3
@@ -25,7 +25,7 @@ test "editing a file's numbers does just what correcting them on the page does" 
   var study = example_study()
   id = study.add_experiment(Label { method: "Ours" }, judged.evidence())
   if verdict is some(given) and (given is :needs_runs(_) | :cant_run or judged.runs.size > 0) {
-    study.judge(id, given, judged.evidence())
+    answer(edit study, id, given)
   }
 
   if is_rerun { study.add_runs(id, numbers("2")) }

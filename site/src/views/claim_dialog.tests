@@ -1,15 +1,14 @@
 import test_tabs { BrowserTab, css, open_tab, wait }
-import ../page_helpers { open_study, pick, start_study }
+import ../page_helpers { begin_claim, open_study, paste_table, pick, start_study }
 import ../rules/experiment { Label }
-import ../rules/helpers { evidence_of, lead_study }
+import ../rules/helpers { answer, evidence_of, lead_study }
 import ../rules/study { Study }
 
 with test_tabs
 
 test "a new claim is decided by the verdicts that are already in" {
   tab = open_tab("/?screen=claims")
-  tab.click("Add a claim")
-  tab.type("What the paper claims", "Tern gets about 78 on Patents.")
+  begin_claim(tab, "Tern gets about 78 on Patents.")
   tab.click("A single comparison")
   tab.type("Result 1", "Tern on Patents (accuracy)")
   tab.type("Relation 1", "is within … of")
@@ -57,8 +56,7 @@ test "a claim can be deleted" {
 
 test "a method can beat another on several datasets, where lower is better" {
   tab = open_tab("/?screen=claims")
-  tab.click("Add a claim")
-  tab.type("What the paper claims", "Full tuning scores less.")
+  begin_claim(tab, "Full tuning scores less.")
   tab.click("One method beats others")
   tab.type("This method", "Full tuning")
   tab.type("Where", "lower is better")
@@ -76,12 +74,10 @@ test "a method can beat another on several datasets, where lower is better" {
 test "a method can beat all of the others on all of the datasets" {
   tab = open_tab("/")
   start_study(tab)
-  tab.click("Paste a table")
-  tab.type("The table", "M,X,Y,Z\nOurs,9,9,9\nA,1,2,3\nB,4,5,6\nC,7,8,0")
+  paste_table(tab, "M,X,Y,Z\nOurs,9,9,9\nA,1,2,3\nB,4,5,6\nC,7,8,0")
   tab.click("Add these results")
   tab.click("Claims")
-  tab.click("Add a claim")
-  tab.type("What the paper claims", "Ours always wins.")
+  begin_claim(tab, "Ours always wins.")
   tab.click("One method beats others")
   tab.click("Beats: all")
   tab.click("On each of: all")
@@ -128,15 +124,13 @@ test "all of the datasets means all, though two tables capitalize their names di
   for (pasted, metric) in [
     ("M,X,Y\nOurs,9,8\nA,1,2", "accuracy"), ("M,Z\nours,3\na,7", "Accuracy"),
   ] {
-    tab.click("Paste a table")
-    tab.type("The table", pasted)
+    paste_table(tab, pasted)
     tab.type("What it measures", metric)
     tab.click("Add these results")
   }
 
   tab.click("Claims")
-  tab.click("Add a claim")
-  tab.type("What the paper claims", "Ours wins on all three.")
+  begin_claim(tab, "Ours wins on all three.")
   tab.click("One method beats others")
   tab.click("Beats: all")
   tab.click("On each of: all")
@@ -147,8 +141,7 @@ test "all of the datasets means all, though two tables capitalize their names di
 // Begins a claim that Tern beats full tuning on Reviews.
 fn begin_sweep() -> BrowserTab {
   tab = open_tab("/?screen=claims")
-  tab.click("Add a claim")
-  tab.type("What the paper claims", "Tern wins on both.")
+  begin_claim(tab, "Tern wins on both.")
   tab.click("One method beats others")
   pick(tab, "Beats", ["Full tuning"])
   pick(tab, "On each of", ["Reviews"])
@@ -190,11 +183,10 @@ fn claim_under_five_percent(printed: Str, run: Str) -> BrowserTab {
   var study = Study()
   evidence = evidence_of(printed, run)
   id = study.add_experiment(Label { method: "Ours", dataset: "RTE", metric: "error" }, evidence)
-  study.judge(id, :differs, evidence)
+  answer(edit study, id, :differs)
 
   tab = open_study(study, "/?screen=claims")
-  tab.click("Add a claim")
-  tab.type("What the paper claims", "It seldom errs.")
+  begin_claim(tab, "It seldom errs.")
   tab.click("A single comparison")
   tab.type("Result 1", "Ours on RTE (error)")
   tab.type("Relation 1", "is lower than")

@@ -1,4 +1,5 @@
 import test_tabs { css, open_tab, wait }
+import ../page_helpers { choose_in_menu }
 
 with test_tabs
 
@@ -12,8 +13,7 @@ test "a form that was opened for one study can neither save nor delete in anothe
   expect first.texts(css("dialog footer button")) == ["Delete", "Cancel", submit]
 
   // The two studies are alike, so only their identities tell the form that it's in the wrong one.
-  second.click("Study")
-  second.click("Open the example")
+  choose_in_menu(second, "Open the example")
   second.click("Open")
   wait(1s)
   expect first.has_text(css("dialog .alert"), "Another tab has opened a different study.")

@@ -1,5 +1,5 @@
 import test_tabs { BrowserTab, css, open_tab, role }
-import ../page_helpers { open_study, result_row, runs_shown, statuses }
+import ../page_helpers { open_study, paste_log, result_row, runs_shown, statuses }
 import ../rules/experiment { Label }
 import ../rules/helpers { against, evidence_of, rte_study }
 import ../rules/study { Study }
@@ -13,8 +13,7 @@ const ignore = "Ignore these columns"
 test "a log reopens just the results that it has new runs for, and only counts once" {
   pasted = "method,dataset,value\nTern,Reviews,91.32\nTern,Reviews,92\nTern,Patents,77.12"
   tab = open_tab("/?screen=results")
-  tab.click("Paste runs")
-  tab.type("The log", pasted)
+  paste_log(tab, pasted)
   tab.click(whole_log)
   expect tab.texts(css(".preview li"))[0]
     == "Tern on Reviews (accuracy) 92 skipping 1 already entered"
@@ -23,8 +22,7 @@ test "a log reopens just the results that it has new runs for, and only counts o
   expect result_row(tab, 1).ends_with("| 6 | Reopened")
   expect result_row(tab, 5).ends_with("| 5 | Differs")
 
-  tab.click("Paste runs")
-  tab.type("The log", pasted)
+  paste_log(tab, pasted)
   tab.click(whole_log)
   tab.click("Add these runs")
   expect tab.is_visible("There are no new runs in that log.")
@@ -36,24 +34,24 @@ test "every run in a log reaches its result, and repeats are added if she asks" 
   for _ in 0..10 { pasted += "\nTern,Reviews,91.32\nTern,Patents,77.12" }
 
   tab = open_tab("/?screen=results")
-  tab.click("Paste runs")
-  tab.type("The log", pasted)
+  paste_log(tab, pasted)
   tab.click(only_new)
   tab.click("Add these runs")
   expect result_row(tab, 1) == "Tern | Reviews | accuracy | 91.40 | 91.347 | 0.069 | 15 | Reopened"
   expect result_row(tab, 5) == "Tern | Patents | accuracy | 78.0 | 77.15 | 0.12 | 15 | Reopened"
 }
 
-// Pastes these lines for a result whose runs are 70.0 and 72.2, and were judged to match.
-fn paste_for_two_runs(lines: Str) -> BrowserTab {
-  tab = open_study(rte_study("70.0 72.2", verdict: :matches), "/?screen=results")
-  tab.click("Paste runs")
-  tab.type("The log", "method,dataset,seed,value\n{lines}")
-  tab
+const headings = "method,dataset,seed,value"
+
+// The one result's runs are 70.0 and 72.2, and were judged to match.
+fn open_two_runs() -> BrowserTab {
+  open_study(rte_study("70.0 72.2", verdict: :matches), "/?screen=results")
 }
 
 test "a log that repeats a value adds nothing until she says what it holds" {
-  tab = paste_for_two_runs(each("Ours,RTE,3,70.0\nOurs,RTE,4,71.1", "Ours,RTE,3,70.00"))
+  lines = each("Ours,RTE,3,70.0\nOurs,RTE,4,71.1", "Ours,RTE,3,70.00")
+  tab = open_two_runs()
+  paste_log(tab, "{headings}\n{lines}")
   tab.click("Add these runs")
   expect tab.texts(css("dialog .alert"))
     == ["Say whether this is the whole log so far, or only new runs."]
@@ -68,7 +66,8 @@ test "a new seed that scores the same as an old run counts, in either kind of lo
     ("Ours,RTE,3,70.0\nOurs,RTE,4,71.1", only_new),
     ("Ours,RTE,1,70.0\nOurs,RTE,2,72.2\nOurs,RTE,3,70.0\nOurs,RTE,4,71.1", whole_log),
   )
-  tab = paste_for_two_runs(lines)
+  tab = open_two_runs()
+  paste_log(tab, "{headings}\n{lines}")
   tab.click(answer)
   tab.click("Add these runs")
   tab.click("Queue")
@@ -78,7 +77,8 @@ test "a new seed that scores the same as an old run counts, in either kind of lo
 }
 
 test "a log with no value that's already entered is added with no question" {
-  tab = paste_for_two_runs("Ours,RTE,3,71.1")
+  tab = open_two_runs()
+  paste_log(tab, "{headings}\nOurs,RTE,3,71.1")
   expect tab.count(role(:radio)) == 0
   tab.click("Add these runs")
   tab.click("Queue")
@@ -86,44 +86,41 @@ test "a log with no value that's already entered is added with no question" {
 }
 
 test "her answer about one log isn't taken for the next" {
-  tab = paste_for_two_runs("Ours,RTE,1,70.0")
+  tab = open_two_runs()
+  paste_log(tab, "{headings}\nOurs,RTE,1,70.0")
   tab.click(whole_log)
   if each(false, true) {
     tab.click("Cancel")
     tab.click("Paste runs")
   }
 
-  tab.type("The log", "method,dataset,seed,value\nOurs,RTE,3,70.0\nOurs,RTE,4,71.1")
+  tab.type("The log", "{headings}\nOurs,RTE,3,70.0\nOurs,RTE,4,71.1")
   expect tab.count(role(:radio)) == 2 and not tab.is_checked(whole_log)
   tab.click("Add these runs")
   expect tab.has_text(css("dialog .alert"), "Say whether")
 }
 
-// Pastes a log for a result that has no runs.
-fn paste_first_runs(log: Str) -> BrowserTab {
-  tab = open_study(rte_study(""), "/?screen=results")
-  tab.click("Paste runs")
-  tab.type("The log", log)
-  tab
-}
+fn open_unrun() -> BrowserTab { open_study(rte_study(""), "/?screen=results") }
 
 test "runs on another dataset aren't mixed in when their column has another heading" {
   lines = "Ours,RTE,1,69.0\nOurs,SST-2,1,94.0"
-  tab = paste_first_runs("method,task,seed,value\n{lines}")
+  tab = open_unrun()
+  paste_log(tab, "method,task,seed,value\n{lines}")
   tab.click("Add these runs")
   expect result_row(tab, 1).ends_with("| 0 | Not run yet")
   expect tab.texts(css(".others li")) == ["“task”: RTE, SST-2"]
   expect tab.has_text(css(".others"), "head it “dataset” or “metric”")
   expect tab.has_text(css("dialog .alert"), "agree to ignore")
 
-  tab.type("The log", "method,dataset,seed,value\n{lines}")
+  tab.type("The log", "{headings}\n{lines}")
   tab.click("Add these runs")
   expect tab.texts(css("dialog .alert")) == ["Line 3 doesn't fit any of your results."]
   expect not tab.is_visible(ignore)
 }
 
 test "a column is ignored once she agrees, and she isn't asked again for another line" {
-  tab = paste_first_runs("method,dataset,epoch,value\nOurs,RTE,3,69.0")
+  tab = open_unrun()
+  paste_log(tab, "method,dataset,epoch,value\nOurs,RTE,3,69.0")
   tab.click(ignore)
   more = each("", " 70.0")
   if more != "" {
@@ -136,7 +133,8 @@ test "a column is ignored once she agrees, and she isn't asked again for another
 }
 
 test "she's asked again if the columns change, or if she takes back her answer" {
-  tab = paste_first_runs("method,dataset,epoch,value\nOurs,RTE,3,69.0")
+  tab = open_unrun()
+  paste_log(tab, "method,dataset,epoch,value\nOurs,RTE,3,69.0")
   tab.click(ignore)
   match each("renamed", "swapped", "unticked") {
     "renamed" => tab.type("The log", "method,dataset,split,value\nOurs,RTE,3,69.0")
@@ -161,13 +159,6 @@ fn open_unrun_pair() -> BrowserTab {
   open_study(study, "/?screen=results")
 }
 
-fn paste_and_add(tab: BrowserTab, log: Str, choice: Str? = none) {
-  tab.click("Paste runs")
-  tab.type("The log", log)
-  if choice is some(label) { tab.click(label) }
-  tab.click("Add these runs")
-}
-
 fn run_counts(tab: BrowserTab) -> List<Text> { tab.texts(css("tbody td:nth-child(7)")) }
 
 test "a log that has its seeded lines twice adds nothing, whatever she answers" {
@@ -176,16 +167,20 @@ test "a log that has its seeded lines twice adds nothing, whatever she answers" 
   (once, twice) = ("method,seed,value{lines}", "method,seed,value{lines}{lines}")
   refusal = "Line 8 repeats line 2, seed and all. Take out the repeated lines."
   tab = open_unrun_pair()
-  paste_and_add(tab, twice)
+  paste_log(tab, twice)
+  tab.click("Add these runs")
   expect tab.texts(css("dialog .alert")) == [refusal] and run_counts(tab) == ["0", "0"]
   tab.click("Cancel")
 
-  paste_and_add(tab, once)
+  paste_log(tab, once)
+  tab.click("Add these runs")
   tab.click("Queue")
   for _ in 0..2 { tab.click("Matches") }
 
   tab.click("Results")
-  paste_and_add(tab, twice, choice: each(none, some(whole_log), some(only_new)))
+  paste_log(tab, twice)
+  if each(none, some(whole_log), some(only_new)) is some(choice) { tab.click(choice) }
+  tab.click("Add these runs")
   expect tab.texts(css("dialog .alert")) == [refusal] and run_counts(tab) == ["3", "3"]
   tab.click("Cancel")
   tab.click("Claims")
@@ -195,7 +190,10 @@ test "a log that has its seeded lines twice adds nothing, whatever she answers" 
 
 test "lines that differ in any cell, or have no seed, are all runs" {
   tab = open_unrun_pair()
-  paste_and_add(tab, "method,seed,value\nOurs,1,71\nOurs,2,71\nOurs,2,72\nOurs,,70\nOurs,,70")
-  paste_and_add(tab, "method,seed,fold,value\nBase,1,1,70\nBase,1,2,70", choice: ignore)
+  paste_log(tab, "method,seed,value\nOurs,1,71\nOurs,2,71\nOurs,2,72\nOurs,,70\nOurs,,70")
+  tab.click("Add these runs")
+  paste_log(tab, "method,seed,fold,value\nBase,1,1,70\nBase,1,2,70")
+  tab.click(ignore)
+  tab.click("Add these runs")
   expect run_counts(tab) == ["5", "2"]
 }

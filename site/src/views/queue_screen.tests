@@ -1,5 +1,5 @@
 import test_tabs { BrowserTab, css, open_tab }
-import ../page_helpers { add_runs, heading, open_study, statuses }
+import ../page_helpers { add_runs, heading, open_study, statuses, turn_to }
 import ../rules/helpers { field_study, lead_study }
 
 with test_tabs
@@ -81,11 +81,6 @@ test "more runs can't be asked for without saying how many" {
 fn reruns_in_report(tab: BrowserTab) -> List<Text> {
   tab.click("Report")
   tab.texts(css(".reruns li, .suggested li"))
-}
-
-fn turn_to(tab: BrowserTab, method: Str) {
-  tab.click("Queue")
-  tab.click(css(".rail a[aria-label={method}]"))
 }
 
 test "following the suggestions settles a claim" {

@@ -1,5 +1,5 @@
 import test_tabs { BrowserTab, css, open_tab }
-import ../page_helpers { add_runs, open_study, result_row, statuses }
+import ../page_helpers { add_runs, open_study, paste_table, result_row, statuses }
 import ../rules/helpers { against, answer, field_study, lead_study, rte_study }
 
 with test_tabs
@@ -46,8 +46,7 @@ test "the report is copied and downloaded as it stands" {
 test "the report's table has every result of a large study" {
   set_time_limit(120s)
   tab = open_tab("/?screen=results")
-  tab.click("Paste a table")
-  tab.type("The table", "M,A,B\n" + List.filled_by(60, i => "M{i},{i}.0,{i}.50").join("\n"))
+  paste_table(tab, "M,A,B\n" + List.filled_by(60, i => "M{i},{i}.0,{i}.50").join("\n"))
   tab.click("Add these results")
   tab.click("Report")
   expect tab.count(css("tbody a")) == 130

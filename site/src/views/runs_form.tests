@@ -1,5 +1,5 @@
 import test_tabs { css, open_tab, role, wait }
-import ../page_helpers { add_runs, heading, open_study, runs_shown, statuses }
+import ../page_helpers { add_runs, choose_in_menu, heading, open_study, runs_shown, statuses }
 import ../rules/experiment { Label }
 import ../rules/helpers { evidence_of }
 import ../rules/study { Study }
@@ -92,8 +92,7 @@ test "a long run is rounded in the queue, and keeps every digit elsewhere" {
     expect tab.texts(role(:tooltip)) == [long]
   }
 
-  tab.click("Study")
-  tab.click("Save to a file")
+  choose_in_menu(tab, "Save to a file")
   expect tab.downloads()[0].text().contains("[\"{long}\",\"63.8\"]")
   tab.click("Edit this result")
   expect tab.value("Measured runs") == "{long}, 63.8"

@@ -1,5 +1,5 @@
 import test_tabs { BrowserTab, css }
-import ../page_helpers { open_study }
+import ../page_helpers { begin_claim, open_study }
 import ../rules/experiment { Label }
 import ../rules/helpers { answer, evidence_of }
 import ../rules/study { Study }
@@ -8,7 +8,7 @@ with test_tabs
 
 // Begins a claim that the first method beats others. A result is its method, dataset, metric and
 // score. Its runs are that score, 1 less and 1 more, and it's judged to match.
-fn begin_claim(results: [(Str, Str, Str, Int)]) -> BrowserTab {
+fn begin_sweep_among(results: [(Str, Str, Str, Int)]) -> BrowserTab {
   var study = Study()
   for (method, dataset, metric, score) in results {
     evidence = evidence_of("{score}.0", "{score - 1} {score} {score + 1}")
@@ -17,8 +17,7 @@ fn begin_claim(results: [(Str, Str, Str, Int)]) -> BrowserTab {
   }
 
   tab = open_study(study, "/?screen=claims")
-  tab.click("Add a claim")
-  tab.type("What the paper claims", "Ours wins.")
+  begin_claim(tab, "Ours wins.")
   tab.click("One method beats others")
   tab
 }
@@ -40,7 +39,7 @@ fn save(tab: BrowserTab) -> List<Text> {
 }
 
 test "a dataset that's typed in full isn't taken for a longer one" {
-  tab = begin_claim([
+  tab = begin_sweep_among([
     ("Ours", "CIFAR-100", "", 80),
     ("Ours", "CIFAR-10", "", 90),
     ("Base", "CIFAR-100", "", 70),
@@ -59,7 +58,11 @@ test "a dataset that's typed in full isn't taken for a longer one" {
 
 // Ours beats `other`, which was entered first, and loses to BERT.
 fn begin_against_bert(other: Str) -> BrowserTab {
-  tab = begin_claim([("Ours", "RTE", "", 80), (other, "RTE", "", 70), ("BERT", "RTE", "", 85)])
+  tab = begin_sweep_among([
+    ("Ours", "RTE", "", 80),
+    (other, "RTE", "", 70),
+    ("BERT", "RTE", "", 85),
+  ])
   tab.click("On each of: all")
   tab
 }
@@ -120,7 +123,7 @@ test "a claim compares the methods and datasets that she named, and no others" {
     for dataset in entered { results.push((method, dataset, "", 70)) }
   }
 
-  tab = begin_claim(results)
+  tab = begin_sweep_among(results)
   (rivals, datasets) = (names[1..], names.reversed()[1..])
   name_each(tab, "Beats", rivals, way)
   name_each(tab, "On each of", datasets, way)
@@ -152,7 +155,7 @@ test "a name that's typed in full and isn't on offer holds up the claim" {
     ("Beats", "ours", "Ours can't beat itself."),
     ("On each of", "SST", "There's no result for Ours on SST (F1)."),
   )
-  tab = begin_claim([
+  tab = begin_sweep_among([
     ("Ours", "SST-2", "F1", 80), ("Ours-small", "SST-2", "F1", 70), ("Ours", "SST", "error", 9),
   ])
   for each_field in ["Beats", "On each of"] {
@@ -214,7 +217,7 @@ fn press_both_alls(tab: BrowserTab) {
 }
 
 test "choosing another metric has her pick the rivals and datasets again" {
-  tab = begin_claim(two_metrics)
+  tab = begin_sweep_among(two_metrics)
   press_both_alls(tab)
   expect chips(tab) == ["Base", "A"]
   tab.type("Measured by", "F1")
@@ -235,7 +238,7 @@ type Step = accuracy | f1 | all_rivals | all_datasets | winner | lower
 test "the form only holds names that she picked for its metric, and keeps all else" {
   set_time_limit(120s)
   steps: List<Step> = [:all_rivals, :all_datasets, each(Step.all), each(Step.all)]
-  tab = begin_claim(two_metrics)
+  tab = begin_sweep_among(two_metrics)
   var metric = "accuracy", winner = "Ours", better = "higher"
   var rivals = List<Text>(), datasets = List<Text>()
   for step in steps {

@@ -1,13 +1,12 @@
 import test_tabs { css, open_tab }
-import ../page_helpers { open_study, result_row }
+import ../page_helpers { open_study, paste_table, result_row }
 import ../rules/helpers { rte_study }
 
 with test_tabs
 
 test "a pasted table adds what's new, and leaves alone what's there" {
   tab = open_tab("/?screen=results")
-  tab.click("Paste a table")
-  tab.type("The table", "Method,Reviews,Poems\nTern,12,oops")
+  paste_table(tab, "Method,Reviews,Poems\nTern,12,oops")
   tab.type("What it measures", "accuracy")
   tab.click("Add these results")
   expect tab.is_visible("“oops”, for Tern on Poems, isn't a number.")
@@ -21,8 +20,7 @@ test "a pasted table adds what's new, and leaves alone what's there" {
 
 test "a pasted number keeps its ± and its source" {
   tab = open_tab("/?screen=results")
-  tab.click("Paste a table")
-  tab.type("The table", "Method,Poems\nWren,60.00 ± 0.10")
+  paste_table(tab, "Method,Poems\nWren,60.00 ± 0.10")
   tab.type("Where it's printed", "Table 4")
   tab.click("Add these results")
   tab.click("Wren on Poems")
@@ -37,8 +35,7 @@ test "spaces around a name don't get a result entered twice" {
     ("M, RTE \n Ours\u{a0},71.2", "accuracy"),
   )
   tab = open_study(rte_study(""), "/?screen=results")
-  tab.click("Paste a table")
-  tab.type("The table", pasted)
+  paste_table(tab, pasted)
   tab.type("What it measures", metric)
   tab.click("Add these results")
   expect tab.texts(css("dialog .alert")) == ["There are no new results in that table."]

@@ -1,5 +1,8 @@
 import test_tabs { BrowserTab, css, open_tab, role, wait }
-import ../page_helpers { add_runs, heading, open_study, result_row, runs_shown }
+import ../page_helpers {
+  add_runs, choose_file, choose_in_menu, heading, open_study, paste_log, result_row, runs_shown,
+  turn_to,
+}
 import ../rules/helpers { unfinished_study }
 
 with test_tabs
@@ -11,11 +14,6 @@ fn open_at(method: Str) -> BrowserTab {
   tab = open_study(unfinished_study(), "/")
   turn_to(tab, method)
   tab
-}
-
-fn turn_to(tab: BrowserTab, method: Str) {
-  tab.click("Queue")
-  tab.click(css(".rail a[aria-label={method}]"))
 }
 
 fn stage_of(tab: BrowserTab, method: Str) -> Text {
@@ -129,8 +127,7 @@ test "it outlasts a new name or note, but not a corrected number or a log's run"
   tab.click(cant_run)
   expect stage_of(tab, "Giant") == cant_run
   tab.click("Results")
-  tab.click("Paste runs")
-  tab.type("The log", "method,value\nGiant,80.3")
+  paste_log(tab, "method,value\nGiant,80.3")
   tab.click("Add these runs")
   expect stage_of(tab, "Giant") == "Reopened"
 }
@@ -149,13 +146,10 @@ test "it can be replaced, undone and redone, and survives a reload and a file" {
 
   tab.reload()
   expect stage_of(tab, "Tiny") == cant_run and runs_shown(tab) == "59.5"
-  tab.click("Study")
-  tab.click("Save to a file")
+  choose_in_menu(tab, "Save to a file")
 
   other = open_tab("/", browser: "laptop")
-  other.add_file("study.json", "application/json", tab.downloads()[0].text().bytes)
-  other.type(css("header input[type=file]"), "study.json")
-  wait(1s)
+  choose_file(other, tab.downloads()[0].text())
   other.click("Open")
   expect stage_of(other, "Tiny") == cant_run and runs_shown(other) == "59.5"
 }
