@@ -1,5 +1,5 @@
 import test_tabs { BrowserTab, css, open_tab, wait }
-import ./page_helpers { add_and_turn_to, heading, start_study }
+import ./page_helpers { add_and_turn_to, choose_in_menu, heading, start_study }
 
 with test_tabs
 
@@ -36,4 +36,41 @@ test "typed runs stay with their own result, whatever comes and goes" {
       expect tab.value("New runs") == number
     }
   }
+}
+
+test "runs that were typed for one study don't turn up in the next" {
+  tab = open_tab("/")
+  tab.type("New runs", "84")
+  choose_in_menu(tab, "Open the example")
+  tab.click("Open")
+  expect heading(tab) == "Tern on Tickets" and tab.value("New runs") == ""
+}
+
+test "runs that were typed for a new study don't turn up in the one that Undo brings back" {
+  tab = open_tab("/")
+  start_study(tab)
+  add_and_turn_to(tab, "Wren")
+  tab.type("New runs", "49")
+  for _ in 0..2 { tab.click("Undo") }
+
+  tab.click("Tern on Reviews (accuracy)")
+  expect tab.value("New runs") == ""
+}
+
+test "runs that were typed for a result that's undone don't turn up in the next" {
+  tab = open_tab("/")
+  add_and_turn_to(tab, "Wren")
+  tab.type("New runs", "49")
+  tab.click("Undo")
+  add_and_turn_to(tab, "Finch")
+  expect tab.value("New runs") == ""
+}
+
+test "runs that were typed don't turn up in a study that another tab starts" {
+  (first, second) = (open_tab("/?result=1"), open_tab("/"))
+  first.type("New runs", "91.5")
+  start_study(second)
+  add_and_turn_to(second, "Wren")
+  wait(1s)
+  expect heading(first) == "Wren on Poems" and first.value("New runs") == ""
 }

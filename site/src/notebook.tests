@@ -1,4 +1,4 @@
-import test_tabs { BrowserTab, css, open_tab, wait }
+import test_tabs { BrowserTab, css, open_tab, role, wait }
 import ./page_helpers { add_runs, heading, paste_table, save_unheard, statuses }
 
 with test_tabs
@@ -81,4 +81,70 @@ test "runs aren't added to a study that this tab has yet to hear of" {
   add_runs(tab, "60")
   expect tab.has_text(css(".toasts"), "changed in another tab")
   expect tab.texts(css(".runs li")).last() == "76.86"
+}
+
+test "she's told if what was saved can't be read" {
+  tab = open_tab("/")
+  tab.store(:unsent, "study", "damaged")
+  tab.reload()
+  expect tab.has_text(css(".toasts"), "couldn't be read")
+}
+
+// Saves each unreadable study that the menu offers, and returns what the files hold.
+fn save_unreadable(tab: BrowserTab) -> List<Text> {
+  before = tab.downloads().size
+  tab.click("Study")
+  for item in tab.texts(role(:menuitem)).filter(it => it.contains("unreadable")) {
+    tab.click(role(:menuitem, item))
+    tab.click("Study")
+  }
+
+  tab.press("escape")
+  tab.downloads()[before..].map(it => it.text())
+}
+
+test "a saved study that can't be read can be saved to a file, even after other work" {
+  tab = open_tab("/")
+  expect save_unreadable(tab).is_empty()
+  tab.store(:unsent, "study", "damaged")
+  tab.reload()
+  expect heading(tab) == "Tern on Tickets" and save_unreadable(tab) == ["damaged"]
+  tab.click("Matches")
+  expect save_unreadable(tab) == ["damaged"]
+  tab.reload()
+  expect statuses(tab)[0] == "Supported" and save_unreadable(tab) == ["damaged"]
+}
+
+type Event = damage | damage_again | judge | judge_elsewhere | reload
+
+// A study that was cut short, with characters that a careless save would alter.
+const cut_short = " \{\"paper\":\{\"title\":\"Élan\\u00e9 ± 𝛿\r\n"
+
+test "every unreadable text that the browser holds is within reach, unchanged" {
+  set_time_limit(120s)
+  events = [Event.all[each(0..Event.all.size)], Event.all[each(0..Event.all.size)]]
+  (tab, other) = (open_tab("/"), open_tab("/"))
+  tab.store(:unsent, "study", "first")
+  wait(1s)
+
+  // The page's next save moves the text that's in the study's place aside.
+  var set_aside = List<Text>(), in_place: Text? = "first"
+  for event in events {
+    match event {
+      :damage | :damage_again => {
+        in_place = if event == :damage { cut_short } else { "first" }
+        tab.store(:unsent, "study", in_place)
+      }
+      :judge | :judge_elsewhere => {
+        (if event == :judge { tab } else { other }).press("d")
+        if in_place.take() is some(text) { set_aside.push(text) }
+      }
+      :reload => tab.reload()
+    }
+
+    wait(1s)
+    var held = copy set_aside
+    if in_place is some(text) and not held.has(text) { held.push(text) }
+    expect save_unreadable(tab) == held
+  }
 }

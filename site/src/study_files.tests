@@ -1,7 +1,7 @@
-import test_tabs { BrowserTab, css, open_tab, role, wait }
+import test_tabs { BrowserTab, css, open_tab, wait }
 import ./page_helpers {
-  add_and_turn_to, add_runs, begin_claim, begin_new_study, choose_file, choose_in_menu, heading,
-  open_study, runs_shown, save_unheard, saved_text, start_study, statuses,
+  add_runs, begin_new_study, choose_file, choose_in_menu, heading, open_study, runs_shown,
+  save_unheard, saved_text, start_study, statuses,
 }
 import ./rules/helpers { rte_study }
 import ./rules/study_file { write_study }
@@ -37,90 +37,6 @@ test "a file that isn't a study changes nothing" {
   tab = open_tab("/")
   choose_file(tab, each(`{}`, "hello"))
   expect tab.has_text(css(".toasts"), "isn't a study") and tab.is_disabled("Undo")
-}
-
-test "runs that were typed for one study don't turn up in the next" {
-  tab = open_tab("/")
-  tab.type("New runs", "84")
-  choose_in_menu(tab, "Open the example")
-  tab.click("Open")
-  expect heading(tab) == "Tern on Tickets" and tab.value("New runs") == ""
-}
-
-test "the paper's details head the report" {
-  tab = open_tab("/?screen=report")
-  choose_in_menu(tab, "Paper details")
-  tab.type("Your name", "Ada")
-  tab.click("Save details")
-  expect tab.is_visible("A made-up paper, 2026 · Rerun by Ada")
-}
-
-test "she's told if what was saved can't be read" {
-  tab = open_tab("/")
-  tab.store(:unsent, "study", "damaged")
-  tab.reload()
-  expect tab.has_text(css(".toasts"), "couldn't be read")
-}
-
-test "a form that was left open can't erase details that another tab has entered" {
-  (first, second) = (open_tab("/?screen=report"), open_tab("/?screen=report"))
-  for tab in [first, second] { choose_in_menu(tab, "Paper details") }
-
-  first.type("Authors and year", "Wren, 2025")
-  second.type("Your name", "Ada")
-  second.click("Save details")
-  wait(1s)
-  first.click("Save details")
-  wait(1s)
-  expect second.is_visible("A made-up paper, 2026 · Rerun by Ada")
-  expect first.has_text(css(".toasts"), "changed in another tab")
-  expect first.value("Authors and year") == "Wren, 2025"
-}
-
-test "runs that were typed for a new study don't turn up in the one that Undo brings back" {
-  tab = open_tab("/")
-  start_study(tab)
-  add_and_turn_to(tab, "Wren")
-  tab.type("New runs", "49")
-  for _ in 0..2 { tab.click("Undo") }
-
-  tab.click("Tern on Reviews (accuracy)")
-  expect tab.value("New runs") == ""
-}
-
-test "runs that were typed for a result that's undone don't turn up in the next" {
-  tab = open_tab("/")
-  add_and_turn_to(tab, "Wren")
-  tab.type("New runs", "49")
-  tab.click("Undo")
-  add_and_turn_to(tab, "Finch")
-  expect tab.value("New runs") == ""
-}
-
-test "runs that were typed don't turn up in a study that another tab starts" {
-  (first, second) = (open_tab("/?result=1"), open_tab("/"))
-  first.type("New runs", "91.5")
-  start_study(second)
-  add_and_turn_to(second, "Wren")
-  wait(1s)
-  expect heading(first) == "Wren on Poems" and first.value("New runs") == ""
-}
-
-test "a claim that was begun for one study isn't saved in one that another tab starts" {
-  (first, second) = (open_tab("/?screen=claims"), open_tab("/"))
-  begin_claim(first, "Tern passes 40.")
-  first.click("A single comparison")
-  first.type("Result 1", "Tern on Reviews (accuracy)")
-  first.type("Compared with 1", "A fixed number")
-  first.type("Number 1", "40")
-
-  start_study(second)
-  add_and_turn_to(second, "Wren")
-  wait(1s)
-  first.click("Save claim")
-  wait(1s)
-  expect statuses(second).is_empty()
-  expect first.has_text(css("dialog .alert"), "Another tab has opened a different study.")
 }
 
 // Saves a file whose one result was judged to match on 70.0 and 70.4, edits it, and chooses it.
@@ -162,65 +78,6 @@ test "a file that has one result twice is refused, by that result's name" {
   expect tab.texts(css("dialog")).is_empty()
   expect tab.has_text(css(".toasts"), "That file has Ours on RTE (accuracy) twice.")
   expect tab.is_disabled("Undo") and tab.texts(css(".rail h2")) == ["Matches · 1"]
-}
-
-// Saves each unreadable study that the menu offers, and returns what the files hold.
-fn save_unreadable(tab: BrowserTab) -> List<Text> {
-  before = tab.downloads().size
-  tab.click("Study")
-  for item in tab.texts(role(:menuitem)).filter(it => it.contains("unreadable")) {
-    tab.click(role(:menuitem, item))
-    tab.click("Study")
-  }
-
-  tab.press("escape")
-  tab.downloads()[before..].map(it => it.text())
-}
-
-test "a saved study that can't be read can be saved to a file, even after other work" {
-  tab = open_tab("/")
-  expect save_unreadable(tab).is_empty()
-  tab.store(:unsent, "study", "damaged")
-  tab.reload()
-  expect heading(tab) == "Tern on Tickets" and save_unreadable(tab) == ["damaged"]
-  tab.click("Matches")
-  expect save_unreadable(tab) == ["damaged"]
-  tab.reload()
-  expect statuses(tab)[0] == "Supported" and save_unreadable(tab) == ["damaged"]
-}
-
-type Event = damage | damage_again | judge | judge_elsewhere | reload
-
-// A study that was cut short, with characters that a careless save would alter.
-const cut_short = " \{\"paper\":\{\"title\":\"Élan\\u00e9 ± 𝛿\r\n"
-
-test "every unreadable text that the browser holds is within reach, unchanged" {
-  set_time_limit(120s)
-  events = [Event.all[each(0..Event.all.size)], Event.all[each(0..Event.all.size)]]
-  (tab, other) = (open_tab("/"), open_tab("/"))
-  tab.store(:unsent, "study", "first")
-  wait(1s)
-
-  // The page's next save moves the text that's in the study's place aside.
-  var set_aside = List<Text>(), in_place: Text? = "first"
-  for event in events {
-    match event {
-      :damage | :damage_again => {
-        in_place = if event == :damage { cut_short } else { "first" }
-        tab.store(:unsent, "study", in_place)
-      }
-      :judge | :judge_elsewhere => {
-        (if event == :judge { tab } else { other }).press("d")
-        if in_place.take() is some(text) { set_aside.push(text) }
-      }
-      :reload => tab.reload()
-    }
-
-    wait(1s)
-    var held = copy set_aside
-    if in_place is some(text) and not held.has(text) { held.push(text) }
-    expect save_unreadable(tab) == held
-  }
 }
 
 // Ours and Base, as the browser held them before a claim could allow for noise.

@@ -1,5 +1,5 @@
 import test_tabs { BrowserTab, css, open_tab, wait }
-import ../page_helpers { begin_claim, open_study, paste_table, pick, start_study }
+import ../page_helpers { begin_claim, open_study }
 import ../rules/experiment { Label }
 import ../rules/helpers { answer, evidence_of, lead_study }
 import ../rules/study { Study }
@@ -54,51 +54,6 @@ test "a claim can be deleted" {
   expect tab.texts(css("article h3"))[0] == "Tern passes 91% accuracy on Reviews."
 }
 
-test "a method can beat another on several datasets, where lower is better" {
-  tab = open_tab("/?screen=claims")
-  begin_claim(tab, "Full tuning scores less.")
-  tab.click("One method beats others")
-  tab.type("This method", "Full tuning")
-  tab.type("Where", "lower is better")
-  pick(tab, "Beats", ["Tern"])
-  pick(tab, "On each of", ["Reviews", "Patents"])
-  expect tab.is_visible("That makes 2 comparisons.")
-  tab.click("Save claim")
-  expect tab.texts(css("article:last-child .sentence")) == [
-    "Full tuning on Reviews (accuracy) is lower than Tern on Reviews (accuracy)",
-    "Full tuning on Patents (accuracy) is lower than Tern on Patents (accuracy)",
-  ]
-  expect tab.texts(css("article .stamp")).last() == "Supported"
-}
-
-test "a method can beat all of the others on all of the datasets" {
-  tab = open_tab("/")
-  start_study(tab)
-  paste_table(tab, "M,X,Y,Z\nOurs,9,9,9\nA,1,2,3\nB,4,5,6\nC,7,8,0")
-  tab.click("Add these results")
-  tab.click("Claims")
-  begin_claim(tab, "Ours always wins.")
-  tab.click("One method beats others")
-  tab.click("Beats: all")
-  tab.click("On each of: all")
-  tab.click("Save claim")
-
-  // They're all still there after the form has been opened and saved again.
-  tab.click("Edit claim 1")
-  tab.click("Save claim")
-  expect tab.texts(css(".numbers mark")) == [1, 2, 3, 4, 5, 6, 7, 8, 0].map(it => "9 vs {it}")
-}
-
-test "a dataset that a rival has no result on isn't skipped" {
-  tab = open_tab("/?screen=claims")
-  tab.click("Edit claim 2")
-  tab.click("One method beats others")
-  pick(tab, "Beats", ["Ungated Tern"])
-  pick(tab, "On each of", ["Patents", "Tickets"])
-  tab.click("Save claim")
-  expect tab.is_visible("There's no result for Ungated Tern on Tickets (accuracy).")
-}
-
 test "a form that was left open can't drop a comparison that another tab has added" {
   (first, second) = (open_tab("/?screen=claims"), open_tab("/?screen=claims"))
   first.click("Edit claim 2")
@@ -115,54 +70,6 @@ test "a form that was left open can't drop a comparison that another tab has add
   wait(1s)
   expect second.texts(css("article .stamp"))[1] == "Not supported"
   expect first.has_text(css(".toasts"), "changed in another tab")
-}
-
-test "all of the datasets means all, though two tables capitalize their names differently" {
-  tab = open_tab("/")
-  start_study(tab)
-  tab.click("Results")
-  for (pasted, metric) in [
-    ("M,X,Y\nOurs,9,8\nA,1,2", "accuracy"), ("M,Z\nours,3\na,7", "Accuracy"),
-  ] {
-    paste_table(tab, pasted)
-    tab.type("What it measures", metric)
-    tab.click("Add these results")
-  }
-
-  tab.click("Claims")
-  begin_claim(tab, "Ours wins on all three.")
-  tab.click("One method beats others")
-  tab.click("Beats: all")
-  tab.click("On each of: all")
-  tab.click("Save claim")
-  expect tab.texts(css(".numbers mark")) == ["9 vs 1", "8 vs 2", "3 vs 7"]
-}
-
-// Begins a claim that Tern beats full tuning on Reviews.
-fn begin_sweep() -> BrowserTab {
-  tab = open_tab("/?screen=claims")
-  begin_claim(tab, "Tern wins on both.")
-  tab.click("One method beats others")
-  pick(tab, "Beats", ["Full tuning"])
-  pick(tab, "On each of", ["Reviews"])
-  tab
-}
-
-test "a dataset that's typed in full counts, though it wasn't picked from the list" {
-  tab = begin_sweep()
-  tab.type("On each of", "Tickets")
-  tab.press(each("tab", "enter"))
-  tab.click("Save claim")
-  expect tab.texts(css("article:last-child .numbers mark")) == ["91.40 vs 90.10", "84.7 vs 83.2"]
-  expect tab.texts(css("article .stamp")).last() == "Open"
-}
-
-test "a name that's typed and fits no result holds up the claim" {
-  (field, missing) = each(("Beats", "Poems on Reviews"), ("On each of", "Tern on Poems"))
-  tab = begin_sweep()
-  tab.type(field, "Poems")
-  tab.click("Save claim")
-  expect tab.is_visible("There's no result for {missing} (accuracy).")
 }
 
 test "a form that was left open can't delete a claim that another tab has rewritten" {

@@ -1,5 +1,5 @@
 import test_tabs { css, open_tab, wait }
-import ../page_helpers { choose_in_menu }
+import ../page_helpers { add_and_turn_to, begin_claim, choose_in_menu, start_study, statuses }
 
 with test_tabs
 
@@ -21,4 +21,21 @@ test "a form that was opened for one study can neither save nor delete in anothe
 
   first.click(submit)
   expect first.is_visible(css("dialog")) and not first.has_text(css(".toasts"), "Saved")
+}
+
+test "a claim that was begun for one study isn't saved in one that another tab starts" {
+  (first, second) = (open_tab("/?screen=claims"), open_tab("/"))
+  begin_claim(first, "Tern passes 40.")
+  first.click("A single comparison")
+  first.type("Result 1", "Tern on Reviews (accuracy)")
+  first.type("Compared with 1", "A fixed number")
+  first.type("Number 1", "40")
+
+  start_study(second)
+  add_and_turn_to(second, "Wren")
+  wait(1s)
+  first.click("Save claim")
+  wait(1s)
+  expect statuses(second).is_empty()
+  expect first.has_text(css("dialog .alert"), "Another tab has opened a different study.")
 }

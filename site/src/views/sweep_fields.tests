@@ -1,5 +1,5 @@
-import test_tabs { BrowserTab, css }
-import ../page_helpers { begin_claim, open_study }
+import test_tabs { BrowserTab, css, open_tab }
+import ../page_helpers { begin_claim, open_study, paste_table, pick, start_study }
 import ../rules/experiment { Label }
 import ../rules/helpers { answer, evidence_of }
 import ../rules/study { Study }
@@ -8,7 +8,7 @@ with test_tabs
 
 // Begins a claim that the first method beats others. A result is its method, dataset, metric and
 // score. Its runs are that score, 1 less and 1 more, and it's judged to match.
-fn begin_sweep_among(results: [(Str, Str, Str, Int)]) -> BrowserTab {
+fn begin_sweep(results: [(Str, Str, Str, Int)]) -> BrowserTab {
   var study = Study()
   for (method, dataset, metric, score) in results {
     evidence = evidence_of("{score}.0", "{score - 1} {score} {score + 1}")
@@ -38,8 +38,101 @@ fn save(tab: BrowserTab) -> List<Text> {
   tab.texts(css("article .stamp")) + tab.texts(css(".sentence"))
 }
 
+test "a method can beat another on several datasets, where lower is better" {
+  tab = open_tab("/?screen=claims")
+  begin_claim(tab, "Full tuning scores less.")
+  tab.click("One method beats others")
+  tab.type("This method", "Full tuning")
+  tab.type("Where", "lower is better")
+  pick(tab, "Beats", ["Tern"])
+  pick(tab, "On each of", ["Reviews", "Patents"])
+  expect tab.is_visible("That makes 2 comparisons.")
+  tab.click("Save claim")
+  expect tab.texts(css("article:last-child .sentence")) == [
+    "Full tuning on Reviews (accuracy) is lower than Tern on Reviews (accuracy)",
+    "Full tuning on Patents (accuracy) is lower than Tern on Patents (accuracy)",
+  ]
+  expect tab.texts(css("article .stamp")).last() == "Supported"
+}
+
+test "a method can beat all of the others on all of the datasets" {
+  tab = open_tab("/")
+  start_study(tab)
+  paste_table(tab, "M,X,Y,Z\nOurs,9,9,9\nA,1,2,3\nB,4,5,6\nC,7,8,0")
+  tab.click("Add these results")
+  tab.click("Claims")
+  begin_claim(tab, "Ours always wins.")
+  tab.click("One method beats others")
+  tab.click("Beats: all")
+  tab.click("On each of: all")
+  tab.click("Save claim")
+
+  // They're all still there after the form has been opened and saved again.
+  tab.click("Edit claim 1")
+  tab.click("Save claim")
+  expect tab.texts(css(".numbers mark")) == [1, 2, 3, 4, 5, 6, 7, 8, 0].map(it => "9 vs {it}")
+}
+
+test "a dataset that a rival has no result on isn't skipped" {
+  tab = open_tab("/?screen=claims")
+  tab.click("Edit claim 2")
+  tab.click("One method beats others")
+  pick(tab, "Beats", ["Ungated Tern"])
+  pick(tab, "On each of", ["Patents", "Tickets"])
+  tab.click("Save claim")
+  expect tab.is_visible("There's no result for Ungated Tern on Tickets (accuracy).")
+}
+
+test "all of the datasets means all, though two tables capitalize their names differently" {
+  tab = open_tab("/")
+  start_study(tab)
+  tab.click("Results")
+  for (pasted, metric) in [
+    ("M,X,Y\nOurs,9,8\nA,1,2", "accuracy"), ("M,Z\nours,3\na,7", "Accuracy"),
+  ] {
+    paste_table(tab, pasted)
+    tab.type("What it measures", metric)
+    tab.click("Add these results")
+  }
+
+  tab.click("Claims")
+  begin_claim(tab, "Ours wins on all three.")
+  tab.click("One method beats others")
+  tab.click("Beats: all")
+  tab.click("On each of: all")
+  tab.click("Save claim")
+  expect tab.texts(css(".numbers mark")) == ["9 vs 1", "8 vs 2", "3 vs 7"]
+}
+
+// Begins a claim that Tern beats full tuning on Reviews.
+fn begin_against_tuning() -> BrowserTab {
+  tab = open_tab("/?screen=claims")
+  begin_claim(tab, "Tern wins on both.")
+  tab.click("One method beats others")
+  pick(tab, "Beats", ["Full tuning"])
+  pick(tab, "On each of", ["Reviews"])
+  tab
+}
+
+test "a dataset that's typed in full counts, though it wasn't picked from the list" {
+  tab = begin_against_tuning()
+  tab.type("On each of", "Tickets")
+  tab.press(each("tab", "enter"))
+  tab.click("Save claim")
+  expect tab.texts(css("article:last-child .numbers mark")) == ["91.40 vs 90.10", "84.7 vs 83.2"]
+  expect tab.texts(css("article .stamp")).last() == "Open"
+}
+
+test "a name that's typed and fits no result holds up the claim" {
+  (field, missing) = each(("Beats", "Poems on Reviews"), ("On each of", "Tern on Poems"))
+  tab = begin_against_tuning()
+  tab.type(field, "Poems")
+  tab.click("Save claim")
+  expect tab.is_visible("There's no result for {missing} (accuracy).")
+}
+
 test "a dataset that's typed in full isn't taken for a longer one" {
-  tab = begin_sweep_among([
+  tab = begin_sweep([
     ("Ours", "CIFAR-100", "", 80),
     ("Ours", "CIFAR-10", "", 90),
     ("Base", "CIFAR-100", "", 70),
@@ -58,11 +151,7 @@ test "a dataset that's typed in full isn't taken for a longer one" {
 
 // Ours beats `other`, which was entered first, and loses to BERT.
 fn begin_against_bert(other: Str) -> BrowserTab {
-  tab = begin_sweep_among([
-    ("Ours", "RTE", "", 80),
-    (other, "RTE", "", 70),
-    ("BERT", "RTE", "", 85),
-  ])
+  tab = begin_sweep([("Ours", "RTE", "", 80), (other, "RTE", "", 70), ("BERT", "RTE", "", 85)])
   tab.click("On each of: all")
   tab
 }
@@ -123,7 +212,7 @@ test "a claim compares the methods and datasets that she named, and no others" {
     for dataset in entered { results.push((method, dataset, "", 70)) }
   }
 
-  tab = begin_sweep_among(results)
+  tab = begin_sweep(results)
   (rivals, datasets) = (names[1..], names.reversed()[1..])
   name_each(tab, "Beats", rivals, way)
   name_each(tab, "On each of", datasets, way)
@@ -155,7 +244,7 @@ test "a name that's typed in full and isn't on offer holds up the claim" {
     ("Beats", "ours", "Ours can't beat itself."),
     ("On each of", "SST", "There's no result for Ours on SST (F1)."),
   )
-  tab = begin_sweep_among([
+  tab = begin_sweep([
     ("Ours", "SST-2", "F1", 80), ("Ours-small", "SST-2", "F1", 70), ("Ours", "SST", "error", 9),
   ])
   for each_field in ["Beats", "On each of"] {
@@ -217,7 +306,7 @@ fn press_both_alls(tab: BrowserTab) {
 }
 
 test "choosing another metric has her pick the rivals and datasets again" {
-  tab = begin_sweep_among(two_metrics)
+  tab = begin_sweep(two_metrics)
   press_both_alls(tab)
   expect chips(tab) == ["Base", "A"]
   tab.type("Measured by", "F1")
@@ -238,7 +327,7 @@ type Step = accuracy | f1 | all_rivals | all_datasets | winner | lower
 test "the form only holds names that she picked for its metric, and keeps all else" {
   set_time_limit(120s)
   steps: List<Step> = [:all_rivals, :all_datasets, each(Step.all), each(Step.all)]
-  tab = begin_sweep_among(two_metrics)
+  tab = begin_sweep(two_metrics)
   var metric = "accuracy", winner = "Ours", better = "higher"
   var rivals = List<Text>(), datasets = List<Text>()
   for step in steps {

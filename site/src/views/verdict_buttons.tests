@@ -80,7 +80,7 @@ test "C clears the queue, and those results are grouped last and can be filtered
   expect tab.texts(css("tbody a")) == ["Huge", "Tiny"]
 }
 
-test "it replaces a request for runs, which new runs don't bring back" {
+test "Can't run replaces a request for runs, which new runs don't bring back" {
   tab = open_at("Tiny")
   tab.click("Needs more runs")
   expect tab.has_text(css("body"), "3 to come")
@@ -109,7 +109,7 @@ fn correct(tab: BrowserTab, field: Str, text: Str) {
   tab.click("Save result")
 }
 
-test "it outlasts a new name or note, but not a corrected number or a log's run" {
+test "Can't run outlasts a new name or note, but not a corrected number or a log's run" {
   set_time_limit(120s)
   tab = open_at("Huge")
   tab.click(cant_run)
@@ -132,7 +132,7 @@ test "it outlasts a new name or note, but not a corrected number or a log's run"
   expect stage_of(tab, "Giant") == "Reopened"
 }
 
-test "it can be replaced, undone and redone, and survives a reload and a file" {
+test "Can't run can be replaced, undone and redone, and survives a reload and a file" {
   set_time_limit(120s)
   tab = open_at("Tiny")
   tab.click(cant_run)
@@ -154,7 +154,7 @@ test "it can be replaced, undone and redone, and survives a reload and a file" {
   expect stage_of(other, "Tiny") == cant_run and runs_shown(other) == "59.5"
 }
 
-test "it isn't given while runs are typed, from a note, or by copying" {
+test "Can't run isn't given while runs are typed, from a note, or by copying" {
   tab = open_at("Tiny")
   tab.type("New runs", "60")
   expect tab.is_disabled(cant_run)
@@ -167,7 +167,7 @@ test "it isn't given while runs are typed, from a note, or by copying" {
   expect heading(tab) == "Tiny" and stage_of(tab, "Tiny") == "To judge"
 }
 
-test "it keeps another tab's note, and that tab's runs take it away" {
+test "Can't run keeps another tab's note, and that tab's runs take it away" {
   (first, second) = (open_at("Tiny"), open_tab("/?result=4"))
   second.type(note, "cluster closed")
   wait(1s)
