@@ -219,3 +219,15 @@ test "a LaTeX table's names are just what it prints" (
 
 expect read_back(`M & A \\*[2pt] Ours & $71.2$~$\pm$~0.3 \\`) == ["Ours on A: 71.2 ± 0.3"]
 expect read_back("M,A\n[1pt] Ours~v2,1") == ["[1pt] Ours~v2 on A: 1"]
+
+test "a LaTeX command that isn't understood stays in the name, without its braces" {
+  lines: List<Text> = [
+    `Method & \multicolumn{1}{c}{RTE} & SST\_2 \\ \endhead`,
+    `\textit{Ours}\vspace*{2pt} & \underline{71.2} & \emph{90.0} \\`,
+  ]
+  expect read_back(lines.join("\n")) == [`Ours on \multicolumn1cRTE: 71.2`, `Ours on SST\_2: 90.0`]
+}
+
+expect read_back(`Method & Q\&A \\ Ours & 70.1 \\`) fails Mistake {
+  message: "The row for Ours doesn't have 3 cells, as the headings do.",
+}

@@ -1,7 +1,7 @@
 import test_tabs { BrowserTab, css, open_tab, wait }
 import ../page_helpers { begin_claim, open_study }
 import ../rules/experiment { Label }
-import ../rules/helpers { answer, evidence_of, lead_study }
+import ../rules/helpers { against, answer, evidence_of, judged_study, lead_study }
 import ../rules/study { Study }
 
 with test_tabs
@@ -158,4 +158,17 @@ test "a new claim allows for noise, even after one that doesn't" {
     == ["Claim 1 · Means alone", "Claim 2 · Allow for noise"]
   expect tab.has_text(css(".paper footer"), "Allow for noise: a comparison holds if")
   expect tab.has_text(css(".paper footer"), "Means alone: a claim is supported if")
+}
+
+test "a double click removes just one comparison" {
+  var study =
+    judged_study([("Ours", "59 60 61"), ("A", "49 50 51"), ("B", "69 70 71"), ("C", "79 80 81")])
+  study.save_conclusion(none, against([2, 3, 4]))
+  tab = open_study(study, "/?screen=claims")
+  expect tab.texts(css(".reason")) == ["2 of 3 comparisons fail in the runs."]
+  tab.click("Edit claim 1")
+  tab.double_click("Remove comparison 1")
+  tab.click("Save claim")
+  expect tab.texts(css(".sentence")) == ["Ours is higher than B", "Ours is higher than C"]
+  expect tab.texts(css(".reason")) == ["2 of 2 comparisons fail in the runs."]
 }

@@ -39,3 +39,21 @@ test "a claim that was begun for one study isn't saved in one that another tab s
   expect statuses(second).is_empty()
   expect first.has_text(css("dialog .alert"), "Another tab has opened a different study.")
 }
+
+test "a form that was refused and canceled opens again empty, and with no message" {
+  no_columns = "The first line has to name a “method” column and a “value” column."
+  (screen, opener, field, typed, message) = each(
+    ("results", "Add a result", "Printed number", "71.2", "Name the method."),
+    ("results", "Paste a table", "The table", "M,A\n,1", "Each row has to begin with its method."),
+    ("results", "Paste runs", "The log", "a,b\n1,2", no_columns),
+    ("claims", "Add a claim", "What the paper claims", "It wins.", "Add at least one comparison."),
+  )
+  tab = open_tab("/?screen={screen}")
+  tab.click(opener)
+  tab.type(field, typed)
+  tab.click(css("dialog footer .primary"))
+  expect tab.texts(css("dialog .alert")) == [message]
+  tab.click("Cancel")
+  tab.click(opener)
+  expect tab.value(field) == "" and tab.texts(css("dialog .alert")).is_empty()
+}

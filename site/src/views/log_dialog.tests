@@ -197,3 +197,32 @@ test "lines that differ in any cell, or have no seed, are all runs" {
   tab.click("Add these runs")
   expect run_counts(tab) == ["5", "2"]
 }
+
+// Tries to add the log, and returns why it's refused.
+fn refusal(tab: BrowserTab) -> List<Text> {
+  tab.click("Add these runs")
+  tab.texts(css("dialog .alert"))
+}
+
+test "a log with several mistakes is refused for one at a time, in a fixed order" {
+  lines: List<Text> = [
+    "method,seed,fold,value", "Ours,1,1,71", "Nobody,1,1,70", "Ours,1,1,71", "Ours,2",
+  ]
+  tab = open_unrun_pair()
+  paste_log(tab, lines.join("\n"))
+  expect refusal(tab) == ["Line 5 isn't valid CSV."]
+  tab.type("The log", lines[..4].join("\n"))
+  expect refusal(tab) == ["Line 4 repeats line 2, seed and all. Take out the repeated lines."]
+  tab.type("The log", lines[..3].join("\n"))
+  expect refusal(tab) == ["Rename the other columns, or agree to ignore them."]
+  tab.click(ignore)
+  expect not tab.is_visible(css("dialog .alert"))
+  expect refusal(tab) == ["Line 3 doesn't fit any of your results."]
+}
+
+test "a log can be separated by semicolons" {
+  tab = open_unrun_pair()
+  paste_log(tab, "method;seed;value\nOurs;1;71\nOurs;2;72\nOurs;3;73")
+  tab.click("Add these runs")
+  expect result_row(tab, 1) == "Ours | 72.0 | 72.00 | 1.00 | 3 | To judge"
+}

@@ -360,3 +360,33 @@ test "the form only holds names that she picked for its metric, and keeps all el
       == [winner, metric, better]
   }
 }
+
+test "choosing another winner keeps the rivals, until All is pressed again" {
+  tab = begin_sweep([("Base", "X", "", 70), ("Big", "X", "", 60), ("Ours", "X", "", 80)])
+  press_both_alls(tab)
+  tab.type("This method", "Ours")
+  expect chips(tab) == ["Big", "Ours", "X"]
+  expect save(tab).is_empty() and tab.texts(css("dialog .alert")) == ["Ours can't beat itself."]
+
+  tab.click("Beats: all")
+  expect save(tab)
+    == ["Supported", "Ours on X is higher than Base on X", "Ours on X is higher than Big on X"]
+  expect tab.texts(css(".reason")) == ["Both comparisons hold in the runs."]
+}
+
+test "results with no dataset can be compared" {
+  tab = begin_sweep([("Ours", "", "", 80), ("Base", "", "", 70)])
+  press_both_alls(tab)
+  expect chips(tab) == ["Base", "(unnamed)"]
+  expect save(tab) == ["Supported", "Ours is higher than Base"]
+}
+
+test "a typed name is spelled as it's offered, though another metric spelled it first" {
+  tab = begin_sweep([
+    ("Ours", "X", "F1", 80), ("BASE", "law", "error", 9), ("Base", "Law", "F1", 70),
+  ])
+  key = each("enter", "tab")
+  enter(tab, "Beats", "base", key: key)
+  enter(tab, "On each of", "LAW", key: key)
+  expect chips(tab) == ["Base", "Law"]
+}
