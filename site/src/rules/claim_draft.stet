@@ -1,10 +1,10 @@
 // A claim as it's typed into its form.
 import ./conclusion { Basis, Comparison, Conclusion, Side }
 import ./figure { Figure }
+import ./mistake { Mistake }
 import ./relation { Relation }
 import ./study { Study }
 import ./sweep { Sweep, covers_every_pair }
-import ./typed_runs { Mistake }
 
 pub table Kind | words: Str            | has_margin: Bool {
   higher       | "is higher than"      | false

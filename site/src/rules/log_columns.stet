@@ -1,7 +1,7 @@
 // The columns of a CSV log of runs.
 import csv
 import unicode
-import ./typed_runs { Mistake }
+import ./mistake { Mistake }
 
 const max_samples = 3
 
@@ -62,8 +62,4 @@ pub fn Column.description(self) -> Text {
   }
 
   if @samples.is_empty() { name } else { "{name}: {@samples.join(", ")}" }
-}
-
-pub fn not_csv(error: csv.ParseError) -> Mistake {
-  Mistake { message: "Line {error.line} isn't valid CSV." }
 }

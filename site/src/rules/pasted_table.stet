@@ -5,7 +5,7 @@ import unicode
 import ./experiment { Label }
 import ./figure { Printed }
 import ./latex
-import ./typed_runs { Mistake }
+import ./mistake { Mistake, not_csv }
 import ./wording { title_of }
 
 pub data Cell { label: Label, printed: Printed }
@@ -65,9 +65,7 @@ fn split_rows(text: Str) -> List<List<Text>> {
       .lines()
       .map(line => cells_of(without_outer_bars(unicode.trim(line)), '|'))
   } else {
-    csv.rows(text, ',') catch error {
-      fail Mistake { message: "Line {error.line} isn't valid CSV." }
-    }
+    csv.rows(text, ',') catch error { fail not_csv(error) }
   }
 
   rows.map(row => row.map(cell => Text(unicode.trim(cell)))).filter(row => not row.all(is_rule))

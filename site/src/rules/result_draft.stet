@@ -2,7 +2,8 @@
 import unicode
 import ./experiment { Evidence, Experiment, Label }
 import ./figure { Printed }
-import ./typed_runs { Mistake, read_runs, write_runs }
+import ./mistake { Mistake }
+import ./typed_runs { read_runs, write_runs }
 
 pub data ResultDraft {
   method: Text = "",

@@ -4,9 +4,9 @@ import unicode
 import ./agenda { Entry, entries }
 import ./experiment { Label }
 import ./figure { Figure }
-import ./log_columns { headings_of, not_csv, other_columns, reader_for }
+import ./log_columns { headings_of, other_columns, reader_for }
+import ./mistake { Mistake, not_csv }
 import ./study { Study }
-import ./typed_runs { Mistake }
 import ./wording { name_of }
 
 // One result's runs in the log. `skipped` counts those that were left out as already entered, and

@@ -5,8 +5,8 @@ import json { Json }
 import sha256
 import ./conclusion { Conclusion, Experiments }
 import ./experiment { Evidence, Experiment, Label, Verdict, Withdrawn }
+import ./mistake { Mistake }
 import ./study { Paper, Study, are_distinct }
-import ./typed_runs { Mistake }
 import ./wording { name_of }
 
 const not_a_study = Mistake { message: "That file isn't a study that this page saved." }

@@ -3,9 +3,9 @@ import text_search
 import unicode
 import ./conclusion { Comparison }
 import ./experiment { Label }
+import ./mistake { Mistake }
 import ./relation { Relation }
 import ./study { Study, is_named }
-import ./typed_runs { Mistake }
 import ./wording { name_of }
 
 pub type Better = higher | lower

@@ -1,11 +1,9 @@
 // Reads runs as she types them, or pastes them from a spreadsheet's column or a Python list.
 import unicode
 import ./figure { Figure }
+import ./mistake { Mistake }
 
 const digits = ascii_set("0123456789")
-
-// Something that's wrong with what she entered, in words for her.
-pub data Mistake { message: Text }
 
 pub fn read_runs(text: Str) -> List<Figure> {
   var spaced = Text(text)

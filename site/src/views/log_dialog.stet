@@ -3,8 +3,9 @@ import ./form_dialog { FormDialog }
 import ../notebook
 import ../rules/change { NewRuns }
 import ../rules/log_columns { Column, other_columns }
+import ../rules/mistake { Mistake }
 import ../rules/run_log { Batch, Extent, LogDraft }
-import ../rules/typed_runs { Mistake, write_runs }
+import ../rules/typed_runs { write_runs }
 
 const sample = "method,dataset,seed,value\nOurs,Reviews,1,91.32\nOurs,Reviews,2,91.55"
 

@@ -1,16 +1,10 @@
 // The form that takes a whole table of printed results.
-import unicode
 import ./form_dialog { FormDialog }
 import ../notebook
-import ../rules/change { NewExperiment }
-import ../rules/experiment { Evidence }
-import ../rules/pasted_table { Cell, read_table }
-import ../rules/typed_runs { Mistake }
+import ../rules/table_draft { TableDraft, is_new }
 import ../rules/wording { title_of }
 
 const sample = "Method, Reviews, Tickets\nOurs, 91.40, 84.7 ± 0.3\nBaseline, 90.10, 83.2 ± 0.4"
-
-data TableDraft { text: Text = "", metric: Text = "", source: Text = "" }
 
 var is_open = false
 var draft = TableDraft {}
@@ -18,21 +12,9 @@ var problem: Text? = none
 
 pub fn open() { (@is_open, @draft, @problem) = (true, TableDraft {}, none) }
 
-fn read_cells() -> List<Cell> {
-  read_table(@draft.text, unicode.trim(@draft.metric), unicode.trim(@draft.source))
-}
-
-fn is_new(cell: Cell) -> Bool { notebook.current.id_of(cell.label) is none }
-
 fn save() {
-  cells = read_cells().filter(cell => is_new(cell))
-  if cells.is_empty() {
-    fail Mistake { message: "There are no new results in that table." }
-  }
-
-  done = "Added {cells.size.with_noun("result", "results")}."
-  added =
-    cells.map(it => NewExperiment { label: it.label, evidence: Evidence { printed: it.printed } })
+  added = @draft.new_experiments(notebook.current)
+  done = "Added {added.size.with_noun("result", "results")}."
   if notebook.change(done, :add_experiments(added)) { @is_open = false }
 }
 
@@ -69,13 +51,13 @@ pub view TableDialog() {
 
 // A table that's half typed has no preview. Its mistake is shown when she tries to add it.
 view Preview() {
-  live cells = read_cells() catch _ { [] }
+  live cells = @draft.cells() catch _ { [] }
 
   <ul class="preview">
     for i, cell in @cells key i {
       <li>
         "{title_of(cell.label)} "
-        if is_new(cell) {
+        if is_new(cell, notebook.current) {
           <mark>"{cell.printed}"</mark>
         } else {
           <i>"is already entered, and is left alone"</i>
