@@ -2,9 +2,8 @@
 import ./form_dialog { FormDialog }
 import ../notebook
 import ../rules/change { NewRuns }
-import ../rules/log_columns { Column, other_columns }
-import ../rules/mistake { Mistake }
-import ../rules/run_log { Batch, Extent, LogDraft }
+import ../rules/log_draft { Batch, Extent, LogDraft, batches_in }
+import ../rules/pasted_log { Column, PastedLog, read_log }
 import ../rules/typed_runs { write_runs }
 
 const sample = "method,dataset,seed,value\nOurs,Reviews,1,91.32\nOurs,Reviews,2,91.55"
@@ -17,12 +16,7 @@ pub fn open() { (@is_open, @draft, @problem) = (true, LogDraft {}, none) }
 
 fn save() {
   batches = @draft.batches(notebook.current)
-  count = batches.sum(it => it.runs.size)
-  if count == 0 {
-    fail Mistake { message: "There are no new runs in that log." }
-  }
-
-  done = "Added {count.with_noun("run", "runs")}."
+  done = "Added {batches.sum(it => it.runs.size).with_noun("run", "runs")}."
   added = batches.map(it => NewRuns { id: it.id, runs: it.runs })
   if notebook.change(done, :add_runs(added)) { @is_open = false }
 }
@@ -57,15 +51,25 @@ pub view LogDialog() {
 
 // A log that's half typed shows nothing here. Its mistake is shown when she tries to add it.
 view Findings() {
-  live others = other_columns(@draft.text) catch _ { [] }
-  live batches = @draft.preview(notebook.current) catch _ { [] }
+  live log = read_log(@draft.text) catch _ { PastedLog {} }
+  live others = @log.other_columns()
+  live batches = batches_in(@log, notebook.current, @draft.extent) catch _ { [] }
 
-  if not @others.is_empty() { <ColumnsQuestion others={@others}/> }
+  if not @others.is_empty() {
+    <ColumnsQuestion
+      others={@others}
+      is_agreed={@draft.is_agreed(@log)}
+      on.answer={
+        @draft.set_agreed(@log, value)
+        @problem = none
+      }
+    />
+  }
   if @batches.any(it => it.has_repeat) { <ExtentQuestion/> }
   <Preview batches={@batches}/>
 }
 
-view ColumnsQuestion(others: [Column]) {
+view ColumnsQuestion(others: [Column], is_agreed: Bool, on.answer: Bool) {
   <fieldset class="others">
     <legend>"This log has other columns"</legend>
     <ul>
@@ -73,14 +77,7 @@ view ColumnsQuestion(others: [Column]) {
     </ul>
     <p class="muted">"If one tells your results apart, head it “dataset” or “metric”."</p>
     <label>
-      <input
-        type="checkbox"
-        checked={@draft.is_agreed()}
-        on.change={
-          @draft.set_agreed(checked)
-          @problem = none
-        }
-      />
+      <input type="checkbox" checked={is_agreed} on.change={on.answer(checked)}/>
       "Ignore these columns"
     </label>
   </fieldset>

@@ -1,4 +1,4 @@
-fn described(log: Str) -> List<Text> { other_columns(log).map(it => it.description()) }
+fn described(log: Str) -> List<Text> { read_log(log).other_columns().map(it => it.description()) }
 
 test "each other column is named, with up to three of its values" {
   log = """

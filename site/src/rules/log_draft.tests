@@ -2,8 +2,8 @@ import ./example { example_study }
 import ./helpers { evidence_of }
 import ./typed_runs { write_runs }
 
-fn read_back(text: Str, skips_entered: Bool = true) -> List<Text> {
-  in_words(read_log(text, example_study(), skips_entered))
+fn read_back(text: Str, extent: Extent = :whole_log) -> List<Text> {
+  in_words(batches_in(read_log(text), example_study(), extent))
 }
 
 fn in_words(batches: [Batch]) -> List<Text> {
@@ -13,7 +13,7 @@ fn in_words(batches: [Batch]) -> List<Text> {
 test "each run that's already entered is skipped once, if she asks" {
   log = "seed,Method,Dataset,Value\n1,tern,one cpu,12.40\n2,Tern,one CPU,12.4\n1,Tern,Reviews,90.0"
   expect read_back(log) == ["1: 90.0, skipping 0", "9: 12.4, skipping 1"]
-  expect read_back(log, skips_entered: false)[1] == "9: 12.40, 12.4, skipping 0"
+  expect read_back(log, extent: :only_new)[1] == "9: 12.40, 12.4, skipping 0"
 }
 
 test "a line has to fit exactly one result, and hold a number" {
@@ -49,7 +49,7 @@ test "each line of a log reaches its own result" (lines: List<Line>, extent: Ext
     log += "\nf{line.metric},{line.value}.0,{seed}, D{line.dataset},M{line.method}"
   }
 
-  var expected = List<Text>()
+  var expected = List<Text>(), has_new_run = false
   for id in 1..=8 {
     values = lines.filter(it => it.id() == id).map(it => it.value)
     var kept = List<Text>()
@@ -58,14 +58,22 @@ test "each line of a log reaches its own result" (lines: List<Line>, extent: Ext
       if values[..i].count(it => it == value) >= entered { kept.push("{value}.0") }
     }
 
+    if kept.size > 0 { has_new_run = true }
     if values.size > 0 {
       expected.push("{id}: {kept.join(", ")}, skipping {values.size - kept.size}")
     }
   }
 
+  expect in_words(batches_in(read_log(log), eight_results(), extent)) == expected
   draft = LogDraft { text: log, extent }
   if extent is none and lines.any(it => it.value is 1 | 2) {
-    expect draft.batches(eight_results()) fails Mistake { .. }
+    expect draft.batches(eight_results()) fails Mistake {
+      message: "Say whether this is the whole log so far, or only new runs.",
+    }
+  } else if not has_new_run {
+    expect draft.batches(eight_results()) fails Mistake {
+      message: "There are no new runs in that log.",
+    }
   } else {
     expect in_words(draft.batches(eight_results())) == expected
   }
@@ -88,7 +96,7 @@ test "a column that could tell results apart is asked about before a line is ref
     message: "Rename the other columns, or agree to ignore them.",
   }
 
-  draft.set_agreed(true)
+  draft.set_agreed(read_log(draft.text), true)
   expect draft.batches(example_study()) fails Mistake {
     message: "Line 2 fits several results. Add a dataset or a metric column.",
   }
@@ -128,8 +136,9 @@ test "a log is refused exactly when it has a seeded line twice" (
     }
   }
 
+  if lines.is_empty() { refusal = "There are no new runs in that log." }
   var draft = LogDraft { text: log, extent }
-  draft.set_agreed(true)
+  draft.set_agreed(read_log(draft.text), true)
   study = eight_results()
   batches = draft.batches(study) catch mistake {
     expect refusal == mistake.message
