@@ -1,11 +1,10 @@
 // The commonest claim, that one method beats some others on several datasets.
-import text_search
-import unicode
 import ./conclusion { Comparison }
 import ./experiment { Label }
 import ./mistake { Mistake }
 import ./relation { Relation }
 import ./study { Study, is_named }
+import ./typed_names { distinct, is_among }
 import ./wording { name_of }
 
 pub type Better = higher | lower
@@ -29,10 +28,6 @@ pub data Choices {
   metrics: List<Text>,
   rivals: List<Text>,
   datasets: List<Text>,
-}
-
-spec fn is_among(name: Text, names: [Text]) -> Bool {
-  any each in names { each.lower_ascii() == name.lower_ascii() }
 }
 
 pub fn Sweep.choices(self, labels: [Label]) -> Choices {
@@ -59,55 +54,6 @@ pub fn Sweep.choices(self, labels: [Label]) -> Choices {
     rivals,
     datasets: distinct(measured.map(it => it.dataset)),
   }
-}
-
-spec fn are_different(names: [Text]) -> Bool {
-  every i, name in names { not is_among(name, names[..i]) }
-}
-
-// Each name once, as it's first spelled.
-fn distinct(names: [Text]) -> List<Text> {
-  claim every name in names { is_among(name, result) }
-  claim every name in result { names.has(name) }
-  claim are_different(result)
-
-  var found = List<Text>()
-  for name in names {
-    if not found.any(it => it.equals_no_case_ascii(name)) { found.push(name) }
-  }
-
-  found
-}
-
-// The known name that she has typed in full, as it's first spelled.
-pub fn name_in_full(typed: Str, known: [Text]) -> Text? {
-  spec wanted = unicode.trim(typed).lower_ascii()
-  claim if result is some(name) { name.lower_ascii() == wanted }
-  claim (result is none)
-    == (wanted.is_empty() or every name in known { name.lower_ascii() != wanted })
-
-  trimmed = unicode.trim(typed)
-  if trimmed.is_empty() { return none }
-  known.first_where(it => it.equals_no_case_ascii(trimmed))
-}
-
-// What a field lists as she types. Enter takes the first, so that's the name that she has typed in
-// full, even if it's known and not on offer.
-pub fn names_matching(typed: Str, offered: [Text], known: [Text]) -> List<Text> {
-  claim if name_in_full(typed, known) is some(name) { result.first() == name }
-
-  matching = offered.filter(name => text_search.contains(name, typed))
-  whole = name_in_full(typed, known) else return matching
-  [whole] + matching.filter(name => not name.equals_no_case_ascii(whole))
-}
-
-// Each name that she entered, once, and spelled as her results have it if they do.
-pub fn names_chosen(entered: [Text], known: [Text]) -> List<Text> {
-  claim every name in entered { is_among(name, result) }
-  claim every name in result { is_among(name, entered) }
-  claim are_different(result)
-
-  distinct(entered.map(name => known.first_where(it => it.equals_no_case_ascii(name)) else name))
 }
 
 // Whether a comparison says that the winner beats this rival on this dataset.

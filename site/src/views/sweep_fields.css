@@ -6,5 +6,3 @@
   border-radius: var(--radius);
   background: var(--muted);
 }
-
-.several { display: grid; gap: 0.35rem }

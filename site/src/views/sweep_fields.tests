@@ -1,3 +1,4 @@
+// "One method beats others", with the fields in names_field.stet.
 import test_tabs { BrowserTab, css, open_tab }
 import ../page_helpers { begin_claim, open_study, paste_table, pick, start_study }
 import ../rules/experiment { Label }

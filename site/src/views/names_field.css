@@ -1,0 +1,1 @@
+.several { display: grid; gap: 0.35rem }
