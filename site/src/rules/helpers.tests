@@ -1,8 +1,10 @@
 import ./conclusion { Basis, Comparison, Conclusion }
 import ./experiment { Evidence, Label, Verdict }
 import ./figure { Figure, Printed }
+import ./pasted_table { read_table }
 import ./relation { Relation }
 import ./study { Study }
+import ./wording { title_of }
 
 pub fn number(text: Str) -> Figure { Figure.read(text) else panic("that isn't a figure") }
 
@@ -90,6 +92,11 @@ pub fn unfinished_study() -> Study {
 pub fn answer(edit study: Study, id: Int, verdict: Verdict) {
   seen = copy (study.experiments.get(id) else panic("it isn't in the study")).evidence
   study.judge(id, verdict, seen)
+}
+
+// Each result in a pasted table, as in "Ours on News: 91.40".
+pub fn table_cells(text: Str) -> List<Text> {
+  read_table(text, "F1", "").map(cell => "{title_of(cell.label)}: {cell.printed}")
 }
 
 type Choice = Int where 0 <= it <= 3

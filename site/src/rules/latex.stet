@@ -1,27 +1,65 @@
 // Takes the LaTeX out of a table's source.
 
-// These go along with all of the brackets that follow them.
-const layout: List<Text> = [`\begin`, `\end`, `\caption`]
+// A `:whole_name` has to match up to the first character that isn't a letter, so \cite isn't found
+// in \citeauthor. A `:beginning` needn't, so \endhead is taken for \end.
+type Matching = whole_name | beginning
 
-// These go, and what's in their braces stays.
-const styling: List<Text> = [
-  `\centering`,
-  `\textbf`,
-  `\mathbf`,
-  `\underline`,
-  `\textit`,
-  `\textsc`,
-  `\emph`,
-  `{`,
-  `}`,
-  "$",
+// A command either goes along with its arguments, or is replaced and leaves them.
+type Effect = goes_with(Arguments) | becomes(Text)
+
+// A length is in square brackets, and may be left out.
+type Arguments = length | one | one_and_length | all_brackets
+
+data Command { source: Text, matching: Matching, effect: Effect }
+
+fn goes(source: Str, matching: Matching, arguments: Arguments) -> Command {
+  Command { source, matching, effect: :goes_with(arguments) }
+}
+
+// What's replaced always goes by its beginning, so \emphasis leaves "asis".
+fn becomes(source: Str, printed: Str) -> Command {
+  Command { source, matching: :beginning, effect: :becomes(printed) }
+}
+
+// All that's understood, apart from the punctuation % ~ & and \\. Any other command stays.
+const commands: List<Command> = [
+  goes(`\toprule`, :whole_name, :length),
+  goes(`\midrule`, :whole_name, :length),
+  goes(`\bottomrule`, :whole_name, :length),
+  goes(`\hline`, :whole_name, :length),
+  goes(`\addlinespace`, :whole_name, :length),
+  goes(`\cmidrule`, :whole_name, :one_and_length),
+  goes(`\cline`, :whole_name, :one_and_length),
+  goes(`\cite`, :whole_name, :one),
+  goes(`\citep`, :whole_name, :one),
+  goes(`\citet`, :whole_name, :one),
+  goes(`\label`, :whole_name, :one),
+  goes(`\vspace`, :whole_name, :one),
+  goes(`\begin`, :beginning, :all_brackets),
+  goes(`\end`, :beginning, :all_brackets),
+  goes(`\caption`, :beginning, :all_brackets),
+  // These are replaced in this order, once those above have gone.
+  becomes(`_{\pm`, "±"),
+  becomes(`\pm`, "±"),
+  becomes(`\%`, "%"),
+  becomes(`\centering`, ""),
+  becomes(`\textbf`, ""),
+  becomes(`\mathbf`, ""),
+  becomes(`\underline`, ""),
+  becomes(`\textit`, ""),
+  becomes(`\textsc`, ""),
+  becomes(`\emph`, ""),
+  becomes(`{`, ""),
+  becomes(`}`, ""),
+  becomes("$", ""),
 ]
 
 // Each row as plain text, with an & between its cells. As in LaTeX, several spaces count as one.
 pub fn rows(source: Str) -> List<Text> {
-  var plain = without_layout(source.lines().map(line => without_comment(line)).join(" "))
-  plain = plain.replace(`_{\pm`, "±").replace(`\pm`, "±").replace(`\%`, "%")
-  for command in styling { plain = plain.replace(command, "") }
+  var plain = without_unprinted(source.lines().map(line => without_comment(line)).join(" "))
+  for command in commands {
+    if command.effect is :becomes(printed) { plain = plain.replace(command.source, printed) }
+  }
 
   plain.split_text(`\\`).list().map(row => row.words().list().join(" "))
 }
@@ -42,47 +80,57 @@ fn without_comment(line: Str) -> Str {
 
 const special = ascii_set(`\~`)
 
-fn without_layout(text: Str) -> Text {
+fn without_unprinted(text: Str) -> Text {
   var kept = "", rest = text
   while rest.bytes.find_in(special) is some(at) {
+    (printed, next) = read_special(rest[at..])
     kept += rest[..at]
-    rest = rest[at..]
-    if rest.strip_prefix("~") is some(next) {
-      kept += " "
-      rest = next
-    } else if rest.strip_prefix(`\\`) is some(next) {
-      // A row may end with the space to leave below it, as in \\[2pt] or \\*[2pt].
-      kept += `\\`
-      rest = after_length(next.strip_prefix("*") else next) else next
-    } else if after_unprinted(rest) is some(next) {
-      rest = next
-    } else {
-      // In \~n, the ~ is an accent.
-      size = if rest.starts_with(`\~`) { 2 } else { 1 }
-      kept += rest[..size]
-      rest = rest[size..]
-    }
+    kept += printed
+    rest = next
   }
 
   kept + rest
+}
+
+// What to keep for the \ or ~ that the text begins with, and the text that's left to read.
+fn read_special(text: Str) -> (Str, Str) {
+  // A tie is a space, but in \~n, the ~ is an accent.
+  if text.strip_prefix("~") is some(rest) { return (" ", rest) }
+  if text.strip_prefix(`\~`) is some(rest) { return (`\~`, rest) }
+
+  // A row may end with the space to leave below it, as in \\[2pt] or \\*[2pt].
+  if text.strip_prefix(`\\`) is some(rest) {
+    return (`\\`, after_length(unstarred(rest)) else rest)
+  }
+
+  if after_command(text) is some(rest) { ("", rest) } else { (`\`, text[1..]) }
 }
 
 const letters = ascii_set_where(c => c is 'a'..='z' | 'A'..='Z')
 
 // What follows the command that the text begins with, and its arguments. It's none unless that's a
 // command that goes along with them.
-fn after_unprinted(text: Str) -> Str? {
+fn after_command(text: Str) -> Str? {
   end = text.bytes.skip(1, letters)
-  (name, rest) = (text[1..end], text[end..])
-  unstarred = rest.strip_prefix("*") else rest
-  match name {
-    "toprule" | "midrule" | "bottomrule" | "hline" | "addlinespace" => after_length(rest) else rest
-    "cmidrule" | "cline" => after_argument(rest).map(next => after_length(next) else next)
-    "cite" | "citep" | "citet" | "label" | "vspace" => after_argument(unstarred)
-    _ if layout.any(command => text.starts_with(command)) => after_groups(unstarred)
-    else => none
+  (name, rest) = (text[..end], text[end..])
+  command = try commands.first_where(it => it.is_found_in(name))
+  :goes_with(arguments) = command.effect else return none
+  match arguments {
+    :length => after_length(rest) else rest
+    :one => after_argument(unstarred(rest))
+    :one_and_length => after_argument(rest).map(next => after_length(next) else next)
+    :all_brackets => after_groups(unstarred(rest))
   }
 }
+
+fn Command.is_found_in(self, name: Str) -> Bool {
+  match @matching {
+    :whole_name => name == @source
+    :beginning => name.starts_with(@source)
+  }
+}
+
+fn unstarred(text: Str) -> Str { text.strip_prefix("*") else text }
 
 // What follows one argument in braces, and any options before it. Later brackets are a name's.
 fn after_argument(text: Str) -> Str? {
