@@ -10,58 +10,57 @@ import ../rules/claim_draft { ClaimDraft, ComparisonDraft }
 import ../rules/conclusion { Basis }
 import ../rules/sweep { Sweep }
 
-var is_open = false
-var draft = ClaimDraft {}
-var problem: Text? = none
+// `seen` is the claim as the form found it, or none for a new one.
+data Opening { seen: Standing? }
 
-// The claim as it was when the form opened, or none for a new one.
-var original: Standing? = none
+var opening: Opening? = none
 
-pub fn open_new() {
-  (@is_open, @draft, @problem, @original) = (true, ClaimDraft {}, none, none)
-}
+pub fn open_new() { @opening = Opening { seen: none } }
 
-pub fn open(standing: Standing) {
-  open_new()
-  (@draft, @original) = (ClaimDraft.from(standing.conclusion), standing)
-}
+pub fn open(standing: Standing) { @opening = Opening { seen: standing } }
 
-fn start_sweep() {
-  label = (notebook.entries.first() else return).experiment.label
-  @draft.sweep = Sweep { winner: label.method, metric: label.metric }
-}
+fn close() { @opening = none }
 
-fn save() {
-  conclusion = @draft.conclusion(notebook.current)
-  wanted = Change.save_conclusion(@original?.id, conclusion, @original?.conclusion)
-  if notebook.change("Saved the claim.", wanted) { @is_open = false }
+fn save(draft: ClaimDraft, seen: Standing?) {
+  wanted = Change.save_conclusion(seen?.id, draft.conclusion(notebook.current), seen?.conclusion)
+  if notebook.change("Saved the claim.", wanted) { close() }
 }
 
 fn delete(was: Standing) {
   wanted = Change.remove_conclusion(was.id, was.conclusion)
-  if notebook.change("Deleted the claim.", wanted) { @is_open = false }
+  if notebook.change("Deleted the claim.", wanted) { close() }
 }
 
 pub view ClaimDialog() {
-  if @is_open {
-    <FormDialog
-      title={if @original is none { "New claim" } else { "Edit claim" }}
-      submit="Save claim"
-      problem={@problem}
-      on.submit={save() catch mistake { @problem = mistake.message }}
-      on.close={@is_open = false}
-    >
-      view extra() {
-        if @original is some(was) {
-          <button type="button" class="ghost danger" on.click={delete(was)}>"Delete"</button>
-        }
-      }
-      <Fields/>
-    </FormDialog>
-  }
+  if @opening is some(Opening { seen }) { <ClaimForm key={seen?.id} seen={seen}/> }
 }
 
-view Fields() {
+view ClaimForm(seen: Standing?) {
+  var draft = if seen is some(was) { ClaimDraft.from(was.conclusion) } else { ClaimDraft {} }
+  var problem: Text? = none
+
+  <FormDialog
+    title={if seen is none { "New claim" } else { "Edit claim" }}
+    submit="Save claim"
+    problem={@problem}
+    on.submit={save(@draft, seen) catch mistake { @problem = mistake.message }}
+    on.close={close()}
+  >
+    view extra() {
+      if seen is some(was) {
+        <button type="button" class="ghost danger" on.click={delete(was)}>"Delete"</button>
+      }
+    }
+    <Fields draft={edit @draft}/>
+  </FormDialog>
+}
+
+view Fields(edit draft: ClaimDraft) {
+  fn start_sweep() {
+    label = (notebook.entries.first() else return).experiment.label
+    @draft.sweep = Sweep { winner: label.method, metric: label.metric }
+  }
+
   <label>
     "What the paper claims"
     <input

@@ -4,6 +4,8 @@ import ../notebook
 const other_study = "Another tab has opened a different study. This form was for the one before."
 
 // A form in a dialog. A stray click outside doesn't close it, so what she has typed isn't lost.
+// The view that draws this keeps the draft and the problem in its own vars, and is only drawn while
+// the form is open. So they start afresh each time, with nothing to reset.
 pub view FormDialog(
   title: Str,
   submit: Str,

@@ -9,48 +9,54 @@ import ../rules/typed_runs { write_runs }
 const sample = "method,dataset,seed,value\nOurs,Reviews,1,91.32\nOurs,Reviews,2,91.55"
 
 var is_open = false
-var draft = LogDraft {}
-var problem: Text? = none
 
-pub fn open() { (@is_open, @draft, @problem) = (true, LogDraft {}, none) }
+pub fn open() { @is_open = true }
 
-fn save() {
-  batches = @draft.batches(notebook.current)
+fn close() { @is_open = false }
+
+fn save(draft: LogDraft) {
+  batches = draft.batches(notebook.current)
   done = "Added {batches.sum(it => it.runs.size).with_noun("run", "runs")}."
   added = batches.map(it => NewRuns { id: it.id, runs: it.runs })
-  if notebook.change(done, :add_runs(added)) { @is_open = false }
+  if notebook.change(done, :add_runs(added)) { close() }
 }
 
 pub view LogDialog() {
-  if @is_open {
-    <FormDialog
-      title="Runs from your log"
-      submit="Add these runs"
-      problem={@problem}
-      on.submit={save() catch mistake { @problem = mistake.message }}
-      on.close={@is_open = false}
-    >
-      <p class="muted">
-        "Paste CSV with a line for each run. It needs “method” and “value” columns, and “dataset” or "
-        "“metric” where those tell your results apart. New runs reopen their results' verdicts."
-      </p>
-      <textarea
-        class="pasted"
-        aria-label="The log"
-        placeholder={sample}
-        value={edit @draft.text}
-        on.input={
-          // What she said of one log may not be true of the next.
-          (@draft.extent, @problem) = (none, none)
-        }
-      ></textarea>
-      <Findings/>
-    </FormDialog>
-  }
+  if @is_open { <LogForm/> }
+}
+
+view LogForm() {
+  var draft = LogDraft {}
+  var problem: Text? = none
+
+  <FormDialog
+    title="Runs from your log"
+    submit="Add these runs"
+    problem={@problem}
+    on.submit={save(@draft) catch mistake { @problem = mistake.message }}
+    on.close={close()}
+  >
+    <p class="muted">
+      "Paste CSV with a line for each run. It needs “method” and “value” columns, and “dataset” or "
+      "“metric” where those tell your results apart. New runs reopen their results' verdicts."
+    </p>
+    <textarea
+      class="pasted"
+      aria-label="The log"
+      placeholder={sample}
+      value={edit @draft.text}
+      on.input={
+        // What she said of one log may not be true of the next.
+        @draft.extent = none
+        @problem = none
+      }
+    ></textarea>
+    <Findings draft={edit @draft} on.answer={@problem = none}/>
+  </FormDialog>
 }
 
 // A log that's half typed shows nothing here. Its mistake is shown when she tries to add it.
-view Findings() {
+view Findings(edit draft: LogDraft, on.answer) {
   live log = read_log(@draft.text) catch _ { PastedLog {} }
   live others = @log.other_columns()
   live batches = batches_in(@log, notebook.current, @draft.extent) catch _ { [] }
@@ -61,11 +67,19 @@ view Findings() {
       is_agreed={@draft.is_agreed(@log)}
       on.answer={
         @draft.set_agreed(@log, value)
-        @problem = none
+        on.answer()
       }
     />
   }
-  if @batches.any(it => it.has_repeat) { <ExtentQuestion/> }
+  if @batches.any(it => it.has_repeat) {
+    <ExtentQuestion
+      chosen={@draft.extent}
+      on.answer={
+        @draft.extent = value
+        on.answer()
+      }
+    />
+  }
   <Preview batches={@batches}/>
 }
 
@@ -83,26 +97,16 @@ view ColumnsQuestion(others: [Column], is_agreed: Bool, on.answer: Bool) {
   </fieldset>
 }
 
-view ExtentQuestion() {
+view ExtentQuestion(chosen: Extent?, on.answer: Extent) {
   <fieldset>
     <legend>"This log has values that are already entered. What does it hold?"</legend>
-    <ExtentChoice extent={:whole_log}>
-      "The whole log so far: skip the values that are already entered"
-    </ExtentChoice>
-    <ExtentChoice extent={:only_new}>"Only new runs: skip nothing"</ExtentChoice>
+    for extent in Extent.all {
+      <label>
+        <input type="radio" name="extent" checked={chosen == extent} on.change={on.answer(extent)}/>
+        {extent.words}
+      </label>
+    }
   </fieldset>
-}
-
-view ExtentChoice(extent: Extent, children: view()) {
-  <label>
-    <input
-      type="radio"
-      name="extent"
-      checked={@draft.extent == extent}
-      on.change={(@draft.extent, @problem) = (extent, none)}
-    />
-    children()
-  </label>
 }
 
 view Preview(batches: [Batch]) {

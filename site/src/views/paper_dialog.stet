@@ -4,60 +4,57 @@ import ../notebook { Snapshot }
 import ../rules/study { Paper }
 import ../study_files
 
-type Purpose = new_study(seen: Snapshot) | details
+// `seen` is what the form would replace, as it found it.
+type Opening = new_study(seen: Snapshot) | details(seen: Paper)
 
-var purpose: Purpose? = none
-var draft = Paper {}
+var opening: Opening? = none
 
-// The details as they were when the form opened.
-var original = Paper {}
+pub fn open_new() { @opening = :new_study(notebook.snapshot()) }
 
-pub fn open_new() {
-  (@purpose, @draft) = (:new_study(notebook.snapshot()), Paper {})
-}
+pub fn open_details() { @opening = :details(notebook.current.paper) }
 
-pub fn open_details() {
-  (@purpose, @draft, @original) = (:details, notebook.current.paper, notebook.current.paper)
-}
+fn close() { @opening = none }
 
-fn save() {
+fn save(draft: Paper, opening: Opening) {
   paper = Paper {
-    title: @draft.title.trim(),
-    citation: @draft.citation.trim(),
-    rerun_by: @draft.rerun_by.trim(),
+    title: draft.title.trim(),
+    citation: draft.citation.trim(),
+    rerun_by: draft.rerun_by.trim(),
   }
 
-  is_saved = if @purpose is some(:new_study(seen)) {
-    study_files.start_new(paper, seen)
-  } else {
-    notebook.change("Saved the details.", :set_paper(paper, @original))
+  is_saved = match opening {
+    :new_study(seen) => study_files.start_new(paper, seen)
+    :details(seen) => notebook.change("Saved the details.", :set_paper(paper, seen))
   }
 
-  if is_saved { @purpose = none }
+  if is_saved { close() }
 }
 
 pub view PaperDialog() {
-  live is_new = @purpose is some(:new_study(_))
+  if @opening is some(opening) { <PaperForm opening={opening}/> }
+}
 
-  if @purpose is not none {
-    <FormDialog
-      title={if @is_new { "New study" } else { "Paper details" }}
-      submit={if @is_new { "Start" } else { "Save details" }}
-      problem={none}
-      on.submit={save()}
-      on.close={@purpose = none}
-    >
-      view extra() {
-        if @is_new { <SaveFirst/> }
-      }
-      <label>"The paper's title" <input value={edit @draft.title}/></label>
-      <div class="fields">
-        <label>"Authors and year" <input value={edit @draft.citation}/></label>
-        <label>"Your name" <input value={edit @draft.rerun_by}/></label>
-      </div>
-      if @is_new { <ReplacingWarning/> }
-    </FormDialog>
-  }
+view PaperForm(opening: Opening) {
+  var draft = if opening is :details(seen) { seen } else { Paper {} }
+  live is_new = opening is :new_study(_)
+
+  <FormDialog
+    title={if @is_new { "New study" } else { "Paper details" }}
+    submit={if @is_new { "Start" } else { "Save details" }}
+    problem={none}
+    on.submit={save(@draft, opening)}
+    on.close={close()}
+  >
+    view extra() {
+      if @is_new { <SaveFirst/> }
+    }
+    <label>"The paper's title" <input value={edit @draft.title}/></label>
+    <div class="fields">
+      <label>"Authors and year" <input value={edit @draft.citation}/></label>
+      <label>"Your name" <input value={edit @draft.rerun_by}/></label>
+    </div>
+    if @is_new { <ReplacingWarning/> }
+  </FormDialog>
 }
 
 pub view OpenDialog() {

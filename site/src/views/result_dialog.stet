@@ -6,58 +6,64 @@ import ../rules/change { Change, NewExperiment }
 import ../rules/result_draft { ResultDraft }
 import ../rules/wording { title_of }
 
-var is_open = false
-var draft = ResultDraft {}
-var problem: Text? = none
+// `seen` is the result as the form found it, or none for a new one.
+data Opening { seen: Entry? }
 
-// The result as it was when the form opened, or none for a new one.
-var original: Entry? = none
+var opening: Opening? = none
 
-pub fn open_new() {
-  (@is_open, @draft, @problem, @original) = (true, ResultDraft {}, none, none)
-}
+pub fn open_new() { @opening = Opening { seen: none } }
 
 pub fn open(id: Int) {
   entry = notebook.entries.first_where(it => it.id == id) else return
-  (@is_open, @draft, @problem, @original) = (true, ResultDraft.from(entry.experiment), none, entry)
+  @opening = Opening { seen: entry }
 }
 
-fn save() {
-  label = @draft.label()
-  evidence = @draft.evidence()
-  wanted: Change = match @original {
+fn close() { @opening = none }
+
+fn save(draft: ResultDraft, seen: Entry?) {
+  label = draft.label()
+  evidence = draft.evidence()
+  wanted: Change = match seen {
     some(was) => :correct_experiment(was.id, label, evidence, was.experiment)
     none => :add_experiments([NewExperiment { label, evidence }])
   }
 
-  if notebook.change("Saved {title_of(label)}.", wanted) { @is_open = false }
+  if notebook.change("Saved {title_of(label)}.", wanted) { close() }
 }
 
-fn delete(entry: Entry) {
-  done = "Deleted {title_of(entry.experiment.label)}."
-  if notebook.change(done, :remove_experiment(entry.id, entry.experiment)) { @is_open = false }
+fn delete(was: Entry) {
+  done = "Deleted {title_of(was.experiment.label)}."
+  if notebook.change(done, :remove_experiment(was.id, was.experiment)) { close() }
 }
 
 pub view ResultDialog() {
-  if @is_open {
-    <FormDialog
-      title={if @original is none { "New result" } else { "Edit result" }}
-      submit="Save result"
-      problem={@problem}
-      on.submit={save() catch mistake { @problem = mistake.message }}
-      on.close={@is_open = false}
-    >
-      view extra() {
-        if @original is some(entry) {
-          <button type="button" class="ghost danger" on.click={delete(entry)}>"Delete"</button>
-        }
-      }
-      <Fields/>
-    </FormDialog>
-  }
+  if @opening is some(Opening { seen }) { <ResultForm key={seen?.id} seen={seen}/> }
 }
 
-view Fields() {
+view ResultForm(seen: Entry?) {
+  var draft = if seen is some(was) { ResultDraft.from(was.experiment) } else { ResultDraft {} }
+  var problem: Text? = none
+
+  <FormDialog
+    title={if seen is none { "New result" } else { "Edit result" }}
+    submit="Save result"
+    problem={@problem}
+    on.submit={save(@draft, seen) catch mistake { @problem = mistake.message }}
+    on.close={close()}
+  >
+    view extra() {
+      if seen is some(was) {
+        <button type="button" class="ghost danger" on.click={delete(was)}>"Delete"</button>
+      }
+    }
+    <Fields draft={edit @draft}/>
+    if seen?.experiment.verdict is not none {
+      <small class="muted">"Changing the printed number or the runs reopens the verdict."</small>
+    }
+  </FormDialog>
+}
+
+view Fields(edit draft: ResultDraft) {
   <div class="fields">
     <label>"Method" <input placeholder="ResNet-50" value={edit @draft.method}/></label>
     <label>"Dataset or setting" <input placeholder="ImageNet" value={edit @draft.dataset}/></label>
@@ -75,7 +81,4 @@ view Fields() {
     "Measured runs"
     <textarea placeholder="76.12, 76.41, 76.28" value={edit @draft.runs}></textarea>
   </label>
-  if @original?.experiment.verdict is not none {
-    <small class="muted">"Changing the printed number or the runs reopens the verdict."</small>
-  }
 }
