@@ -51,9 +51,8 @@ pub fn accounts_of(conclusion: Conclusion, experiments: Experiments) -> List<Acc
   claim every told in result { is_truthful(told, conclusion.basis, experiments) }
 
   is_advised = is_worth_rerunning(conclusion, experiments)
-  accounts = conclusion.comparisons.map(
-    it => account_of(it, conclusion.basis, experiments, is_advised: is_advised)
-  )
+  accounts =
+    conclusion.comparisons.map(it => account_of(it, conclusion.basis, experiments, is_advised))
   accounts.sorted_by(it => rank_of(it.outcome))
 }
 
@@ -69,7 +68,7 @@ spec fn is_truthful(told: Account, basis: Basis, experiments: Experiments) -> Bo
   (told.outcome is :holds | :holds_so_far) == (finding == :holds)
     and (told.outcome is :does_not_hold | :fails_so_far) == (finding == :does_not_hold)
     and (told.outcome == :no_runs) == (finding is none)
-    and (told.outcome is :holds | :does_not_hold | :unclear) == comparison.is_settled(experiments)
+    and (told.outcome is :holds | :does_not_hold | :unclear) == comparison.is_judged(experiments)
     and told.cautions.has(percent_caution) == comparison.has_stray_percent(experiments)
     and told.cautions.has(close_caution) == comparison.is_close_call(basis, experiments)
 }
@@ -79,7 +78,7 @@ fn account_of(
   comparison: Comparison,
   basis: Basis,
   experiments: Experiments,
-  is_advised: Bool = false,
+  is_advised: Bool,
 ) -> Account {
   claim result.comparison == comparison and is_truthful(result, basis, experiments)
 
@@ -95,7 +94,7 @@ fn account_of(
     printed: "{left.printed} vs {right.printed}",
     measured: "{means_text(left, right)}{lead.map(it => " ({it})") else ""}",
     interval: comparison.interval(experiments)?.written(thresholds, notation),
-    outcome: outcome_of(comparison.finding(basis, experiments), comparison.is_settled(experiments)),
+    outcome: outcome_of(comparison, basis, experiments),
     cautions: cautions_for(comparison, basis, experiments, is_advised),
   }
 }
@@ -151,7 +150,24 @@ fn thresholds_of(relation: Relation) -> List<Exact> {
   [margin, margin.negated(), Exact.zero()]
 }
 
-table outcome_of(finding: Finding?, is_settled: Bool) -> Outcome {
+// How many of its comparisons read "Fails".
+pub fn count_failing(conclusion: Conclusion, experiments: Experiments) -> Int {
+  claim result == conclusion.comparisons.count(
+    it => outcome_of(it, conclusion.basis, experiments) == :does_not_hold
+  )
+
+  // Intervals take a while to work out, so it's worth passing over those that are only "so far".
+  conclusion.comparisons.count(
+    it => it.is_judged(experiments)
+      and outcome_of(it, conclusion.basis, experiments) == :does_not_hold
+  )
+}
+
+fn outcome_of(comparison: Comparison, basis: Basis, experiments: Experiments) -> Outcome {
+  outcome_for(comparison.finding(basis, experiments), comparison.is_judged(experiments))
+}
+
+table outcome_for(finding: Finding?, is_judged: Bool) -> Outcome {
   none                 | _     => :no_runs
   some(:holds)         | true  => :holds
   some(:holds)         | false => :holds_so_far

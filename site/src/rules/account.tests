@@ -1,11 +1,16 @@
 import ./experiment { Experiment, Label }
 import ./helpers { against, evidence_of, field_study, judged_study, number, numbers }
 
+// A conclusion that goes by the means suggests no reruns.
+fn by_the_means(comparison: Comparison, experiments: Experiments) -> Account {
+  account_of(comparison, :means, experiments, is_advised: false)
+}
+
 // Compares an experiment that's printed as 8, and has these runs, with the number 10.
 fn against_ten(runs: Str, relation: Relation) -> Account {
   var experiments = Map<Int, Experiment>()
   experiments[1] = Experiment(Label { method: "Ours" }, evidence_of("8", runs))
-  account_of(Comparison { left: 1, relation, right: :number(number("10")) }, :means, experiments)
+  by_the_means(Comparison { left: 1, relation, right: :number(number("10")) }, experiments)
 }
 
 test "each relation's words agree with what's checked" {
@@ -41,7 +46,7 @@ test "the measured means aren't rounded into the opposite order" {
   experiments[1] = Experiment(Label { method: "Ours" }, evidence_of("91", "90.95 90.97"))
   experiments[2] = Experiment(Label { method: "Base" }, evidence_of("90.50", "90.97 90.99"))
   beats = Comparison { left: 1, relation: :higher, right: :experiment(2) }
-  expect account_of(beats, :means, experiments).measured == "90.96 vs 90.980 (-0.02)"
+  expect by_the_means(beats, experiments).measured == "90.96 vs 90.980 (-0.02)"
 }
 
 type Places = Int where 0 <= it <= 3
@@ -65,7 +70,7 @@ test "any two means are shown in their true order" (ours: Sample, theirs: Sample
 
   for relation in [Relation.higher, :lower] {
     comparison = Comparison { left: 1, relation, right }
-    shown = account_of(comparison, :means, experiments).measured.words().list().map(it => Text(it))
+    shown = by_the_means(comparison, experiments).measured.words().list().map(it => Text(it))
     expect relation.holds([number(shown[0])], [number(shown[2])]) == comparison.holds(experiments)
   }
 }

@@ -55,15 +55,16 @@ pub fn Side.printed(self, experiments: Experiments) -> Figure? {
   }
 }
 
-fn is_settled(id: Int, experiments: Experiments) -> Bool {
-  experiments.get(id) is some(experiment) and experiment.is_settled()
+// A fixed number needs no verdict.
+fn Side.is_judged(self, experiments: Experiments) -> Bool {
+  :experiment(id) = self else return true
+  experiments.get(id) is some(experiment) and experiment.is_judged()
 }
 
 pub fn Comparison.rests_on(self, id: Int) -> Bool { @left == id or @right == :experiment(id) }
 
-pub fn Comparison.is_settled(self, experiments: Experiments) -> Bool {
-  if @right is :experiment(id) and not is_settled(id, experiments) { return false }
-  is_settled(@left, experiments)
+pub fn Comparison.is_judged(self, experiments: Experiments) -> Bool {
+  @right.is_judged(experiments) and Side.experiment(@left).is_judged(experiments)
 }
 
 pub fn Comparison.holds(self, experiments: Experiments) -> Bool {
@@ -198,7 +199,7 @@ pub fn Conclusion.status(self, experiments: Experiments) -> Status {
     (result == :not_supported) == any each in @comparisons { holds_nowhere(each, experiments) }
   }
 
-  if not @comparisons.all(it => it.is_settled(experiments)) { return :open }
+  if not @comparisons.all(it => it.is_judged(experiments)) { return :open }
   findings = @findings(experiments)
   if findings.has(:does_not_hold) { return :not_supported }
   if findings.has(:unclear) { :inconclusive } else { :supported }

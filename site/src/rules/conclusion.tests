@@ -29,10 +29,10 @@ test "one comparison that fails in her runs is enough, whatever the verdicts" {
 }
 
 test "a conclusion is open while either side is unjudged or needs runs" {
-  unsettled: Verdict? = if each(true, false) { :needs_runs(2) } else { none }
+  unjudged: Verdict? = if each(true, false) { :needs_runs(2) } else { none }
   runs = each("90", "10")
-  expect status_with(runs, unsettled, :matches) == :open
-  expect status_with(runs, :matches, unsettled) == :open
+  expect status_with(runs, unjudged, :matches) == :open
+  expect status_with(runs, :matches, unjudged) == :open
 }
 
 // The status if it allows for noise, and then by the means alone.

@@ -56,8 +56,8 @@ pub fn Experiment.new(
   Experiment { label, evidence, withdrawn }
 }
 
-// "Needs more runs" puts off the judgement, and "Can't run" gives it up, so neither settles it.
-pub fn Experiment.is_settled(self) -> Bool { @verdict is some(:matches | :differs) }
+// "Needs more runs" puts off the judgement, and "Can't run" gives it up, so neither counts.
+pub fn Experiment.is_judged(self) -> Bool { @verdict is some(:matches | :differs) }
 
 pub fn Experiment.cant_be_run(self) -> Bool { @verdict == :cant_run }
 
@@ -79,6 +79,10 @@ pub fn Experiment.runs_to_come(self) -> Int {
 
 pub fn Experiment.is_waiting_for_runs(self) -> Bool {
   not @cant_be_run() and (@evidence.runs.is_empty() or @runs_to_come() > 0)
+}
+
+pub fn Experiment.is_waiting_for_verdict(self) -> Bool {
+  @verdict is none and not @is_waiting_for_runs()
 }
 
 pub fn Experiment.can_be_given(self, verdict: Verdict) -> Bool {
@@ -142,7 +146,7 @@ pub fn Verdict.stage(self) -> Stage {
 }
 
 pub fn Experiment.stage(self) -> Stage {
-  claim (result is :matches | :differs) == @is_settled()
+  claim (result is :matches | :differs) == @is_judged()
 
   if @verdict is some(verdict) { return verdict.stage() }
   if @evidence.runs.is_empty() { return :not_run }

@@ -1,5 +1,5 @@
 // What it means for a relation to be true throughout an interval, or nowhere in it, and the proof
-// that one threshold settles both. Nothing here is built.
+// that one threshold decides both. Nothing here is built.
 import ./exact { Exact }
 import ./interval { Interval }
 import ./ratio { Ratio }

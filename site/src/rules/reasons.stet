@@ -1,4 +1,5 @@
 // Why a conclusion has its status, in words.
+import ./account { count_failing }
 import ./agenda { Standing }
 import ./conclusion { Conclusion, Experiments }
 import ./experiment { Experiment }
@@ -44,10 +45,7 @@ fn why_it_is_open(conclusion: Conclusion, experiments: Experiments) -> Text {
     sentences.push("It rests on {given_up.with_noun("result", "results")} that can't be run.")
 
     // It will never close, so its status can't tell her this.
-    failing = conclusion.comparisons.count(
-      it => it.is_settled(experiments)
-        and it.finding(conclusion.basis, experiments) == :does_not_hold
-    )
+    failing = count_failing(conclusion, experiments)
     if failing > 0 {
       sentences.push("{failing.with_noun("comparison already fails", "comparisons already fail")}.")
     }
@@ -57,7 +55,7 @@ fn why_it_is_open(conclusion: Conclusion, experiments: Experiments) -> Text {
 }
 
 fn what_is_missing(under: [Experiment]) -> Text {
-  verdicts = under.count(it => it.verdict is none and not it.is_waiting_for_runs())
+  verdicts = under.count(it => it.is_waiting_for_verdict())
   reruns = under.count(it => it.is_waiting_for_runs())
   var missing = List<Text>()
   if verdicts > 0 { missing.push(verdicts.with_noun("verdict", "verdicts")) }

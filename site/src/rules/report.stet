@@ -57,7 +57,7 @@ pub fn report_of(study: Study) -> Report {
       .filter(it => not it.experiment.note.is_blank() and it.experiment.verdict != :cant_run)
       .map(it => it.id)
 
-  unjudged = queue(study).filter(it => not it.experiment.is_waiting_for_runs())
+  unjudged = queue(study).filter(it => it.experiment.is_waiting_for_verdict())
   unrunnable = entries(study).filter(it => it.experiment.cant_be_run())
   noted = entries(study)
     .filter(it => not it.experiment.note.is_blank() and not it.experiment.cant_be_run())

@@ -24,18 +24,18 @@ type Step = run(Rung, Digit) | judge(Rung, Verdict) | reload
 
 test "any session gives the statuses of a plain model" (steps: List<Step>) {
   var study = ladder()
-  var totals = [5; 4], counts = [1; 4], settled = [false; 4]
+  var totals = [5; 4], counts = [1; 4], judged = [false; 4]
   for step in steps {
     match step {
       :run(id, digit) => {
         study.add_runs(id, numbers("{digit}"))
         totals[id] += digit
         counts[id] += 1
-        settled[id] = false
+        judged[id] = false
       }
       :judge(id, verdict) => {
         answer(edit study, id, verdict)
-        settled[id] = verdict is :matches | :differs
+        judged[id] = verdict is :matches | :differs
       }
       :reload => study = json.decode<Study>(json.encode(study))
     }
@@ -44,7 +44,7 @@ test "any session gives the statuses of a plain model" (steps: List<Step>) {
       (a, b) = (i + 1, i + 2)
       wins = totals[a] * counts[b] > totals[b] * counts[a]
       closed: Status = if wins { :supported } else { :not_supported }
-      expected: Status = if settled[a] and settled[b] { closed } else { :open }
+      expected: Status = if judged[a] and judged[b] { closed } else { :open }
       expect conclusion.status(study.experiments) == expected
     }
   }
