@@ -13,8 +13,8 @@ pub data Batch { key id: Int, name: Text, runs: List<Figure>, skipped: Int, has_
 
 // Seeds aren't saved, so only she can tell an old run from a new one that scored the same.
 pub table Extent | words: Str {
-  whole_log | "The whole log so far: skip the values that are already entered"
-  only_new | "Only new runs: skip nothing"
+  whole_log      | "The whole log so far: skip the values that are already entered"
+  only_new       | "Only new runs: skip nothing"
 }
 
 // `agreed_headings` are all of those that the log had when she agreed to ignore some.

@@ -39,6 +39,11 @@ view ClaimForm(seen: Standing?) {
   var draft = if seen is some(was) { ClaimDraft.from(was.conclusion) } else { ClaimDraft {} }
   var problem: Text? = none
 
+  fn start_sweep() {
+    label = (notebook.entries.first() else return).experiment.label
+    @draft.sweep = Sweep { winner: label.method, metric: label.metric }
+  }
+
   <FormDialog
     title={if seen is none { "New claim" } else { "Edit claim" }}
     submit="Save claim"
@@ -51,57 +56,48 @@ view ClaimForm(seen: Standing?) {
         <button type="button" class="ghost danger" on.click={delete(was)}>"Delete"</button>
       }
     }
-    <Fields draft={edit @draft}/>
-  </FormDialog>
-}
-
-view Fields(edit draft: ClaimDraft) {
-  fn start_sweep() {
-    label = (notebook.entries.first() else return).experiment.label
-    @draft.sweep = Sweep { winner: label.method, metric: label.metric }
-  }
-
-  <label>
-    "What the paper claims"
-    <input
-      placeholder="Our method beats the baseline on all three datasets."
-      value={edit @draft.statement}
-    />
-  </label>
-  <p class="eyebrow">"It's supported only if all of these hold"</p>
-  for i in 0..@draft.rows.size {
-    <ComparisonFields
-      number={i + 1}
-      row={edit @draft.rows[i]}
-      on.remove={_ = @draft.rows.remove(i)}
-    />
-  }
-  if @draft.sweep is some(sweep) {
-    <SweepFields sweep={edit sweep} on.remove={@draft.sweep = none}/>
-  }
-  <div class="row">
-    if @draft.sweep is none {
-      <button type="button" on.click={start_sweep()}>
-        <Icon name={icons.plus}/>"One method beats others"
+    <label>
+      "What the paper claims"
+      <input
+        placeholder="Our method beats the baseline on all three datasets."
+        value={edit @draft.statement}
+      />
+    </label>
+    <p class="eyebrow">"It's supported only if all of these hold"</p>
+    for i in 0..@draft.rows.size {
+      <ComparisonFields
+        number={i + 1}
+        row={edit @draft.rows[i]}
+        on.remove={_ = @draft.rows.remove(i)}
+      />
+    }
+    if @draft.sweep is some(sweep) {
+      <SweepFields sweep={edit sweep} on.remove={@draft.sweep = none}/>
+    }
+    <div class="row">
+      if @draft.sweep is none {
+        <button type="button" on.click={start_sweep()}>
+          <Icon name={icons.plus}/>"One method beats others"
+        </button>
+      }
+      <button type="button" on.click={@draft.rows.push(ComparisonDraft {})}>
+        <Icon name={icons.plus}/>"A single comparison"
       </button>
-    }
-    <button type="button" on.click={@draft.rows.push(ComparisonDraft {})}>
-      <Icon name={icons.plus}/>"A single comparison"
-    </button>
-  </div>
-  <fieldset>
-    <legend>"How its comparisons are decided"</legend>
-    for basis in Basis.all {
-      <label>
-        <input
-          type="radio"
-          name="basis"
-          aria-label={basis.title}
-          checked={@draft.basis == basis}
-          on.change={@draft.basis = basis}
-        />
-        <span>"{basis.title} " <small class="muted">{basis.hint}</small></span>
-      </label>
-    }
-  </fieldset>
+    </div>
+    <fieldset>
+      <legend>"How its comparisons are decided"</legend>
+      for basis in Basis.all {
+        <label>
+          <input
+            type="radio"
+            name="basis"
+            aria-label={basis.title}
+            checked={@draft.basis == basis}
+            on.change={@draft.basis = basis}
+          />
+          <span>"{basis.title} " <small class="muted">{basis.hint}</small></span>
+        </label>
+      }
+    </fieldset>
+  </FormDialog>
 }

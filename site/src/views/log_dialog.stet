@@ -29,6 +29,11 @@ view LogForm() {
   var draft = LogDraft {}
   var problem: Text? = none
 
+  // A log that's half typed shows nothing. Its mistake is shown when she tries to add it.
+  live log = read_log(@draft.text) catch _ { PastedLog {} }
+  live others = @log.other_columns()
+  live batches = batches_in(@log, notebook.current, @draft.extent) catch _ { [] }
+
   <FormDialog
     title="Runs from your log"
     submit="Add these runs"
@@ -51,36 +56,27 @@ view LogForm() {
         @problem = none
       }
     ></textarea>
-    <Findings draft={edit @draft} on.answer={@problem = none}/>
+    if not @others.is_empty() {
+      <ColumnsQuestion
+        others={@others}
+        is_agreed={@draft.is_agreed(@log)}
+        on.answer={
+          @draft.set_agreed(@log, value)
+          @problem = none
+        }
+      />
+    }
+    if @batches.any(it => it.has_repeat) {
+      <ExtentQuestion
+        chosen={@draft.extent}
+        on.answer={
+          @draft.extent = value
+          @problem = none
+        }
+      />
+    }
+    <Preview batches={@batches}/>
   </FormDialog>
-}
-
-// A log that's half typed shows nothing here. Its mistake is shown when she tries to add it.
-view Findings(edit draft: LogDraft, on.answer) {
-  live log = read_log(@draft.text) catch _ { PastedLog {} }
-  live others = @log.other_columns()
-  live batches = batches_in(@log, notebook.current, @draft.extent) catch _ { [] }
-
-  if not @others.is_empty() {
-    <ColumnsQuestion
-      others={@others}
-      is_agreed={@draft.is_agreed(@log)}
-      on.answer={
-        @draft.set_agreed(@log, value)
-        on.answer()
-      }
-    />
-  }
-  if @batches.any(it => it.has_repeat) {
-    <ExtentQuestion
-      chosen={@draft.extent}
-      on.answer={
-        @draft.extent = value
-        on.answer()
-      }
-    />
-  }
-  <Preview batches={@batches}/>
 }
 
 view ColumnsQuestion(others: [Column], is_agreed: Bool, on.answer: Bool) {

@@ -35,7 +35,9 @@ pub view NamesField(id: HtmlName, label: Str, names: Names, edit chosen: List<Te
   </div>
 }
 
-pub fn label_for(name: Str) -> Text { if name.is_empty() { "(unnamed)" } else { name } }
+pub fn label_for(name: Str) -> Text {
+  if name.is_empty() { "(unnamed)" } else { name }
+}
 
 // All that follows fits MultiSelect to that rule.
 

@@ -56,29 +56,27 @@ view ResultForm(seen: Entry?) {
         <button type="button" class="ghost danger" on.click={delete(was)}>"Delete"</button>
       }
     }
-    <Fields draft={edit @draft}/>
+    <div class="fields">
+      <label>"Method" <input placeholder="ResNet-50" value={edit @draft.method}/></label>
+      <label>
+        "Dataset or setting" <input placeholder="ImageNet" value={edit @draft.dataset}/>
+      </label>
+      <label>"Metric" <input placeholder="accuracy" value={edit @draft.metric}/></label>
+    </div>
+    <div class="fields">
+      <label>
+        "Printed number"
+        <input aria-label="Printed number" placeholder="76.30 ± 0.2" value={edit @draft.printed}/>
+        <small>"Copy every digit, since 76.30 says more than 76.3."</small>
+      </label>
+      <label>"Where it's printed" <input placeholder="Table 2" value={edit @draft.source}/></label>
+    </div>
+    <label>
+      "Measured runs"
+      <textarea placeholder="76.12, 76.41, 76.28" value={edit @draft.runs}></textarea>
+    </label>
     if seen?.experiment.verdict is not none {
       <small class="muted">"Changing the printed number or the runs reopens the verdict."</small>
     }
   </FormDialog>
-}
-
-view Fields(edit draft: ResultDraft) {
-  <div class="fields">
-    <label>"Method" <input placeholder="ResNet-50" value={edit @draft.method}/></label>
-    <label>"Dataset or setting" <input placeholder="ImageNet" value={edit @draft.dataset}/></label>
-    <label>"Metric" <input placeholder="accuracy" value={edit @draft.metric}/></label>
-  </div>
-  <div class="fields">
-    <label>
-      "Printed number"
-      <input aria-label="Printed number" placeholder="76.30 ± 0.2" value={edit @draft.printed}/>
-      <small>"Copy every digit, since 76.30 says more than 76.3."</small>
-    </label>
-    <label>"Where it's printed" <input placeholder="Table 2" value={edit @draft.source}/></label>
-  </div>
-  <label>
-    "Measured runs"
-    <textarea placeholder="76.12, 76.41, 76.28" value={edit @draft.runs}></textarea>
-  </label>
 }
